@@ -1,0 +1,77 @@
+// The right-hand side of a rule, in terms that belong to no one style.
+
+import ./char_set { CharSet, Code }
+
+pub type Expr =
+  // Exactly this text, which may be empty.
+  | text(Text)
+  // This ASCII text, with each letter in either case. It's stored in lower case.
+  | caseless(Text)
+  // Any one character of the set.
+  | chars(CharSet)
+  // Something that the grammar only describes in words.
+  | prose(Text)
+  // A rule's name, and its arguments if it has parameters.
+  | rule(Text, List<Expr>)
+  // A parameter of the rule that this is in.
+  | parameter(Text)
+  | sequence(List<Expr>)
+  | choice(List<Expr>)
+  | repeat(Expr, Count)
+  // Whatever the first matches and the second doesn't.
+  | except(Expr, Expr)
+
+// How often something repeats. With no `max`, there's no limit.
+pub data Count { min: Int, max: Int? } where 0 <= min <= (max else min)
+
+internal const zero_or_one = Count { min: 0, max: 1 }
+internal const zero_or_more = Count { min: 0, max: none }
+internal const one_or_more = Count { min: 1, max: none }
+
+// The functions that follow give each expression one form, so that two styles which read a text
+// in the same way build equal values.
+
+internal fn empty() -> Expr { :text("") }
+
+internal fn sequence(take items: List<Expr>) -> Expr {
+  var flat = List<Expr>()
+  for item in take items {
+    match take item {
+      :sequence(inner) => flat.append(inner)
+      :text("") => {}
+      other => flat.push(other)
+    }
+  }
+
+  if flat.size > 1 { :sequence(flat) } else { flat.pop() else empty() }
+}
+
+internal fn choice(take alternatives: List<Expr>) -> Expr {
+  var flat = List<Expr>()
+  for alternative in take alternatives {
+    match take alternative {
+      :choice(inner) => flat.append(inner)
+      other => flat.push(other)
+    }
+  }
+
+  if flat.size > 1 { :choice(flat) } else { flat.pop() else :chars(CharSet.of([])) }
+}
+
+internal fn repeat(take item: Expr, count: Count) -> Expr {
+  if count.min == 1 and count.max == 1 { item } else { :repeat(item, count) }
+}
+
+internal fn caseless(text: Str) -> Expr {
+  if text.bytes.any(byte => byte.is_letter()) { :caseless(text.lower_ascii()) } else { :text(text) }
+}
+
+internal fn chars(take set: CharSet) -> Expr {
+  if set.ranges is [only] and only.first == only.last and Char.of(u32(only.first)) is some(char) {
+    return :text("{char}")
+  }
+
+  :chars(set)
+}
+
+internal fn code(point: Code) -> Expr { chars(CharSet.between(point, point)) }

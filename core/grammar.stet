@@ -1,0 +1,80 @@
+// The one model that every style is read into.
+
+import ./expr { Expr }
+
+// Both are counted from 1, and a column is a count of characters.
+pub data Position { line: Int, column: Int }
+
+Position is Shown {
+  fn text(self) -> Text { "{@line}:{@column}" }
+}
+
+// A rule together with all its later additions.
+pub data Rule {
+  name: Text,
+  parameters: List<Text> = [],
+  body: Expr,
+  // The text only adds to this rule, as an RFC may to one that another RFC defines.
+  is_only_added_to: Bool = false,
+}
+
+// A place where the text names a rule.
+pub data Use { name: Text, in_rule: Text, position: Position }
+
+pub data UndefinedRule { name: Text, uses: List<Use> }
+
+// Only reading makes one. So the rules have different names, each use of one has the right number
+// of arguments, and both lists are in the order of the text.
+pub type Grammar { pub readonly rules: List<Rule>, pub readonly uses: List<Use> }
+
+internal fn Grammar.new(take rules: List<Rule>, take uses: List<Use>) -> Grammar {
+  Grammar { rules, uses }
+}
+
+pub fn Grammar.rule(self, name: Str) -> read Rule? { @rules.first_where(rule => rule.name == name) }
+
+spec fn Grammar.defines(self, name: Str) -> Bool {
+  any rule in @rules { rule.name == name and not rule.is_only_added_to }
+}
+
+// Lists each rule that's used or added to but never defined, in the order of their first uses.
+pub fn Grammar.undefined_rules(self) -> List<UndefinedRule> {
+  claim every use in @uses {
+    @defines(use.name) or any entry in result { entry.name == use.name and entry.uses.has(use) }
+  }
+
+  claim every entry in result {
+    not @defines(entry.name)
+      and not entry.uses.is_empty()
+      and every use in entry.uses { use.name == entry.name and @uses.has(use) }
+  }
+
+  defined = @defined_names()
+  var missing = Map<Text, List<Use>>()
+  for at, use in @uses {
+    invariant every i in 0..at {
+      defined.has(@uses[i].name) or (missing.get(@uses[i].name) is some(all) and all.has(@uses[i]))
+    }
+
+    invariant every name, all in missing {
+      not defined.has(name)
+        and all.size > 0
+        and every one in all { one.name == name and @uses.has(one) }
+    }
+
+    if not defined.has(use.name) { missing.get_or_insert(use.name, []).push(use) }
+  }
+
+  missing.entry_list().map(entry => UndefinedRule { name: entry.key, uses: entry.value })
+}
+
+fn Grammar.defined_names(self) -> Set<Text> {
+  claim every name: Text { result.has(name) == @defines(name) }
+
+  var defined = Set<Text>()
+  for rule in @rules {
+    if not rule.is_only_added_to { defined.add(rule.name) }
+  }
+
+  defined
+}
