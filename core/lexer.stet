@@ -1,0 +1,137 @@
+// Splits a text into tokens, in the way that one style does.
+
+part lexer_terminals
+
+import scan { Scanner }
+import ./char_set { CharRange, CharSet, Code }
+import ./expr { Expr }
+import ./grammar { Position }
+import ./style { Mark, Style }
+
+pub data SyntaxError { style: Style, position: Position, message: Text }
+
+SyntaxError is Shown {
+  fn text(self) -> Text { "{@position}: {@message} (in {@style.title})" }
+}
+
+internal type Kind = name(Text) | terminal(Expr) | mark(Mark) | end
+
+internal data Token {
+  kind: Kind,
+  position: Position,
+  starts_line: Bool,
+  // The first block comment between the previous token and this one.
+  comment: Text?,
+}
+
+type Lexer {
+  style: Style,
+  input: Scanner,
+  // Where the token or comment that's being read began, as an offset and as a position.
+  start: Size = 0,
+  position: Position = Position { line: 1, column: 1 },
+  starts_line: Bool = true,
+}
+
+const blanks = ascii_set(" \t")
+const digits = ascii_set("0123456789")
+
+// The last token is always :end.
+internal fn tokenize(text: Str, style: Style) -> List<Token> {
+  var lexer = Lexer { style, input: scan.new(text.trim_prefix("\u{FEFF}")) }
+  var tokens = List<Token>()
+  loop {
+    comment = lexer.skip_to_token()
+    kind = lexer.eat_token()
+    tokens.push(Token { kind, position: lexer.position, starts_line: lexer.starts_line, comment })
+    if kind is :end { return tokens }
+    lexer.starts_line = false
+  }
+}
+
+fn Lexer.error(self, message: Str) -> SyntaxError {
+  SyntaxError { style: @style, position: @position, message }
+}
+
+// Brings the position up to date, which takes one pass over the text in all.
+fn Lexer.mark_start(edit self) {
+  for char in @input.text_since(@start).chars {
+    if char == '\n' {
+      @position = Position { line: @position.line + 1, column: 1 }
+      @starts_line = true
+    } else {
+      @position.column += 1
+    }
+  }
+
+  @start = @input.offset()
+}
+
+// Text that's copied from a web page is often laid out with no-break spaces.
+fn is_space(char: Char) -> Bool { char.is_space() or char == '\u{A0}' }
+
+// Skips whatever has no meaning, and returns the first block comment in it.
+fn Lexer.skip_to_token(edit self) -> Text? {
+  notation = @style.notation()
+  var first_comment: Text? = none
+  loop {
+    _ = @input.eat_chars_while(is_space)
+    @mark_start()
+    if notation.line_comment is some(open) and @input.eat(open) {
+      _ = @input.eat_until('\n')
+    } else if notation.block_comment is some((open, close)) and @input.eat(open) {
+      comment = @eat_words_until(close)
+      if first_comment is none { first_comment = comment }
+    } else if not (@style is :w3c and @skip_w3c_label()) {
+      return first_comment
+    }
+  }
+}
+
+// Consumes up to the end of a comment or of prose, and returns its words on one line.
+fn Lexer.eat_words_until(edit self, close: Str) -> Text {
+  words = @input.eat_until_text(close).words().list().join(" ")
+  if not @input.eat(close) { fail @error("this has no closing `{close}`") }
+  words
+}
+
+// Skips square brackets that are neither a set nor an option: a constraint such as
+// `[ WFC: Legal Character ]`, or the number in a line that begins `[4a] NameChar ::=`.
+fn Lexer.skip_w3c_label(edit self) -> Bool {
+  var ahead = @input
+  if not ahead.eat("[") { return false }
+  label = ahead.eat_until_one_of(ascii_set("]\n")).trim().lower_ascii()
+  if not ahead.eat("]") { return false }
+
+  is_constraint = ["wfc: ", "vc: ", "nsc: "].any(kind => label.starts_with(kind))
+  is_number = @starts_line
+    and label.get(0) is some('0'..='9')
+    and label.bytes.all(byte => byte.is_digit() or byte.is_letter())
+    and @has_rule_head(ahead)
+  if is_constraint or is_number { @input = ahead }
+  is_constraint or is_number
+}
+
+fn Lexer.has_rule_head(self, take ahead: Scanner) -> Bool {
+  _ = ahead.eat_chars_while(char => is_space(char) and char != '\n')
+  if @style.notation().names.eat(edit ahead) is none { return false }
+  _ = ahead.eat_chars_while(is_space)
+  ahead.eat("::=")
+}
+
+fn Lexer.eat_token(edit self) -> Kind {
+  next = @input.peek() else return :end
+  if @eat_terminal() is some(terminal) { return :terminal(terminal) }
+  if @style.notation().names.eat(edit @input) is some(name) { return :name(name) }
+  if @eat_mark() is some(mark) { return :mark(mark) }
+
+  shown = if next.is_unsafe_to_print() { "U+{Int(next).hex(4).upper_ascii()}" } else { "`{next}`" }
+  fail @error("{shown} means nothing here")
+}
+
+fn Lexer.eat_mark(edit self) -> Mark? {
+  matching = @style.notation().marks.filter(each => @input.rest.starts_with(each.0))
+  (spelling, mark) = try matching.max_by(each => each.0.size)
+  _ = @input.eat(spelling)
+  mark
+}

@@ -1,0 +1,73 @@
+// The ways in which the styles write terminals.
+
+part of lexer
+
+const hex_digits = ascii_set("0123456789abcdefABCDEF")
+
+fn Lexer.eat_terminal(edit self) -> Expr? {
+  if @eat_quoted() is some(text) { return :text(text) }
+  if @style.notation().prose is some(:between(open, close)) and @input.eat(open) {
+    return :prose(@eat_words_until(close))
+  }
+
+  match @style {
+    :w3c => @eat_w3c_terminal()
+    :python => none
+  }
+}
+
+fn Lexer.eat_quoted(edit self) -> Text? {
+  quote = try @input.peek()
+  if not @style.notation().quotes.contains("{quote}") { return none }
+  _ = @input.next()
+
+  var text = ""
+  loop {
+    char = @eat_char_before("{quote}")
+    if char == quote { return text }
+    text.push_char(char)
+  }
+}
+
+// Consumes a character of a terminal. One that ran over lines would swallow the rules below it.
+fn Lexer.eat_char_before(edit self, close: Str) -> Char {
+  if @input.next() is some(char) and char != '\n' { return char }
+  fail @error("this has no closing `{close}` on its line")
+}
+
+fn Lexer.code_of(self, number: Str, radix: Int) -> Code {
+  if number.parse_digits(radix) is some(value) and Code.of(value) is some(code) { return code }
+  fail @error("expected the number of a character, up to hexadecimal 10FFFF")
+}
+
+fn Lexer.range_of(self, first: Code, last: Code) -> CharRange {
+  if first > last { fail @error("this range runs backward") }
+  CharRange { first, last }
+}
+
+// Reads `#x20`, or a set such as `[^a-z#x20]`.
+fn Lexer.eat_w3c_terminal(edit self) -> Expr? {
+  if @eat_w3c_code() is some(code) { return expr.code(code) }
+  if not @input.eat("[") { return none }
+
+  is_negated = @input.eat("^")
+  var ranges = List<CharRange>()
+  while not @input.eat("]") {
+    first = @eat_w3c_member()
+    is_range = not @input.rest.starts_with("-]") and @input.eat("-")
+    last = if is_range { @eat_w3c_member() } else { first }
+    ranges.push(@range_of(first, last))
+  }
+
+  if ranges.is_empty() { fail @error("this set lists no characters") }
+  set = CharSet.of(ranges)
+  expr.chars(if is_negated { set.complement() } else { set })
+}
+
+fn Lexer.eat_w3c_member(edit self) -> Code { @eat_w3c_code() else Int(@eat_char_before("]")) }
+
+fn Lexer.eat_w3c_code(edit self) -> Code? {
+  if not @input.eat("#x") { return none }
+  number = @input.eat_while(hex_digits)
+  @code_of(number, 16)
+}
