@@ -5,7 +5,11 @@ pub module
 import ./core/char_set
 import ./core/expr
 import ./core/grammar
+import ./core/lexer
+import ./core/parser
+import ./core/style
 
+pub type Style = style.Style
 pub type Grammar = grammar.Grammar
 pub type Rule = grammar.Rule
 pub type Use = grammar.Use
@@ -16,3 +20,12 @@ pub type Count = expr.Count
 pub type Code = char_set.Code
 pub type CharRange = char_set.CharRange
 pub type CharSet = char_set.CharSet
+
+pub type SyntaxError = lexer.SyntaxError
+pub type NestedTooDeeply = parser.NestedTooDeeply
+
+// Reads a grammar in the style that you name.
+pub fn parse(text: Str, in_style: Style) -> Grammar
+    fails lexer.SyntaxError | parser.NestedTooDeeply {
+  parser.parse(text, in_style)
+}

@@ -1,0 +1,193 @@
+// Reads a text in one style, and works out where its rules end.
+
+import ./char_set { CharSet, Code }
+import ./expr { Count, Expr }
+import ./grammar { Grammar, Position, Use }
+import ./lexer { Kind, SyntaxError, Token }
+import ./linking { Definition }
+import ./style { Mark, Style }
+
+// Reading and rewriting are recursive, so this keeps them within the stack.
+pub const max_nesting = 200
+
+// This isn't a SyntaxError, since it's no sign that the text is in some other style.
+pub data NestedTooDeeply { position: Position }
+
+NestedTooDeeply is Shown {
+  fn text(self) -> Text { "{@position}: brackets are nested {max_nesting} deep" }
+}
+
+type Parser {
+  style: Style,
+  tokens: List<Token>,
+  at: Size = 0,
+  rule_name: Text = "",
+  uses: List<Use> = [],
+}
+
+pub fn parse(text: Str, style: Style) -> Grammar {
+  var parser = Parser { style, tokens: lexer.tokenize(text, style) }
+  var definitions = List<Definition>()
+  while definitions.is_empty() or parser.token().kind is not :end {
+    definition = parser.definition() catch TooDeep(_) {
+      fail NestedTooDeeply { position: parser.token().position }
+    }
+
+    definitions.push(definition)
+  }
+
+  linking.link(style, definitions, parser.uses)
+}
+
+// Nothing consumes the :end token, so there's always a current one.
+fn Parser.token(self) -> read Token { @tokens[@at] }
+
+fn Parser.error(self, message: Str) -> SyntaxError {
+  SyntaxError { style: @style, position: @token().position, message }
+}
+
+fn Parser.is_mark_at(self, at: Int, mark: Mark) -> Bool {
+  @tokens.get(at) is some(token) and token.kind == :mark(mark)
+}
+
+fn Parser.eat(edit self, mark: Mark) -> Bool {
+  is_next = @is_mark_at(@at, mark)
+  if is_next { @at += 1 }
+  is_next
+}
+
+fn Parser.consume(edit self, mark: Mark) {
+  if @eat(mark) { return }
+  spelling = @style.notation().spelling(mark) else panic("only a style's own marks are expected")
+  fail @error("expected `{spelling}`")
+}
+
+fn Parser.name(edit self) -> Text {
+  :name(name) = copy @token().kind else fail @error("expected a name")
+  @at += 1
+  name
+}
+
+// A rule needs no terminator, because it ends where the head of the next one begins.
+fn Parser.is_at_rule_end(self) -> Bool {
+  @token().kind is :end or (@token().kind is :name(_) and @is_mark_at(@at + 1, :defines))
+}
+
+fn Parser.definition(edit self) -> Definition {
+  first = @at
+  position = @token().position
+  @rule_name = @name()
+  @consume(:defines)
+  body = @body()
+  if not @is_at_rule_end() { fail @error("expected the end of the rule `{@rule_name}`") }
+  if @style.notation().must_indent { @check_indentation(first) }
+  Definition { name: @rule_name, position, body }
+}
+
+// Without this check, a page heading or a sentence below a rule would be read as part of it.
+fn Parser.check_indentation(self, first: Size) {
+  for token in @tokens[first + 1..@at] {
+    is_outdented = token.starts_line and token.position.column <= @tokens[first].position.column
+    if is_outdented and token.kind is not :mark(_) {
+      message = "this line neither starts a rule nor is indented to continue one"
+      fail SyntaxError { style: @style, position: token.position, message }
+    }
+  }
+}
+
+fn Parser.body(edit self) -> Expr {
+  if @style.notation().prose is some(:comment) and @is_at_rule_end() {
+    if @token().comment is some(words) { return :prose(words) }
+  }
+
+  @choice()
+}
+
+fn Parser.choice(edit self) -> Expr {
+  max_depth max_nesting
+
+  if @style.notation().empty_alternative is :leading_bar_is_layout { _ = @eat(:bar) }
+  var alternatives: List<Expr> = [@sequence()]
+  while @eat(:bar) { alternatives.push(@sequence()) }
+  expr.choice(alternatives)
+}
+
+fn Parser.sequence(edit self) -> Expr {
+  var items = List<Expr>()
+  while @is_at_item() { items.push(@term()) }
+  if items.is_empty() { fail @error("expected a name, a terminal or a bracket") }
+  expr.sequence(items)
+}
+
+fn Parser.is_at_item(self) -> Bool {
+  match @token().kind {
+    :name(_) => not @is_at_rule_end()
+    :terminal(_) => true
+    :mark(mark) => mark is :open_group | :open_optional
+    :end => false
+  }
+}
+
+fn Parser.term(edit self) -> Expr {
+  item = @factor()
+  var exceptions = List<Expr>()
+  while @eat(:minus) { exceptions.push(@factor()) }
+  if exceptions.is_empty() { item } else { :except(item, expr.choice(exceptions)) }
+}
+
+fn Parser.factor(edit self) -> Expr {
+  item = @primary()
+  if @eat_suffix() is some(count) { expr.repeat(item, count) } else { item }
+}
+
+fn Parser.eat_suffix(edit self) -> Count? {
+  if @eat(:optional) { return expr.zero_or_one }
+  if @eat(:zero_or_more) { return expr.zero_or_more }
+  if @eat(:one_or_more) { return expr.one_or_more }
+  none
+}
+
+fn Parser.primary(edit self) -> Expr {
+  if @eat(:open_group) { return @choice_until(:close_group) }
+  if @eat(:open_optional) {
+    return :repeat(@choice_until(:close_optional), expr.zero_or_one)
+  }
+
+  if @is_mark_at(@at + 1, :range) { return @range() }
+
+  match copy @token().kind {
+    :terminal(terminal) => {
+      @at += 1
+      terminal
+    }
+    :name(_) if not @is_at_rule_end() => @reference()
+    else => fail @error("expected a name, a terminal or a bracket")
+  }
+}
+
+fn Parser.choice_until(edit self, close: Mark) -> Expr {
+  inner = @choice()
+  @consume(close)
+  inner
+}
+
+fn Parser.range(edit self) -> Expr {
+  first = @range_end()
+  @at += 2
+  last = @range_end()
+  if first > last { fail @error("this range runs backward") }
+  @at += 1
+  expr.chars(CharSet.between(first, last))
+}
+
+fn Parser.range_end(self) -> Code {
+  if @token().kind is :terminal(:text(text)) and text.char_list() is [char] { return Int(char) }
+  fail @error("each end of a range has to be one character")
+}
+
+fn Parser.reference(edit self) -> Expr {
+  position = @token().position
+  name = @name()
+  @uses.push(Use { name, in_rule: @rule_name, position })
+  :rule(name, [])
+}
