@@ -28,6 +28,31 @@ internal const zero_or_one = Count { min: 0, max: 1 }
 internal const zero_or_more = Count { min: 0, max: none }
 internal const one_or_more = Count { min: 1, max: none }
 
+// Returns this expression with each of its direct parts replaced.
+internal fn Expr.map_parts(self, change: fn(Expr) -> Expr) -> Expr {
+  match self {
+    :text(_) | :caseless(_) | :chars(_) | :prose(_) | :parameter(_) => self
+    :rule(name, arguments) => :rule(name, arguments.map(change))
+    :sequence(items) => sequence(items.map(change))
+    :choice(alternatives) => choice(alternatives.map(change))
+    :repeat(item, count) => :repeat(change(item), count)
+    :except(left, right) => :except(change(left), change(right))
+  }
+}
+
+// Renames every rule and parameter that this expression names. `names` has to have them all.
+internal fn Expr.renamed(self, names: Map<Text, Text>) -> Expr {
+  match take @map_parts(part => part.renamed(names)) {
+    :rule(name, arguments) => :rule(new_name(names, name), arguments)
+    :parameter(name) => :parameter(new_name(names, name))
+    other => other
+  }
+}
+
+internal fn new_name(names: Map<Text, Text>, name: Str) -> Text {
+  names.get(name) else panic("every name in the grammar was given a new one")
+}
+
 // The functions that follow give each expression one form, so that two styles which read a text
 // in the same way build equal values.
 

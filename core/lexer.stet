@@ -14,7 +14,7 @@ SyntaxError is Shown {
   fn text(self) -> Text { "{@position}: {@message} (in {@style.title})" }
 }
 
-internal type Kind = name(Text) | terminal(Expr) | mark(Mark) | end
+internal type Kind = name(Text) | terminal(Expr) | number(Int) | mark(Mark) | end
 
 internal data Token {
   kind: Kind,
@@ -33,7 +33,6 @@ type Lexer {
   starts_line: Bool = true,
 }
 
-const blanks = ascii_set(" \t")
 const digits = ascii_set("0123456789")
 
 // The last token is always :end.
@@ -80,12 +79,20 @@ fn Lexer.skip_to_token(edit self) -> Text? {
     if notation.line_comment is some(open) and @input.eat(open) {
       _ = @input.eat_until('\n')
     } else if notation.block_comment is some((open, close)) and @input.eat(open) {
-      comment = @eat_words_until(close)
+      comment = @eat_comment(open, close)
       if first_comment is none { first_comment = comment }
     } else if not (@style is :w3c and @skip_w3c_label()) {
       return first_comment
     }
   }
+}
+
+// Consumes the rest of a comment, and returns its words. In ISO's style, comments nest.
+fn Lexer.eat_comment(edit self, open: Str, close: Str) -> Text {
+  words = @eat_words_until(close)
+  var unclosed = if @style is :iso { words.count(open) } else { 0 }
+  while unclosed > 0 { unclosed += @eat_words_until(close).count(open) - 1 }
+  words
 }
 
 // Consumes up to the end of a comment or of prose, and returns its words on one line.
@@ -124,14 +131,30 @@ fn Lexer.eat_token(edit self) -> Kind {
   if @eat_terminal() is some(terminal) { return :terminal(terminal) }
   if @style.notation().names.eat(edit @input) is some(name) { return :name(name) }
   if @eat_mark() is some(mark) { return :mark(mark) }
+  if @style.has(:times) and @eat_number() is some(number) { return :number(number) }
 
   shown = if next.is_unsafe_to_print() { "U+{Int(next).hex(4).upper_ascii()}" } else { "`{next}`" }
   fail @error("{shown} means nothing here")
 }
 
+// Consumes the longest mark that comes next.
 fn Lexer.eat_mark(edit self) -> Mark? {
-  matching = @style.notation().marks.filter(each => @input.rest.starts_with(each.0))
-  (spelling, mark) = try matching.max_by(each => each.0.size)
-  _ = @input.eat(spelling)
-  mark
+  var found: Mark? = none, longest: Str = ""
+  for mark in Mark.all {
+    for spelling in @style.spellings(mark).words() {
+      if spelling.size > longest.size and @input.rest.starts_with(spelling) {
+        found = mark
+        longest = spelling
+      }
+    }
+  }
+
+  _ = @input.eat(longest)
+  found
+}
+
+fn Lexer.eat_number(edit self) -> Int? {
+  number: Text = @input.eat_while(digits)
+  if number.is_empty() { return none }
+  number.to_int() else fail @error("this count doesn't fit in 63 bits")
 }

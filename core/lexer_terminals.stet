@@ -12,11 +12,14 @@ fn Lexer.eat_terminal(edit self) -> Expr? {
 
   match @style {
     :w3c => @eat_w3c_terminal()
-    :python => none
+    :iso | :wirth | :python => none
   }
 }
 
 fn Lexer.eat_quoted(edit self) -> Text? {
+  // This is how Wirth writes a quotation mark. It isn't two empty texts.
+  if @style is :wirth and @input.eat(`""""`) { return `"` }
+
   quote = try @input.peek()
   if not @style.notation().quotes.contains("{quote}") { return none }
   _ = @input.next()
@@ -25,8 +28,31 @@ fn Lexer.eat_quoted(edit self) -> Text? {
   loop {
     char = @eat_char_before("{quote}")
     if char == quote { return text }
-    text.push_char(char)
+    is_escape = char == '\\' and quote == '"' and @style.notation().has_escapes
+    text.push_char(if is_escape { @eat_escape() } else { char })
   }
+}
+
+fn Lexer.eat_escape(edit self) -> Char {
+  match @eat_char_before(`"`) {
+    'n' => '\n'
+    'r' => '\r'
+    't' => '\t'
+    'f' => '\u{C}'
+    '"' => '"'
+    '\\' => '\\'
+    'x' => @eat_hex_escape(2)
+    'u' => @eat_hex_escape(4)
+    'U' => @eat_hex_escape(8)
+    else => fail @error("this text has an escape that isn't known")
+  }
+}
+
+fn Lexer.eat_hex_escape(edit self, size: Int) -> Char {
+  number: Text = @input.rest.first_chars(size)
+  if number.size != size { fail @error("this escape needs {size} hexadecimal digits") }
+  _ = @input.eat(number)
+  Char.of(u32(@code_of(number, 16))) else fail @error("a surrogate can't be part of a text")
 }
 
 // Consumes a character of a terminal. One that ran over lines would swallow the rules below it.

@@ -6,8 +6,12 @@ import unicode
 internal type Names =
   // Letters, digits and underscores.
   | plain
-  // The same, with single hyphens between words.
+  // The same, with hyphens between words.
   | hyphenated
+  // The same, with spaces between words. The spaces don't tell one name from another.
+  | spaced
+
+const spaces = ascii_set(" \t\r\n")
 
 internal fn is_word_char(char: Char) -> Bool {
   unicode.is_letter(char) or char.is_digit() or char == '_'
@@ -19,11 +23,21 @@ internal fn Names.eat(self, edit input: Scanner) -> Text? {
   if not is_word_char(first) or first.is_digit() { return none }
 
   var name: Text = input.eat_chars_while(is_word_char)
-  while self is :hyphenated and eat_joined_word(edit input, "-") is some(word) {
-    name.add("-{word}")
+  match self {
+    :plain => {}
+    :hyphenated => while eat_joined_word(edit input, "-") is some(word) { name.add("-{word}") }
+    :spaced => while eat_joined_word(edit input, spaces) is some(word) { name.add(" {word}") }
   }
 
   name
+}
+
+// Two names mean the same rule if they have the same key.
+internal fn Names.key(self, name: Str) -> Text {
+  match self {
+    :plain | :hyphenated => name
+    :spaced => name.replace(" ", "")
+  }
 }
 
 // Consumes a word that follows a run of separators.

@@ -57,9 +57,7 @@ fn Parser.eat(edit self, mark: Mark) -> Bool {
 }
 
 fn Parser.consume(edit self, mark: Mark) {
-  if @eat(mark) { return }
-  spelling = @style.notation().spelling(mark) else panic("only a style's own marks are expected")
-  fail @error("expected `{spelling}`")
+  if not @eat(mark) { fail @error("expected `{@style.spelling(mark)}`") }
 }
 
 fn Parser.name(edit self) -> Text {
@@ -68,9 +66,13 @@ fn Parser.name(edit self) -> Text {
   name
 }
 
-// A rule needs no terminator, because it ends where the head of the next one begins.
+// A rule without a terminator ends where the head of the next one begins.
 fn Parser.is_at_rule_end(self) -> Bool {
-  @token().kind is :end or (@token().kind is :name(_) and @is_mark_at(@at + 1, :defines))
+  match @token().kind {
+    :end | :mark(:terminator) => true
+    :name(_) => @is_mark_at(@at + 1, :defines)
+    else => false
+  }
 }
 
 fn Parser.definition(edit self) -> Definition {
@@ -80,6 +82,9 @@ fn Parser.definition(edit self) -> Definition {
   @consume(:defines)
   body = @body()
   if not @is_at_rule_end() { fail @error("expected the end of the rule `{@rule_name}`") }
+
+  // ISO's names run on over spaces, so only a terminator can show where the next one starts.
+  if @style is :iso { @consume(:terminator) } else { _ = @eat(:terminator) }
   if @style.notation().must_indent { @check_indentation(first) }
   Definition { name: @rule_name, position, body }
 }
@@ -114,8 +119,19 @@ fn Parser.choice(edit self) -> Expr {
 
 fn Parser.sequence(edit self) -> Expr {
   var items = List<Expr>()
-  while @is_at_item() { items.push(@term()) }
-  if items.is_empty() { fail @error("expected a name, a terminal or a bracket") }
+  if @style is :iso {
+    loop {
+      if @is_at_item() { items.push(@term()) }
+      if not @eat(:comma) { break }
+    }
+  } else {
+    while @is_at_item() { items.push(@term()) }
+  }
+
+  if items.is_empty() and @style.notation().empty_alternative is not :empty_text {
+    fail @error("expected a name, a terminal or a bracket")
+  }
+
   expr.sequence(items)
 }
 
@@ -123,7 +139,8 @@ fn Parser.is_at_item(self) -> Bool {
   match @token().kind {
     :name(_) => not @is_at_rule_end()
     :terminal(_) => true
-    :mark(mark) => mark is :open_group | :open_optional
+    :number(_) => @style is :iso
+    :mark(mark) => mark is :open_group | :open_optional | :open_repeat
     :end => false
   }
 }
@@ -131,13 +148,32 @@ fn Parser.is_at_item(self) -> Bool {
 fn Parser.term(edit self) -> Expr {
   item = @factor()
   var exceptions = List<Expr>()
-  while @eat(:minus) { exceptions.push(@factor()) }
+  while @eat(:minus) {
+    // ISO has no plus sign, and writes `{ x }-` for one or more.
+    if @style is :iso and not @is_at_item() and item is :repeat(inner, count) {
+      if count == expr.zero_or_more and exceptions.is_empty() {
+        return :repeat(inner, expr.one_or_more)
+      }
+    }
+
+    exceptions.push(@factor())
+  }
+
   if exceptions.is_empty() { item } else { :except(item, expr.choice(exceptions)) }
 }
 
 fn Parser.factor(edit self) -> Expr {
+  if @eat_prefix() is some(count) { return expr.repeat(@primary(), count) }
   item = @primary()
   if @eat_suffix() is some(count) { expr.repeat(item, count) } else { item }
+}
+
+fn Parser.eat_prefix(edit self) -> Count? {
+  :number(times) = @token().kind else return none
+  count = Count { min: times, max: times }
+  @at += 1
+  @consume(:times)
+  count
 }
 
 fn Parser.eat_suffix(edit self) -> Count? {
@@ -151,6 +187,10 @@ fn Parser.primary(edit self) -> Expr {
   if @eat(:open_group) { return @choice_until(:close_group) }
   if @eat(:open_optional) {
     return :repeat(@choice_until(:close_optional), expr.zero_or_one)
+  }
+
+  if @eat(:open_repeat) {
+    return :repeat(@choice_until(:close_repeat), expr.zero_or_more)
   }
 
   if @is_mark_at(@at + 1, :range) { return @range() }

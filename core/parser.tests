@@ -27,6 +27,34 @@ test python {
   `a: "a"...`                             => "1:10: each end of a range has to be one character"
 }
 
+fn iso(text: Str) -> Text { reading(:iso, text) }
+
+test iso {
+  `a = b, [c] | {d}, 3 * 'e';`            => "a = ((b c#0..1) | (d#0.. 'e'#3..3))"
+  `a = {b}-, (c - "d"), ? any sign ? | .` => "a = ((b#1.. (c - 'd') <any sign>) | '')"
+  "a = (/ b /), (: c :) ! d;"             => "a = ((b#0..1 c#0..) | d)"
+  "(* a (* nested *) note *) top rule = toprule, part 2;" => "top rule = (top rule part 2)"
+  "a = b; c = d; a = e | f;"              => "a = (b | e | f); c = d"
+  "a = b"                                 => "1:6: expected `;`"
+  "a = b 'c';"                            => "1:7: expected the end of the rule `a`"
+  "a = b-;"                               => "1:7: expected a name, a terminal or a bracket"
+  "a = 3 b;"                              => "1:7: expected `*`"
+  "a = 9223372036854775808 * b;"          => "1:5: this count doesn't fit in 63 bits"
+}
+
+fn wirth(text: Str) -> Text { reading(:wirth, text) }
+
+test wirth {
+  `a = b [c] {d | "0" … "9"} . e = .`       => "a = (b c#0..1 (d | [48-57])#0..); e = ''"
+  "a = b c\nd = e"                          => "a = (b c); d = e"
+  `a = "\t\\\x41\u00e9" '\' """" .`         => "a = ('\t\\Aé' '\\' '\"')"
+  "a = `\\` ."                              => `a = '\'`
+  "newline = /* the code point U+000A */ ." => "newline = <the code point U+000A>"
+  `a = "\q" .`                              => "1:5: this text has an escape that isn't known"
+  `a = "\x4`                                => "1:5: this escape needs 2 hexadecimal digits"
+  `a = "\ud800" .`                          => "1:5: a surrogate can't be part of a text"
+}
+
 test "each use of an undefined rule has its place" {
   undefined = parse("a ::= x b\nb ::= (y | x)*", :w3c).undefined_rules()
   places = undefined.map(rule => rule.uses.map(use => "{use.name} {use.in_rule} {use.position}"))

@@ -3,23 +3,47 @@
 import ./names { Names }
 
 pub table Style | title: Str {
+  iso           | "ISO EBNF"
+  wirth         | "Wirth's EBNF"
   w3c           | "W3C EBNF"
   python        | "the Python reference's EBNF"
 }
 
-// What a piece of punctuation means, however a style spells it.
-internal type Mark =
-  | defines
-  | bar
-  | minus
-  | open_group
-  | close_group
-  | open_optional
-  | close_optional
-  | optional
-  | zero_or_more
-  | one_or_more
-  | range
+// What a piece of punctuation means, and how each style spells it. Spaces separate the spellings
+// of a mark that has several, and the first is the one that's printed.
+internal table Mark | iso: Str | wirth: Str | w3c: Str | python: Str {
+  defines           | "="      | "="        | "::="    | "::= :"
+  terminator        | "; ."    | ". ;"      | ""       | ""
+  bar               | "| / !"  | "|"        | "|"      | "|"
+  comma             | ","      | ""         | ""       | ""
+  minus             | "-"      | ""         | "-"      | ""
+  open_group        | "("      | "("        | "("      | "("
+  close_group       | ")"      | ")"        | ")"      | ")"
+  open_optional     | "[ (/"   | "["        | ""       | "["
+  close_optional    | "] /)"   | "]"        | ""       | "]"
+  open_repeat       | `{ (:`   | `{`        | ""       | ""
+  close_repeat      | `} :)`   | `}`        | ""       | ""
+  optional          | ""       | ""         | "?"      | "?"
+  zero_or_more      | ""       | ""         | "*"      | "*"
+  one_or_more       | ""       | ""         | "+"      | "+"
+  times             | "*"      | ""         | ""       | ""
+  range             | ""       | "… ... .." | ""       | "..."
+}
+
+internal fn Style.spellings(self, mark: Mark) -> Str {
+  from constants
+
+  match self {
+    :iso => mark.iso
+    :wirth => mark.wirth
+    :w3c => mark.w3c
+    :python => mark.python
+  }
+}
+
+internal fn Style.spelling(self, mark: Mark) -> Str { @spellings(mark).cut(' ').0 }
+
+internal fn Style.has(self, mark: Mark) -> Bool { not @spellings(mark).is_empty() }
 
 // How a style sets off something that it only describes in words.
 internal type Prose =
@@ -29,34 +53,46 @@ internal type Prose =
 
 // What an alternative with nothing in it means.
 internal type EmptyAlternative =
+  | empty_text
   // Some authors mean the empty text by it, and some only put a bar before each alternative.
   | refused
   | leading_bar_is_layout
 
 internal data Notation {
-  // If a mark has several spellings, the first is printed.
-  marks: List<(Text, Mark)>,
   names: Names,
   quotes: Text,
+  // A backslash between double quotes begins an escape.
+  has_escapes: Bool = false,
   line_comment: Text? = none,
   block_comment: (Text, Text)? = none,
   prose: Prose? = none,
   empty_alternative: EmptyAlternative,
   // A rule goes on only over lines that are indented further than its name.
   must_indent: Bool = false,
+  // A second definition of a rule adds alternatives to it.
+  may_redefine: Bool = false,
+}
+
+const iso = Notation {
+  names: :spaced,
+  quotes: "\"'",
+  block_comment: ("(*", "*)"),
+  prose: :between("?", "?"),
+  empty_alternative: :empty_text,
+  may_redefine: true,
+}
+
+const wirth = Notation {
+  names: :plain,
+  quotes: "\"`'",
+  has_escapes: true,
+  line_comment: "//",
+  block_comment: ("/*", "*/"),
+  prose: :comment,
+  empty_alternative: :empty_text,
 }
 
 const w3c = Notation {
-  marks: [
-    ("::=", :defines),
-    ("|", :bar),
-    ("-", :minus),
-    ("(", :open_group),
-    (")", :close_group),
-    ("?", :optional),
-    ("*", :zero_or_more),
-    ("+", :one_or_more),
-  ],
   names: :hyphenated,
   quotes: "\"'",
   block_comment: ("/*", "*/"),
@@ -65,19 +101,6 @@ const w3c = Notation {
 }
 
 const python = Notation {
-  marks: [
-    ("::=", :defines),
-    (":", :defines),
-    ("|", :bar),
-    ("(", :open_group),
-    (")", :close_group),
-    ("[", :open_optional),
-    ("]", :close_optional),
-    ("?", :optional),
-    ("*", :zero_or_more),
-    ("+", :one_or_more),
-    ("...", :range),
-  ],
   names: :plain,
   quotes: "\"'",
   line_comment: "#",
@@ -88,13 +111,9 @@ const python = Notation {
 
 internal fn Style.notation(self) -> read Notation {
   match self {
+    :iso => iso
+    :wirth => wirth
     :w3c => w3c
     :python => python
   }
 }
-
-internal fn Notation.spelling(self, mark: Mark) -> Str? {
-  (try @marks.first_where(each => each.1 == mark)).0
-}
-
-internal fn Notation.has(self, mark: Mark) -> Bool { @spelling(mark) is not none }
