@@ -4,7 +4,7 @@ part lexer_terminals
 
 import scan { Scanner }
 import ./char_set { CharRange, CharSet, Code }
-import ./expr { Expr }
+import ./expr { Count, Expr }
 import ./grammar { Position }
 import ./style { Mark, Style }
 
@@ -14,7 +14,7 @@ SyntaxError is Shown {
   fn text(self) -> Text { "{@position}: {@message} (in {@style.title})" }
 }
 
-internal type Kind = name(Text) | terminal(Expr) | number(Int) | mark(Mark) | end
+internal type Kind = name(Text) | terminal(Expr) | number(Int) | count(Count) | mark(Mark) | end
 
 internal data Token {
   kind: Kind,
@@ -132,6 +132,7 @@ fn Lexer.eat_token(edit self) -> Kind {
   if @style.notation().names.eat(edit @input) is some(name) { return :name(name) }
   if @eat_mark() is some(mark) { return :mark(mark) }
   if @style.has(:times) and @eat_number() is some(number) { return :number(number) }
+  if @style is :abnf and @eat_abnf_count() is some(count) { return :count(count) }
 
   shown = if next.is_unsafe_to_print() { "U+{Int(next).hex(4).upper_ascii()}" } else { "`{next}`" }
   fail @error("{shown} means nothing here")
@@ -157,4 +158,23 @@ fn Lexer.eat_number(edit self) -> Int? {
   number: Text = @input.eat_while(digits)
   if number.is_empty() { return none }
   number.to_int() else fail @error("this count doesn't fit in 63 bits")
+}
+
+// Reads the `2`, `*`, `1*` or `2*4` before an item.
+fn Lexer.eat_abnf_count(edit self) -> Count? {
+  previous = @input.text[..@start].bytes.last() else ' '
+  least = @eat_number()
+  if not @input.eat("*") { return least.map(times => Count { min: times, max: times }) }
+  most = @eat_number()
+
+  // Otherwise another style's `a* b` would pass for `a *b`.
+  touches_previous = not previous.is_space() and previous is not '=' | '/' | '(' | '['
+  touches_next = @input.peek() is some(next) and not is_space(next)
+  if least is none and most is none and (touches_previous or not touches_next) {
+    fail @error("a star has to be just before the item that it repeats")
+  }
+
+  min = least else 0
+  if most is some(max) and max < min { fail @error("this count runs backward") }
+  Count { min, max: most }
 }

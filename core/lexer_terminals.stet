@@ -5,15 +5,23 @@ part of lexer
 const hex_digits = ascii_set("0123456789abcdefABCDEF")
 
 fn Lexer.eat_terminal(edit self) -> Expr? {
-  if @eat_quoted() is some(text) { return :text(text) }
   if @style.notation().prose is some(:between(open, close)) and @input.eat(open) {
     return :prose(@eat_words_until(close))
   }
 
   match @style {
-    :w3c => @eat_w3c_terminal()
-    :iso | :wirth | :python => none
+    :abnf => @eat_abnf_terminal()
+    :w3c => @eat_text() else @eat_w3c_terminal()
+    :iso | :wirth | :python => @eat_text()
   }
+}
+
+fn Lexer.eat_text(edit self) -> Expr? { :text(try @eat_quoted()) }
+
+fn Lexer.caseless(self, text: Str) -> Expr {
+  // Tools disagree about the other letters' cases.
+  if not text.bytes.is_ascii() { fail @error("a text that ignores case has to be ASCII") }
+  expr.caseless(text)
 }
 
 fn Lexer.eat_quoted(edit self) -> Text? {
@@ -71,6 +79,44 @@ fn Lexer.range_of(self, first: Code, last: Code) -> CharRange {
   CharRange { first, last }
 }
 
+// Reads `"if"`, which ignores case, or `%s"if"`, `%i"if"`, `%x69.66` or `%d48-57`.
+fn Lexer.eat_abnf_terminal(edit self) -> Expr? {
+  if @eat_quoted() is some(text) { return @caseless(text) }
+  if not @input.eat("%") { return none }
+
+  match @input.next().map(letter => letter.lower_ascii()) {
+    some('s') => @eat_text() else fail @error("expected a quoted text after `%s`")
+    some('i') => {
+      text = @eat_quoted() else fail @error("expected a quoted text after `%i`")
+      @caseless(text)
+    }
+    some('b') => @eat_abnf_numbers(2)
+    some('d') => @eat_abnf_numbers(10)
+    some('x') => @eat_abnf_numbers(16)
+    else => fail @error("expected one of b, d, x, s and i after `%`")
+  }
+}
+
+fn Lexer.eat_abnf_numbers(edit self, radix: Int) -> Expr {
+  first = @eat_code(radix)
+  if @input.eat("-") {
+    last = @eat_code(radix)
+    return expr.chars(CharSet.of([@range_of(first, last)]))
+  }
+
+  var codes: List<Code> = [first]
+  while @input.eat(".") { codes.push(@eat_code(radix)) }
+  chars = codes.filter_map(code => Char.of(u32(code)))
+  has_surrogate = chars.size < codes.size
+  if has_surrogate { return expr.sequence(codes.map(expr.code)) }
+  :text(chars.map(char => "{char}").join(""))
+}
+
+fn Lexer.eat_code(edit self, radix: Int) -> Code {
+  number = @input.eat_while(hex_digits)
+  @code_of(number, radix)
+}
+
 // Reads `#x20`, or a set such as `[^a-z#x20]`.
 fn Lexer.eat_w3c_terminal(edit self) -> Expr? {
   if @eat_w3c_code() is some(code) { return expr.code(code) }
@@ -93,7 +139,5 @@ fn Lexer.eat_w3c_terminal(edit self) -> Expr? {
 fn Lexer.eat_w3c_member(edit self) -> Code { @eat_w3c_code() else Int(@eat_char_before("]")) }
 
 fn Lexer.eat_w3c_code(edit self) -> Code? {
-  if not @input.eat("#x") { return none }
-  number = @input.eat_while(hex_digits)
-  @code_of(number, 16)
+  if @input.eat("#x") { @eat_code(16) } else { none }
 }

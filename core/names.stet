@@ -8,7 +8,9 @@ internal type Names =
   | plain
   // The same, with hyphens between words.
   | hyphenated
-  // The same, with spaces between words. The spaces don't tell one name from another.
+  // The same, but a letter's case doesn't tell one name from another.
+  | caseless
+  // Words with spaces between them. The spaces don't tell one name from another.
   | spaced
 
 const spaces = ascii_set(" \t\r\n")
@@ -25,7 +27,9 @@ internal fn Names.eat(self, edit input: Scanner) -> Text? {
   var name: Text = input.eat_chars_while(is_word_char)
   match self {
     :plain => {}
-    :hyphenated => while eat_joined_word(edit input, "-") is some(word) { name.add("-{word}") }
+    :hyphenated | :caseless => while eat_joined_word(edit input, "-") is some(word) {
+      name.add("-{word}")
+    }
     :spaced => while eat_joined_word(edit input, spaces) is some(word) { name.add(" {word}") }
   }
 
@@ -36,6 +40,7 @@ internal fn Names.eat(self, edit input: Scanner) -> Text? {
 internal fn Names.key(self, name: Str) -> Text {
   match self {
     :plain | :hyphenated => name
+    :caseless => name.lower_ascii()
     :spaced => name.replace(" ", "")
   }
 }

@@ -70,7 +70,7 @@ fn Parser.name(edit self) -> Text {
 fn Parser.is_at_rule_end(self) -> Bool {
   match @token().kind {
     :end | :mark(:terminator) => true
-    :name(_) => @is_mark_at(@at + 1, :defines)
+    :name(_) => @is_mark_at(@at + 1, :defines) or @is_mark_at(@at + 1, :adds)
     else => false
   }
 }
@@ -79,14 +79,19 @@ fn Parser.definition(edit self) -> Definition {
   first = @at
   position = @token().position
   @rule_name = @name()
-  @consume(:defines)
+  is_addition = @eat(:adds)
+  if not is_addition { @consume(:defines) }
+  if is_addition {
+    @uses.push(Use { name: @rule_name, in_rule: @rule_name, position })
+  }
+
   body = @body()
   if not @is_at_rule_end() { fail @error("expected the end of the rule `{@rule_name}`") }
 
   // ISO's names run on over spaces, so only a terminator can show where the next one starts.
   if @style is :iso { @consume(:terminator) } else { _ = @eat(:terminator) }
   if @style.notation().must_indent { @check_indentation(first) }
-  Definition { name: @rule_name, position, body }
+  Definition { name: @rule_name, position, is_addition, body }
 }
 
 // Without this check, a page heading or a sentence below a rule would be read as part of it.
@@ -138,7 +143,7 @@ fn Parser.sequence(edit self) -> Expr {
 fn Parser.is_at_item(self) -> Bool {
   match @token().kind {
     :name(_) => not @is_at_rule_end()
-    :terminal(_) => true
+    :terminal(_) | :count(_) => true
     :number(_) => @style is :iso
     :mark(mark) => mark is :open_group | :open_optional | :open_repeat
     :end => false
@@ -169,11 +174,18 @@ fn Parser.factor(edit self) -> Expr {
 }
 
 fn Parser.eat_prefix(edit self) -> Count? {
-  :number(times) = @token().kind else return none
-  count = Count { min: times, max: times }
-  @at += 1
-  @consume(:times)
-  count
+  match copy @token().kind {
+    :count(count) => {
+      @at += 1
+      count
+    }
+    :number(times) => {
+      @at += 1
+      @consume(:times)
+      Count { min: times, max: times }
+    }
+    else => none
+  }
 }
 
 fn Parser.eat_suffix(edit self) -> Count? {

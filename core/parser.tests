@@ -55,6 +55,33 @@ test wirth {
   `a = "\ud800" .`                          => "1:5: a surrogate can't be part of a text"
 }
 
+fn abnf(text: Str) -> Text { reading(:abnf, text) }
+
+test abnf {
+  "a = *b 1*c 2*4d *5e 3f [g]"                  => "a = (b#0.. c#1.. d#2..4 e#0..5 f#3..3 g#0..1)"
+  `a = "If" %s"If" %i"If" "1" <words>`          => "a = (i'if' 'If' i'if' '1' <words>)"
+  "a = %x30-39 %d65.66 %b1000011 %xD800.41"     => "a = ([48-57] 'AB' 'C' [55296-55296] 'A')"
+  "   a = b ; note\r\n     / c\r\n   B = A\r\n" => "a = (B | c); B = a"
+  "a = b\nc = d\nA =/ e / f"                    => "a = (b | e | f); c = d"
+  "a =/ b\nc =/ d\nc = e"                       => "a += b; c = (d | e)"
+  "a = hexdig DIGIT\nDIGIT = b"                 => "a = (hexdig DIGIT); DIGIT = b; hexdig = [48-57 65-70 97-102]"
+  `BIT =/ "2"`                                  => "BIT = ([48-49] | '2')"
+  "a = b\nA = c"                                => "2:1: `a` is already defined at 1:1"
+  "a = b* c"                                    => "1:6: a star has to be just before the item that it repeats"
+  "a = (b)*c"                                   => "1:8: a star has to be just before the item that it repeats"
+  "a = 4*2b"                                    => "1:5: this count runs backward"
+  "a = %x39-30"                                 => "1:5: this range runs backward"
+  "a = %b12"                                    => "1:5: expected the number of a character, up to hexadecimal 10FFFF"
+  `a = "é"`                                     => "1:5: a text that ignores case has to be ASCII"
+  "a = b\nStandards Track"                      => "2:1: this line neither starts a rule nor is indented to continue one"
+}
+
+test "a rule that's only added to is undefined, and a core rule isn't" {
+  undefined = parse("a = ALPHA Cap\ncap =/ x X", :abnf).undefined_rules()
+  places = undefined.map(rule => rule.uses.map(use => "{use.name} {use.position}"))
+  expect places == [["cap 1:11", "cap 2:1"], ["x 2:8", "x 2:10"]]
+}
+
 test "each use of an undefined rule has its place" {
   undefined = parse("a ::= x b\nb ::= (y | x)*", :w3c).undefined_rules()
   places = undefined.map(rule => rule.uses.map(use => "{use.name} {use.in_rule} {use.position}"))

@@ -3,6 +3,7 @@
 import ./names { Names }
 
 pub table Style | title: Str {
+  abnf          | "ABNF"
   iso           | "ISO EBNF"
   wirth         | "Wirth's EBNF"
   w3c           | "W3C EBNF"
@@ -11,29 +12,31 @@ pub table Style | title: Str {
 
 // What a piece of punctuation means, and how each style spells it. Spaces separate the spellings
 // of a mark that has several, and the first is the one that's printed.
-internal table Mark | iso: Str | wirth: Str | w3c: Str | python: Str {
-  defines           | "="      | "="        | "::="    | "::= :"
-  terminator        | "; ."    | ". ;"      | ""       | ""
-  bar               | "| / !"  | "|"        | "|"      | "|"
-  comma             | ","      | ""         | ""       | ""
-  minus             | "-"      | ""         | "-"      | ""
-  open_group        | "("      | "("        | "("      | "("
-  close_group       | ")"      | ")"        | ")"      | ")"
-  open_optional     | "[ (/"   | "["        | ""       | "["
-  close_optional    | "] /)"   | "]"        | ""       | "]"
-  open_repeat       | `{ (:`   | `{`        | ""       | ""
-  close_repeat      | `} :)`   | `}`        | ""       | ""
-  optional          | ""       | ""         | "?"      | "?"
-  zero_or_more      | ""       | ""         | "*"      | "*"
-  one_or_more       | ""       | ""         | "+"      | "+"
-  times             | "*"      | ""         | ""       | ""
-  range             | ""       | "… ... .." | ""       | "..."
+internal table Mark | abnf: Str | iso: Str | wirth: Str | w3c: Str | python: Str {
+  defines           | "="       | "="      | "="        | "::="    | "::= :"
+  adds              | "=/"      | ""       | ""         | ""       | ""
+  terminator        | ""        | "; ."    | ". ;"      | ""       | ""
+  bar               | "/"       | "| / !"  | "|"        | "|"      | "|"
+  comma             | ""        | ","      | ""         | ""       | ""
+  minus             | ""        | "-"      | ""         | "-"      | ""
+  open_group        | "("       | "("      | "("        | "("      | "("
+  close_group       | ")"       | ")"      | ")"        | ")"      | ")"
+  open_optional     | "["       | "[ (/"   | "["        | ""       | "["
+  close_optional    | "]"       | "] /)"   | "]"        | ""       | "]"
+  open_repeat       | ""        | `{ (:`   | `{`        | ""       | ""
+  close_repeat      | ""        | `} :)`   | `}`        | ""       | ""
+  optional          | ""        | ""       | ""         | "?"      | "?"
+  zero_or_more      | ""        | ""       | ""         | "*"      | "*"
+  one_or_more       | ""        | ""       | ""         | "+"      | "+"
+  times             | ""        | "*"      | ""         | ""       | ""
+  range             | ""        | ""       | "… ... .." | ""       | "..."
 }
 
 internal fn Style.spellings(self, mark: Mark) -> Str {
   from constants
 
   match self {
+    :abnf => mark.abnf
     :iso => mark.iso
     :wirth => mark.wirth
     :w3c => mark.w3c
@@ -71,6 +74,15 @@ internal data Notation {
   must_indent: Bool = false,
   // A second definition of a rule adds alternatives to it.
   may_redefine: Bool = false,
+}
+
+const abnf = Notation {
+  names: :caseless,
+  quotes: "\"",
+  line_comment: ";",
+  prose: :between("<", ">"),
+  empty_alternative: :refused,
+  must_indent: true,
 }
 
 const iso = Notation {
@@ -111,6 +123,7 @@ const python = Notation {
 
 internal fn Style.notation(self) -> read Notation {
   match self {
+    :abnf => abnf
     :iso => iso
     :wirth => wirth
     :w3c => w3c
