@@ -1,11 +1,12 @@
 // Splits a text into tokens, in the way that one style does.
 
-part lexer_terminals
+part lexer_terminals, lexer_bare
 
 import scan { Scanner }
 import ./char_set { CharRange, CharSet, Code }
 import ./expr { Count, Expr }
 import ./grammar { Position }
+import ./names { is_word_char }
 import ./style { Mark, Style }
 
 pub data SyntaxError { style: Style, position: Position, message: Text }
@@ -31,6 +32,8 @@ type Lexer {
   start: Size = 0,
   position: Position = Position { line: 1, column: 1 },
   starts_line: Bool = true,
+  has_quotes: Bool = false,
+  first_bare_sign: Position? = none,
 }
 
 const digits = ascii_set("0123456789")
@@ -43,9 +46,12 @@ internal fn tokenize(text: Str, style: Style) -> List<Token> {
     comment = lexer.skip_to_token()
     kind = lexer.eat_token()
     tokens.push(Token { kind, position: lexer.position, starts_line: lexer.starts_line, comment })
-    if kind is :end { return tokens }
+    if kind is :end { break }
     lexer.starts_line = false
   }
+
+  lexer.check_bare_signs()
+  tokens
 }
 
 fn Lexer.error(self, message: Str) -> SyntaxError {
@@ -130,6 +136,7 @@ fn Lexer.eat_token(edit self) -> Kind {
   next = @input.peek() else return :end
   if @eat_terminal() is some(terminal) { return :terminal(terminal) }
   if @style.notation().names.eat(edit @input) is some(name) { return :name(name) }
+  if @style is :bnf | :ebnf and @eat_bare() is some(terminal) { return :terminal(terminal) }
   if @eat_mark() is some(mark) { return :mark(mark) }
   if @style.has(:times) and @eat_number() is some(number) { return :number(number) }
   if @style is :abnf and @eat_abnf_count() is some(count) { return :count(count) }
@@ -138,20 +145,29 @@ fn Lexer.eat_token(edit self) -> Kind {
   fail @error("{shown} means nothing here")
 }
 
-// Consumes the longest mark that comes next.
 fn Lexer.eat_mark(edit self) -> Mark? {
-  var found: Mark? = none, longest: Str = ""
+  (mark, spelling) = try mark_at_start(@style, @input.rest)
+  _ = @input.eat(spelling)
+  mark
+}
+
+// Finds the longest mark that a text starts with.
+fn mark_at_start(style: Style, text: Str) -> (Mark, Text)? {
+  var found: (Mark, Text)? = none
   for mark in Mark.all {
-    for spelling in @style.spellings(mark).words() {
-      if spelling.size > longest.size and @input.rest.starts_with(spelling) {
-        found = mark
-        longest = spelling
-      }
+    for spelling in style.spellings(mark).words() {
+      is_longer = spelling.size > (found.map(best => best.1.size) else 0)
+      if is_longer and text.starts_with(spelling) { found = (mark, spelling) }
     }
   }
 
-  _ = @input.eat(longest)
   found
+}
+
+// Whether the current token follows something that may be an item, with no space between.
+fn Lexer.touches_previous_item(self) -> Bool {
+  previous = @input.text.bytes[..@start].last() else return false
+  not previous.is_space() and previous is not '=' | '/' | '|' | '(' | '[' | '{'
 }
 
 fn Lexer.eat_number(edit self) -> Int? {
@@ -162,15 +178,13 @@ fn Lexer.eat_number(edit self) -> Int? {
 
 // Reads the `2`, `*`, `1*` or `2*4` before an item.
 fn Lexer.eat_abnf_count(edit self) -> Count? {
-  previous = @input.text[..@start].bytes.last() else ' '
   least = @eat_number()
   if not @input.eat("*") { return least.map(times => Count { min: times, max: times }) }
   most = @eat_number()
 
   // Otherwise another style's `a* b` would pass for `a *b`.
-  touches_previous = not previous.is_space() and previous is not '=' | '/' | '(' | '['
   touches_next = @input.peek() is some(next) and not is_space(next)
-  if least is none and most is none and (touches_previous or not touches_next) {
+  if least is none and most is none and (@touches_previous_item() or not touches_next) {
     fail @error("a star has to be just before the item that it repeats")
   }
 

@@ -12,7 +12,7 @@ fn Lexer.eat_terminal(edit self) -> Expr? {
   match @style {
     :abnf => @eat_abnf_terminal()
     :w3c => @eat_text() else @eat_w3c_terminal()
-    :iso | :wirth | :python => @eat_text()
+    :bnf | :ebnf | :iso | :wirth | :python => @eat_text()
   }
 }
 
@@ -31,6 +31,7 @@ fn Lexer.eat_quoted(edit self) -> Text? {
   quote = try @input.peek()
   if not @style.notation().quotes.contains("{quote}") { return none }
   _ = @input.next()
+  @has_quotes = true
 
   var text = ""
   loop {

@@ -12,8 +12,11 @@ internal type Names =
   | caseless
   // Words with spaces between them. The spaces don't tell one name from another.
   | spaced
+  // Nearly anything on one line, in angle brackets.
+  | angled
 
 const spaces = ascii_set(" \t\r\n")
+const not_in_angled = ascii_set("<>|\"\n")
 
 internal fn is_word_char(char: Char) -> Bool {
   unicode.is_letter(char) or char.is_digit() or char == '_'
@@ -21,12 +24,13 @@ internal fn is_word_char(char: Char) -> Bool {
 
 // Consumes a name and returns it. If none comes next, it consumes nothing.
 internal fn Names.eat(self, edit input: Scanner) -> Text? {
+  if self is :angled { return eat_angled(edit input) }
   first = try input.peek()
   if not is_word_char(first) or first.is_digit() { return none }
 
   var name: Text = input.eat_chars_while(is_word_char)
   match self {
-    :plain => {}
+    :plain | :angled => {}
     :hyphenated | :caseless => while eat_joined_word(edit input, "-") is some(word) {
       name.add("-{word}")
     }
@@ -39,10 +43,20 @@ internal fn Names.eat(self, edit input: Scanner) -> Text? {
 // Two names mean the same rule if they have the same key.
 internal fn Names.key(self, name: Str) -> Text {
   match self {
-    :plain | :hyphenated => name
+    :plain | :hyphenated | :angled => name
     :caseless => name.lower_ascii()
     :spaced => name.replace(" ", "")
   }
+}
+
+// A name starts right after its bracket, so `<`, `<=` and `<>` can still be terminals.
+fn eat_angled(edit input: Scanner) -> Text? {
+  var ahead = input
+  if not ahead.eat("<") or not is_word_char(try ahead.peek()) { return none }
+  name = ahead.eat_until_one_of(not_in_angled).words().list().join(" ")
+  if not ahead.eat(">") { return none }
+  input = ahead
+  name
 }
 
 // Consumes a word that follows a run of separators.

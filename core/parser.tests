@@ -82,6 +82,26 @@ test "a rule that's only added to is undefined, and a core rule isn't" {
   expect places == [["cap 1:11", "cap 2:1"], ["x 2:8", "x 2:10"]]
 }
 
+fn bnf(text: Str) -> Text { reading(:bnf, text) }
+
+test bnf {
+  "<a  b> ::= <c> [ <a b> ] | if(<c>)\n<c> ::= ε |" => "a b = ((c '[' a b ']') | ('if' '(' c ')')); c = ('' | '')"
+  "<op> ::= <|<=|<>|:=<op'>"                        => "op = ('<' | '<=' | '<>' | (':=' op'))"
+  `<a> ::= "|" begin '"' ""`                        => `a = ('|' 'begin' '"')`
+  `<a> ::= [ "b" ]`                                 => "1:9: this sign has no quotes, though other terminals do"
+  "<d> ::= 0 | ... | 9"                             => "1:13: an ellipsis leaves something out, so spell that out or put the dots in quotes"
+  "<a> ::= b\nSemantics"                            => "2:1: this line neither starts a rule nor is indented to continue one"
+  "a ::= b"                                         => "1:1: expected a name"
+}
+
+fn ebnf(text: Str) -> Text { reading(:ebnf, text) }
+
+test ebnf {
+  `<a> ::= [ <b> ] { + <c> } (x|*)+ y?` => "a = (b#0..1 ('+' c)#0.. ('x' | '*')#1.. 'y'#0..1)"
+  `<a> ::= "/"* '='+`                   => "a = ('/'#0.. '='#1..)"
+  `<a> ::= "b" [a-z]`                   => "1:15: this sign has no quotes, though other terminals do"
+}
+
 test "each use of an undefined rule has its place" {
   undefined = parse("a ::= x b\nb ::= (y | x)*", :w3c).undefined_rules()
   places = undefined.map(rule => rule.uses.map(use => "{use.name} {use.in_rule} {use.position}"))

@@ -3,6 +3,8 @@
 import ./names { Names }
 
 pub table Style | title: Str {
+  bnf           | "BNF"
+  ebnf          | "BNF with brackets"
   abnf          | "ABNF"
   iso           | "ISO EBNF"
   wirth         | "Wirth's EBNF"
@@ -12,30 +14,33 @@ pub table Style | title: Str {
 
 // What a piece of punctuation means, and how each style spells it. Spaces separate the spellings
 // of a mark that has several, and the first is the one that's printed.
-internal table Mark | abnf: Str | iso: Str | wirth: Str | w3c: Str | python: Str {
-  defines           | "="       | "="      | "="        | "::="    | "::= :"
-  adds              | "=/"      | ""       | ""         | ""       | ""
-  terminator        | ""        | "; ."    | ". ;"      | ""       | ""
-  bar               | "/"       | "| / !"  | "|"        | "|"      | "|"
-  comma             | ""        | ","      | ""         | ""       | ""
-  minus             | ""        | "-"      | ""         | "-"      | ""
-  open_group        | "("       | "("      | "("        | "("      | "("
-  close_group       | ")"       | ")"      | ")"        | ")"      | ")"
-  open_optional     | "["       | "[ (/"   | "["        | ""       | "["
-  close_optional    | "]"       | "] /)"   | "]"        | ""       | "]"
-  open_repeat       | ""        | `{ (:`   | `{`        | ""       | ""
-  close_repeat      | ""        | `} :)`   | `}`        | ""       | ""
-  optional          | ""        | ""       | ""         | "?"      | "?"
-  zero_or_more      | ""        | ""       | ""         | "*"      | "*"
-  one_or_more       | ""        | ""       | ""         | "+"      | "+"
-  times             | ""        | "*"      | ""         | ""       | ""
-  range             | ""        | ""       | "… ... .." | ""       | "..."
+internal table Mark | bnf: Str | ebnf: Str | abnf: Str | iso: Str | wirth: Str | w3c: Str
+    | python: Str {
+  defines        | "::=" | "::=" | "="  | "="     | "="        | "::=" | "::= :"
+  adds           | ""    | ""    | "=/" | ""      | ""         | ""    | ""
+  terminator     | ""    | ""    | ""   | "; ."   | ". ;"      | ""    | ""
+  bar            | "|"   | "|"   | "/"  | "| / !" | "|"        | "|"   | "|"
+  comma          | ""    | ""    | ""   | ","     | ""         | ""    | ""
+  minus          | ""    | ""    | ""   | "-"     | ""         | "-"   | ""
+  open_group     | ""    | "("   | "("  | "("     | "("        | "("   | "("
+  close_group    | ""    | ")"   | ")"  | ")"     | ")"        | ")"   | ")"
+  open_optional  | ""    | "["   | "["  | "[ (/"  | "["        | ""    | "["
+  close_optional | ""    | "]"   | "]"  | "] /)"  | "]"        | ""    | "]"
+  open_repeat    | ""    | `{`   | ""   | `{ (:`  | `{`        | ""    | ""
+  close_repeat   | ""    | `}`   | ""   | `} :)`  | `}`        | ""    | ""
+  optional       | ""    | "?"   | ""   | ""      | ""         | "?"   | "?"
+  zero_or_more   | ""    | "*"   | ""   | ""      | ""         | "*"   | "*"
+  one_or_more    | ""    | "+"   | ""   | ""      | ""         | "+"   | "+"
+  times          | ""    | ""    | ""   | "*"     | ""         | ""    | ""
+  range          | ""    | ""    | ""   | ""      | "… ... .." | ""    | "..."
 }
 
 internal fn Style.spellings(self, mark: Mark) -> Str {
   from constants
 
   match self {
+    :bnf => mark.bnf
+    :ebnf => mark.ebnf
     :abnf => mark.abnf
     :iso => mark.iso
     :wirth => mark.wirth
@@ -74,6 +79,13 @@ internal data Notation {
   must_indent: Bool = false,
   // A second definition of a rule adds alternatives to it.
   may_redefine: Bool = false,
+}
+
+const bnf = Notation {
+  names: :angled,
+  quotes: "\"'",
+  empty_alternative: :empty_text,
+  must_indent: true,
 }
 
 const abnf = Notation {
@@ -123,6 +135,7 @@ const python = Notation {
 
 internal fn Style.notation(self) -> read Notation {
   match self {
+    :bnf | :ebnf => bnf
     :abnf => abnf
     :iso => iso
     :wirth => wirth
