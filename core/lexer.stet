@@ -87,7 +87,7 @@ fn Lexer.skip_to_token(edit self) -> Text? {
     } else if notation.block_comment is some((open, close)) and @input.eat(open) {
       comment = @eat_comment(open, close)
       if first_comment is none { first_comment = comment }
-    } else if not (@style is :w3c and @skip_w3c_label()) {
+    } else if not (@style is :w3c and @skip_w3c_label() or @style is :lark and @skip_lark_hint()) {
       return first_comment
     }
   }
@@ -130,6 +130,20 @@ fn Lexer.has_rule_head(self, take ahead: Scanner) -> Bool {
   if @style.notation().names.eat(edit ahead) is none { return false }
   _ = ahead.eat_chars_while(is_space)
   ahead.eat("::=")
+}
+
+// Skips what only shapes Lark's parse trees, or says that a name is defined elsewhere.
+fn Lexer.skip_lark_hint(edit self) -> Bool {
+  if @input.eat("->") {
+    _ = @input.eat_while(" ")
+    if @input.eat_chars_while(is_word_char).is_empty() { fail @error("expected a name after `->`") }
+    return true
+  }
+
+  if not @starts_line { return false }
+  if not @input.eat("%import ") and not @input.eat("%declare ") { return @input.eat("?") }
+  _ = @input.eat_until('\n')
+  true
 }
 
 fn Lexer.eat_token(edit self) -> Kind {

@@ -12,6 +12,7 @@ fn Lexer.eat_terminal(edit self) -> Expr? {
   match @style {
     :abnf => @eat_abnf_terminal()
     :w3c => @eat_text() else @eat_w3c_terminal()
+    :lark => @eat_lark_terminal()
     :bnf | :ebnf | :iso | :wirth | :python => @eat_text()
   }
 }
@@ -78,6 +79,15 @@ fn Lexer.code_of(self, number: Str, radix: Int) -> Code {
 fn Lexer.range_of(self, first: Code, last: Code) -> CharRange {
   if first > last { fail @error("this range runs backward") }
   CharRange { first, last }
+}
+
+fn Lexer.eat_lark_terminal(edit self) -> Expr? {
+  // Both decide which strings are accepted, so skipping them would change the grammar.
+  if @input.eat("/") { fail @error("regular expressions aren't read") }
+  if @input.eat("%ignore") { fail @error("`%ignore` isn't read") }
+
+  text = try @eat_quoted()
+  if @input.eat("i") { @caseless(text) } else { :text(text) }
 }
 
 // Reads `"if"`, which ignores case, or `%s"if"`, `%i"if"`, `%x69.66` or `%d48-57`.

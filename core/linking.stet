@@ -6,53 +6,73 @@ import ./grammar { Grammar, Position, Rule, Use }
 import ./lexer { SyntaxError }
 import ./style { Style }
 
-internal data Definition { name: Text, position: Position, is_addition: Bool, body: Expr }
+internal data Definition {
+  name: Text,
+  parameters: List<Text>,
+  position: Position,
+  is_addition: Bool,
+  body: Expr,
+}
+
+internal data Call { use: Use, argument_count: Size }
 
 // The definitions of one rule, and where the first is that isn't an addition.
-type Draft { defined_at: Position? = none, bodies: List<Expr> = [] }
+type Draft { parameters: List<Text> = [], defined_at: Position? = none, bodies: List<Expr> = [] }
 
-internal fn link(style: Style, definitions: [Definition], uses: [Use]) -> Grammar {
-  spellings = first_spellings(style, definitions, uses)
+internal fn link(style: Style, definitions: [Definition], calls: [Call]) -> Grammar {
+  spellings = first_spellings(style, definitions, calls)
+  uses = calls.map(call => Use {
+    name: new_name(spellings, call.use.name),
+    in_rule: new_name(spellings, call.use.in_rule),
+    position: call.use.position,
+  })
+
   var drafts = Map<Text, Draft>()
   for definition in definitions {
     name = new_name(spellings, definition.name)
-    edit draft = drafts.get_or_insert(name, Draft {})
-    draft.bodies.push(definition.body.renamed(spellings))
-    if definition.is_addition { continue }
-
-    // Where the style doesn't say, the second might be meant to replace the first or to add to it.
-    if draft.defined_at is some(first) and not style.notation().may_redefine {
-      message = "`{name}` is already defined at {first}"
-      fail SyntaxError { style, position: definition.position, message }
+    edit draft = drafts.get_or_insert(name, Draft { parameters: definition.parameters })
+    if draft.conflict_with(definition, style) is some(message) {
+      fail SyntaxError { style, position: definition.position, message: "`{name}` {message}" }
     }
 
-    draft.defined_at = draft.defined_at else definition.position
+    draft.bodies.push(definition.body.renamed(spellings))
+    if not definition.is_addition { draft.defined_at = draft.defined_at else definition.position }
   }
 
-  if style is :abnf { add_core_rules(edit drafts, spellings, uses) }
+  if style is :abnf { add_core_rules(edit drafts, uses) }
+  for at, use in uses {
+    draft = drafts.get(use.name) else continue
+    if calls[at].argument_count != draft.parameters.size {
+      message = "`{use.name}` takes {draft.parameters.size.with_noun("argument", "arguments")}"
+      fail SyntaxError { style, position: use.position, message }
+    }
+  }
+
   rules = drafts.map((name, draft) => Rule {
     name,
+    parameters: draft.parameters,
     body: expr.choice(draft.bodies),
     is_only_added_to: draft.defined_at is none,
   })
 
-  respelled = uses.map(use => Use {
-    name: new_name(spellings, use.name),
-    in_rule: new_name(spellings, use.in_rule),
-    position: use.position,
-  })
+  Grammar.new(rules, uses)
+}
 
-  Grammar.new(rules, respelled)
+fn Draft.conflict_with(self, definition: Definition, style: Style) -> Text? {
+  // Where the style doesn't say, the second might be meant to replace the first or to add to it.
+  is_second = not definition.is_addition and not style.notation().may_redefine
+  if is_second and @defined_at is some(first) { return "is already defined at {first}" }
+  if definition.parameters != @parameters { return "had other parameters earlier" }
+  none
 }
 
 // ABNF's core rules need no definition. Those that are used become ordinary rules, so that they
 // mean the same in any style.
-fn add_core_rules(edit drafts: Map<Text, Draft>, spellings: Map<Text, Text>, uses: [Use]) {
+fn add_core_rules(edit drafts: Map<Text, Draft>, uses: [Use]) {
   for use in uses {
-    name = new_name(spellings, use.name)
-    if drafts.get(name)?.defined_at is not none { continue }
-    body = core_rules.body_of(name) else continue
-    edit draft = drafts.get_or_insert(name, Draft {})
+    if drafts.get(use.name)?.defined_at is not none { continue }
+    body = core_rules.body_of(use.name) else continue
+    edit draft = drafts.get_or_insert(use.name, Draft {})
     draft.bodies.insert(0, body)
     draft.defined_at = use.position
   }
@@ -60,9 +80,12 @@ fn add_core_rules(edit drafts: Map<Text, Draft>, spellings: Map<Text, Text>, use
 
 // A style may let one name be spelled in several ways. This maps each spelling to the one in the
 // rule's definition, or else to the one in its first use.
-fn first_spellings(style: Style, definitions: [Definition], uses: [Use]) -> Map<Text, Text> {
+fn first_spellings(style: Style, definitions: [Definition], calls: [Call]) -> Map<Text, Text> {
+  names = definitions.map(each => each.name)
+    + definitions.flat_map(each => each.parameters)
+    + calls.map(call => call.use.name)
   var by_key = Map<Text, Text>(), spellings = Map<Text, Text>()
-  for name in definitions.map(each => each.name) + uses.map(use => use.name) {
+  for name in names {
     spellings[name] = by_key.get_or_insert(style.notation().names.key(name), name)
   }
 

@@ -4,7 +4,7 @@ import ./char_set { CharSet, Code }
 import ./expr { Count, Expr }
 import ./grammar { Grammar, Position, Use }
 import ./lexer { Kind, SyntaxError, Token }
-import ./linking { Definition }
+import ./linking { Call, Definition }
 import ./style { Mark, Style }
 
 // Reading and rewriting are recursive, so this keeps them within the stack.
@@ -22,7 +22,8 @@ type Parser {
   tokens: List<Token>,
   at: Size = 0,
   rule_name: Text = "",
-  uses: List<Use> = [],
+  parameters: Set<Text> = Set(),
+  calls: List<Call> = [],
 }
 
 pub fn parse(text: Str, style: Style) -> Grammar {
@@ -36,14 +37,16 @@ pub fn parse(text: Str, style: Style) -> Grammar {
     definitions.push(definition)
   }
 
-  linking.link(style, definitions, parser.uses)
+  linking.link(style, definitions, parser.calls)
 }
 
 // Nothing consumes the :end token, so there's always a current one.
 fn Parser.token(self) -> read Token { @tokens[@at] }
 
-fn Parser.error(self, message: Str) -> SyntaxError {
-  SyntaxError { style: @style, position: @token().position, message }
+fn Parser.error(self, message: Str) -> SyntaxError { @error_at(@token().position, message) }
+
+fn Parser.error_at(self, position: Position, message: Str) -> SyntaxError {
+  SyntaxError { style: @style, position, message }
 }
 
 fn Parser.is_mark_at(self, at: Int, mark: Mark) -> Bool {
@@ -66,32 +69,68 @@ fn Parser.name(edit self) -> Text {
   name
 }
 
+fn Parser.number(edit self) -> Int {
+  :number(number) = copy @token().kind else fail @error("expected a number")
+  @at += 1
+  number
+}
+
 // A rule without a terminator ends where the head of the next one begins.
 fn Parser.is_at_rule_end(self) -> Bool {
   match @token().kind {
-    :end | :mark(:terminator) => true
-    :name(_) => @is_mark_at(@at + 1, :defines) or @is_mark_at(@at + 1, :adds)
+    :end | :mark(:terminator | :extend) => true
+    :name(_) => {
+      after = @after_parameters(@at + 1)
+      @is_mark_at(after, :defines) or @is_mark_at(after, :adds)
+    }
     else => false
   }
 }
 
+// Returns where a list of parameters ends, or `start` if none begins there.
+fn Parser.after_parameters(self, start: Int) -> Int {
+  if not @is_mark_at(start, :open_arguments) { return start }
+  var at = start + 1
+  while @tokens[at].kind is :name(_) | :mark(:comma) { at += 1 }
+  if @is_mark_at(at, :close_arguments) { at + 1 } else { start }
+}
+
 fn Parser.definition(edit self) -> Definition {
   first = @at
+  is_extension = @eat(:extend)
   position = @token().position
   @rule_name = @name()
-  is_addition = @eat(:adds)
-  if not is_addition { @consume(:defines) }
-  if is_addition {
-    @uses.push(Use { name: @rule_name, in_rule: @rule_name, position })
-  }
-
+  @read_parameters()
+  is_addition = @eat(:adds) or is_extension
+  if is_extension or not is_addition { @consume(:defines) }
+  if is_addition { @note_call(@rule_name, position, @parameters.size) }
   body = @body()
   if not @is_at_rule_end() { fail @error("expected the end of the rule `{@rule_name}`") }
 
   // ISO's names run on over spaces, so only a terminator can show where the next one starts.
   if @style is :iso { @consume(:terminator) } else { _ = @eat(:terminator) }
   if @style.notation().must_indent { @check_indentation(first) }
-  Definition { name: @rule_name, position, is_addition, body }
+  Definition { name: @rule_name, parameters: @parameters.keys(), position, is_addition, body }
+}
+
+fn Parser.read_parameters(edit self) {
+  @parameters = Set()
+  if not @eat(:open_arguments) { return }
+  loop {
+    if @token().kind is :name(name) and @parameters.has(name) {
+      fail @error("`{name}` is already a parameter")
+    }
+
+    name = @name()
+    @parameters.add(name)
+    if not @eat(:comma) { break }
+  }
+
+  @consume(:close_arguments)
+}
+
+fn Parser.note_call(edit self, name: Str, position: Position, argument_count: Size) {
+  @calls.push(Call { use: Use { name, in_rule: @rule_name, position }, argument_count })
 }
 
 // Without this check, a page heading or a sentence below a rule would be read as part of it.
@@ -100,7 +139,7 @@ fn Parser.check_indentation(self, first: Size) {
     is_outdented = token.starts_line and token.position.column <= @tokens[first].position.column
     if is_outdented and token.kind is not :mark(_) {
       message = "this line neither starts a rule nor is indented to continue one"
-      fail SyntaxError { style: @style, position: token.position, message }
+      fail @error_at(token.position, message)
     }
   }
 }
@@ -179,8 +218,8 @@ fn Parser.eat_prefix(edit self) -> Count? {
       @at += 1
       count
     }
-    :number(times) => {
-      @at += 1
+    :number(_) => {
+      times = @number()
       @consume(:times)
       Count { min: times, max: times }
     }
@@ -192,7 +231,13 @@ fn Parser.eat_suffix(edit self) -> Count? {
   if @eat(:optional) { return expr.zero_or_one }
   if @eat(:zero_or_more) { return expr.zero_or_more }
   if @eat(:one_or_more) { return expr.one_or_more }
-  none
+  if @style is not :lark or not @eat(:times) { return none }
+
+  start = @token().position
+  min = @number()
+  max = if @eat(:range) { @number() } else { min }
+  if max < min { fail @error_at(start, "this count runs backward") }
+  Count { min, max }
 }
 
 fn Parser.primary(edit self) -> Expr {
@@ -240,6 +285,21 @@ fn Parser.range_end(self) -> Code {
 fn Parser.reference(edit self) -> Expr {
   position = @token().position
   name = @name()
-  @uses.push(Use { name, in_rule: @rule_name, position })
-  :rule(name, [])
+  if @parameters.has(name) {
+    if @is_mark_at(@at, :open_arguments) { fail @error("a parameter can't take arguments") }
+    return :parameter(name)
+  }
+
+  // The call is noted before those in its arguments, to keep them in the order of the text.
+  call = @calls.size
+  @note_call(name, position, 0)
+  var arguments = List<Expr>()
+  if @eat(:open_arguments) {
+    arguments.push(@choice())
+    while @eat(:comma) { arguments.push(@choice()) }
+    @consume(:close_arguments)
+  }
+
+  @calls[call].argument_count = arguments.size
+  :rule(name, arguments)
 }

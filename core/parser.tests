@@ -102,6 +102,29 @@ test ebnf {
   `<a> ::= "b" [a-z]`                   => "1:15: this sign has no quotes, though other terminals do"
 }
 
+fn lark(text: Str) -> Text { reading(:lark, text) }
+
+test lark {
+  `a: b~3 c ~ 2..5 "a".."z" "If"i |`             => "a = ((b#3..3 c#2..5 [97-122] i'if') | '')"
+  `a: list{b | c, ","} list{x, s}: x (s x)*`     => "a = list((b | c), ','); list(x, s) = ($x ($s $x)#0..)"
+  "f\{x}: x\n%extend f\{x}: g\{x}\n%extend h: x" => "f(x) = ($x | g($x)); h += x"
+  "%import common.INT\n?a: INT -> number // note\n  | b" => "a = (INT | b)"
+  "a: f\nf\{x}: x"                               => "1:4: `f` takes 1 argument"
+  "a: a\{b}"                                     => "1:4: `a` takes 0 arguments"
+  "f\{x, x}: x"                                  => "1:6: `x` is already a parameter"
+  "f\{x}: x\{a}"                                 => "1:8: a parameter can't take arguments"
+  "f\{x}: x\n%extend f\{y}: y"                   => "2:9: `f` had other parameters earlier"
+  "a: b~5..2"                                    => "1:6: this count runs backward"
+  "a: /b+/"                                      => "1:4: regular expressions aren't read"
+  "a: b\n%ignore c"                              => "2:1: `%ignore` isn't read"
+}
+
+test "a parameter isn't an undefined rule, apart from outside its own rule" {
+  undefined = parse("f\{x}: g\{x, y}\na: x", :lark).undefined_rules()
+  expect undefined.map(rule => "{rule.name} {rule.uses[0].position}")
+    == ["g 1:7", "y 1:12", "x 2:4"]
+}
+
 test "each use of an undefined rule has its place" {
   undefined = parse("a ::= x b\nb ::= (y | x)*", :w3c).undefined_rules()
   places = undefined.map(rule => rule.uses.map(use => "{use.name} {use.in_rule} {use.position}"))

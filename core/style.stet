@@ -10,29 +10,33 @@ pub table Style | title: Str {
   wirth         | "Wirth's EBNF"
   w3c           | "W3C EBNF"
   python        | "the Python reference's EBNF"
+  lark          | "Lark's EBNF"
 }
 
 // What a piece of punctuation means, and how each style spells it. Spaces separate the spellings
 // of a mark that has several, and the first is the one that's printed.
 internal table Mark | bnf: Str | ebnf: Str | abnf: Str | iso: Str | wirth: Str | w3c: Str
-    | python: Str {
-  defines        | "::=" | "::=" | "="  | "="     | "="        | "::=" | "::= :"
-  adds           | ""    | ""    | "=/" | ""      | ""         | ""    | ""
-  terminator     | ""    | ""    | ""   | "; ."   | ". ;"      | ""    | ""
-  bar            | "|"   | "|"   | "/"  | "| / !" | "|"        | "|"   | "|"
-  comma          | ""    | ""    | ""   | ","     | ""         | ""    | ""
-  minus          | ""    | ""    | ""   | "-"     | ""         | "-"   | ""
-  open_group     | ""    | "("   | "("  | "("     | "("        | "("   | "("
-  close_group    | ""    | ")"   | ")"  | ")"     | ")"        | ")"   | ")"
-  open_optional  | ""    | "["   | "["  | "[ (/"  | "["        | ""    | "["
-  close_optional | ""    | "]"   | "]"  | "] /)"  | "]"        | ""    | "]"
-  open_repeat    | ""    | `{`   | ""   | `{ (:`  | `{`        | ""    | ""
-  close_repeat   | ""    | `}`   | ""   | `} :)`  | `}`        | ""    | ""
-  optional       | ""    | "?"   | ""   | ""      | ""         | "?"   | "?"
-  zero_or_more   | ""    | "*"   | ""   | ""      | ""         | "*"   | "*"
-  one_or_more    | ""    | "+"   | ""   | ""      | ""         | "+"   | "+"
-  times          | ""    | ""    | ""   | "*"     | ""         | ""    | ""
-  range          | ""    | ""    | ""   | ""      | "… ... .." | ""    | "..."
+    | python: Str | lark: Str {
+  defines         | "::=" | "::=" | "="  | "="     | "="        | "::=" | "::= :" | ":"
+  adds            | ""    | ""    | "=/" | ""      | ""         | ""    | ""      | ""
+  extend          | ""    | ""    | ""   | ""      | ""         | ""    | ""      | "%extend"
+  terminator      | ""    | ""    | ""   | "; ."   | ". ;"      | ""    | ""      | ""
+  bar             | "|"   | "|"   | "/"  | "| / !" | "|"        | "|"   | "|"     | "|"
+  comma           | ""    | ""    | ""   | ","     | ""         | ""    | ""      | ","
+  minus           | ""    | ""    | ""   | "-"     | ""         | "-"   | ""      | ""
+  open_group      | ""    | "("   | "("  | "("     | "("        | "("   | "("     | "("
+  close_group     | ""    | ")"   | ")"  | ")"     | ")"        | ")"   | ")"     | ")"
+  open_optional   | ""    | "["   | "["  | "[ (/"  | "["        | ""    | "["     | "["
+  close_optional  | ""    | "]"   | "]"  | "] /)"  | "]"        | ""    | "]"     | "]"
+  open_repeat     | ""    | `{`   | ""   | `{ (:`  | `{`        | ""    | ""      | ""
+  close_repeat    | ""    | `}`   | ""   | `} :)`  | `}`        | ""    | ""      | ""
+  open_arguments  | ""    | ""    | ""   | ""      | ""         | ""    | ""      | `{`
+  close_arguments | ""    | ""    | ""   | ""      | ""         | ""    | ""      | `}`
+  optional        | ""    | "?"   | ""   | ""      | ""         | "?"   | "?"     | "?"
+  zero_or_more    | ""    | "*"   | ""   | ""      | ""         | "*"   | "*"     | "*"
+  one_or_more     | ""    | "+"   | ""   | ""      | ""         | "+"   | "+"     | "+"
+  times           | ""    | ""    | ""   | "*"     | ""         | ""    | ""      | "~"
+  range           | ""    | ""    | ""   | ""      | "… ... .." | ""    | "..."   | ".."
 }
 
 internal fn Style.spellings(self, mark: Mark) -> Str {
@@ -46,6 +50,7 @@ internal fn Style.spellings(self, mark: Mark) -> Str {
     :wirth => mark.wirth
     :w3c => mark.w3c
     :python => mark.python
+    :lark => mark.lark
   }
 }
 
@@ -133,6 +138,15 @@ const python = Notation {
   must_indent: true,
 }
 
+const lark = Notation {
+  names: :plain,
+  quotes: "\"",
+  has_escapes: true,
+  line_comment: "//",
+  empty_alternative: :empty_text,
+  must_indent: true,
+}
+
 internal fn Style.notation(self) -> read Notation {
   match self {
     :bnf | :ebnf => bnf
@@ -141,5 +155,6 @@ internal fn Style.notation(self) -> read Notation {
     :wirth => wirth
     :w3c => w3c
     :python => python
+    :lark => lark
   }
 }
