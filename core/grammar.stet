@@ -5,6 +5,8 @@ import ./expr { Expr }
 // Both are counted from 1, and a column is a count of characters.
 pub data Position { line: Int, column: Int }
 
+Position is Ordered
+
 Position is Shown {
   fn text(self) -> Text { "{@line}:{@column}" }
 }

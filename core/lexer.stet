@@ -38,20 +38,33 @@ type Lexer {
 
 const digits = ascii_set("0123456789")
 
-// The last token is always :end.
-internal fn tokenize(text: Str, style: Style) -> List<Token> {
+// The last token is always :end. If there's an error, the tokens before it are still returned,
+// since the parser may find an earlier one in them.
+internal data Tokenized { tokens: List<Token>, error: SyntaxError? }
+
+internal fn tokenize(text: Str, style: Style) -> Tokenized {
   var lexer = Lexer { style, input: scan.new(text.trim_prefix("\u{FEFF}")) }
   var tokens = List<Token>()
-  loop {
-    comment = lexer.skip_to_token()
-    kind = lexer.eat_token()
-    tokens.push(Token { kind, position: lexer.position, starts_line: lexer.starts_line, comment })
-    if kind is :end { break }
-    lexer.starts_line = false
+  lexer.read_all(edit tokens) catch error {
+    tokens.push(lexer.token(:end, none))
+    return Tokenized { tokens, error }
   }
 
-  lexer.check_bare_signs()
-  tokens
+  Tokenized { tokens, error: none }
+}
+
+fn Lexer.read_all(edit self, edit tokens: List<Token>) {
+  loop {
+    comment = @skip_to_token()
+    kind = @eat_token()
+    tokens.push(@token(kind, comment))
+    if kind is :end { return @check_bare_signs() }
+    @starts_line = false
+  }
+}
+
+fn Lexer.token(self, take kind: Kind, take comment: Text?) -> Token {
+  Token { kind, position: @position, starts_line: @starts_line, comment }
 }
 
 fn Lexer.error(self, message: Str) -> SyntaxError {

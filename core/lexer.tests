@@ -1,4 +1,6 @@
-fn kinds(text: Str, style: Style) -> List<Kind> { tokenize(text, style).map(token => token.kind) }
+fn kinds(text: Str, style: Style) -> List<Kind> {
+  tokenize(text, style).tokens.map(token => token.kind)
+}
 
 fn set(members: Str) -> Kind {
   :terminal(:chars(CharSet.of(members.char_list()
@@ -28,14 +30,14 @@ test "a hyphen is part of a name only between words" {
 }
 
 test "positions count lines and characters" {
-  tokens = tokenize("\u{FEFF}é b # note\r\n\u{A0} <some\n words> c", :python)
+  tokens = tokenize("\u{FEFF}é b # note\r\n\u{A0} <some\n words> c", :python).tokens
   expect tokens.map(token => "{token.position}") == ["1:1", "1:3", "2:3", "3:9", "3:10"]
   expect tokens[2].kind == :terminal(:prose("some words")) and tokens[2].starts_line
 }
 
 fn error_in(text: Str) -> Text {
-  _ = tokenize(text, :w3c) catch error { return "{error.position}: {error.message}" }
-  "none"
+  error = tokenize(text, :w3c).error else return "none"
+  "{error.position}: {error.message}"
 }
 
 test error_in {

@@ -3,7 +3,7 @@
 import ./char_set { CharSet, Code }
 import ./expr { Count, Expr }
 import ./grammar { Grammar, Position, Use }
-import ./lexer { Kind, SyntaxError, Token }
+import ./lexer { Kind, SyntaxError, Token, Tokenized }
 import ./linking { Call, Definition }
 import ./style { Mark, Style }
 
@@ -27,17 +27,26 @@ type Parser {
 }
 
 pub fn parse(text: Str, style: Style) -> Grammar {
-  var parser = Parser { style, tokens: lexer.tokenize(text, style) }
-  var definitions = List<Definition>()
-  while definitions.is_empty() or parser.token().kind is not :end {
-    definition = parser.definition() catch TooDeep(_) {
-      fail NestedTooDeeply { position: parser.token().position }
+  Tokenized { tokens, error: token_error } = take lexer.tokenize(text, style)
+  var parser = Parser { style, tokens }
+  definitions = parser.definitions() catch failure {
+    match failure {
+      TooDeep(_) => fail NestedTooDeeply { position: parser.token().position }
+      SyntaxError(error) => {
+        if token_error is some(other) and other.position <= error.position { fail other }
+        fail error
+      }
     }
-
-    definitions.push(definition)
   }
 
+  if token_error is some(error) { fail error }
   linking.link(style, definitions, parser.calls)
+}
+
+fn Parser.definitions(edit self) -> List<Definition> {
+  var definitions: List<Definition> = [@definition()]
+  while @token().kind is not :end { definitions.push(@definition()) }
+  definitions
 }
 
 // Nothing consumes the :end token, so there's always a current one.

@@ -125,6 +125,11 @@ test "a parameter isn't an undefined rule, apart from outside its own rule" {
     == ["g 1:7", "y 1:12", "x 2:4"]
 }
 
+test "the earliest error is the one that's reported" {
+  expect w3c("a ::= )\nb ::= 'c") == "1:7: expected a name, a terminal or a bracket"
+  expect w3c("a ::= (b 'c") == "1:10: this has no closing `'` on its line"
+}
+
 test "each use of an undefined rule has its place" {
   undefined = parse("a ::= x b\nb ::= (y | x)*", :w3c).undefined_rules()
   places = undefined.map(rule => rule.uses.map(use => "{use.name} {use.in_rule} {use.position}"))
