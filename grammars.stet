@@ -3,6 +3,7 @@
 pub module
 
 import ./core/char_set
+import ./core/detection
 import ./core/expr
 import ./core/grammar
 import ./core/lexer
@@ -28,4 +29,14 @@ pub type NestedTooDeeply = parser.NestedTooDeeply
 pub fn parse(text: Str, in_style: Style) -> Grammar
     fails lexer.SyntaxError | parser.NestedTooDeeply {
   parser.parse(text, in_style)
+}
+
+pub type Reading = detection.Reading
+pub type Ambiguous = detection.Ambiguous
+pub type NoStyleFits = detection.NoStyleFits
+
+// Reads a grammar in whichever style fits it. Several may fit, if they agree on what it means.
+pub fn detect(text: Str) -> Reading
+    fails detection.Ambiguous | detection.NoStyleFits | parser.NestedTooDeeply {
+  detection.detect(text)
 }
