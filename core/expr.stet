@@ -40,6 +40,34 @@ internal fn Expr.map_parts(self, change: fn(Expr) -> Expr) -> Expr {
   }
 }
 
+// Visits this expression and everything in it.
+internal fn Expr.walk(self, visit: fn(Expr)) {
+  visit(self)
+  match self {
+    :text(_) | :caseless(_) | :chars(_) | :prose(_) | :parameter(_) => {}
+    :rule(_, parts) | :sequence(parts) | :choice(parts) => for part in parts { part.walk(visit) }
+    :repeat(item, _) => item.walk(visit)
+    :except(left, right) => {
+      left.walk(visit)
+      right.walk(visit)
+    }
+  }
+}
+
+// Roughly how much there is to write: one for each part, and for each character or range in it.
+internal fn Expr.weight(self) -> Int {
+  var total = 0
+  @walk(part => {
+    total += match part {
+      :text(text) | :caseless(text) | :prose(text) => 1 + text.size
+      :chars(set) => 1 + set.ranges.size
+      :rule(_, _) | :parameter(_) | :sequence(_) | :choice(_) | :repeat(_, _) | :except(_, _) => 1
+    }
+  })
+
+  total
+}
+
 // Renames every rule and parameter that this expression names. `names` has to have them all.
 internal fn Expr.renamed(self, names: Map<Text, Text>) -> Expr {
   match take @map_parts(part => part.renamed(names)) {

@@ -20,6 +20,17 @@ pub data Rule {
   is_only_added_to: Bool = false,
 }
 
+// Every name in these rules, whether it's of a rule, a parameter or something undefined.
+internal fn all_names(rules: [Rule]) -> Set<Text> {
+  var names = Set.of(rules.map(rule => rule.name))
+  for rule in rules {
+    names.extend(rule.parameters)
+    rule.body.walk(part => if part is :rule(name, _) { names.add(name) })
+  }
+
+  names
+}
+
 // A place where the text names a rule.
 pub data Use { name: Text, in_rule: Text, position: Position }
 

@@ -1,0 +1,34 @@
+// Leaves each rule as a choice of plain sequences. Counts have to be gone already.
+
+part of rewriter
+
+internal fn Rewriter.remove_brackets(edit self) {
+  @rewrite_bodies((edit rewriter, body) => expr.choice(rewriter.plain_alternatives(body)))
+}
+
+fn Rewriter.plain_alternatives(edit self, item: Expr) -> List<Expr> {
+  match item {
+    :choice(alternatives) => alternatives.flat_map(each => @plain_alternatives(each))
+    :sequence(items) => [expr.sequence(items.map(each => @plain_symbol(each)))]
+    :repeat(inner, count) if count == expr.zero_or_one => {
+      @note(:brackets)
+      @plain_alternatives(inner) + [expr.empty()]
+    }
+    else => [@plain_symbol(item)]
+  }
+}
+
+fn Rewriter.plain_symbol(edit self, item: Expr) -> Expr {
+  if item is not :choice(_) | :repeat(_, _) { return item }
+
+  @note(:brackets)
+  @helper_for(item, (edit rewriter, itself) => {
+    if item is :repeat(inner, count) and count != expr.zero_or_one {
+      if count != expr.zero_or_more { panic("counts are removed before brackets") }
+      steps = rewriter.plain_alternatives(inner).filter(step => step != expr.empty())
+      return expr.choice(steps.map(step => expr.sequence([step, itself])) + [expr.empty()])
+    }
+
+    expr.choice(rewriter.plain_alternatives(item))
+  })
+}

@@ -1,0 +1,68 @@
+// Leaves only options, repetitions of zero or more, and the counts that a style has.
+
+part of rewriter
+
+internal type Counts =
+  | absent
+  | one_or_more
+  | exact
+  // One or more, and any count that has a maximum.
+  | bounded
+
+fn Counts.includes(self, count: Count) -> Bool {
+  if count == expr.zero_or_one or count == expr.zero_or_more { return true }
+  match self {
+    :absent => false
+    :one_or_more => count == expr.one_or_more
+    :exact => count.max == count.min
+    :bounded => count == expr.one_or_more or count.max is not none
+  }
+}
+
+internal fn Rewriter.limit_counts(edit self, counts: Counts) {
+  @rewrite_bodies((edit rewriter, body) => rewriter.with_counts(body, counts))
+}
+
+fn Rewriter.with_counts(edit self, item: Expr, counts: Counts) -> Expr {
+  simpler = item.map_parts(part => @with_counts(part, counts))
+  :repeat(inner, count) = simpler else return simpler
+  if counts.includes(count) { return simpler }
+
+  @note(:count)
+  unit = @copyable(inner)
+  required = @exactly(count.min, unit, counts)
+  extra = match count.max {
+    some(max) => @at_most(max - count.min, unit, counts)
+    none => :repeat(unit, expr.zero_or_more)
+  }
+
+  expr.sequence([required, extra])
+}
+
+fn Rewriter.exactly(edit self, times: Int, unit: Expr, counts: Counts) -> Expr {
+  count = Count { min: times, max: times }
+  if times > 0 and counts.includes(count) { return expr.repeat(unit, count) }
+  @follow(count_plan.exactly(times), unit)
+}
+
+fn Rewriter.at_most(edit self, times: Int, unit: Expr, counts: Counts) -> Expr {
+  // This is ISO's own idiom, as in `3 * [x]`.
+  if counts is :exact {
+    return @exactly(times, :repeat(unit, expr.zero_or_one), counts)
+  }
+
+  @follow(count_plan.at_most(times), unit)
+}
+
+fn Rewriter.follow(edit self, plan: Plan, unit: Expr) -> Expr {
+  match plan {
+    :done => expr.empty()
+    :one(rest) => expr.sequence([unit, @follow(rest, unit)])
+    :maybe_one(rest) => expr.sequence([@follow(rest, unit), :repeat(unit, expr.zero_or_one)])
+    :optional(rest) => :repeat(@follow(rest, unit), expr.zero_or_one)
+    :in_pairs(rest) => {
+      pair = @helper(expr.sequence([unit, unit]))
+      @follow(rest, pair)
+    }
+  }
+}

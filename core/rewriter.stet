@@ -1,0 +1,95 @@
+// Rewrites rules to do without the constructs that a style lacks. Each part of this module is one
+// pass, and no pass changes which strings a rule accepts.
+
+part rewrite_counts, rewrite_brackets
+
+import ./count_plan { Plan }
+import ./expr { Count, Expr }
+import ./gaps { Construct, Gap }
+import ./grammar { Rule }
+
+internal type Rewriter {
+  pub readonly rules: List<Rule>,
+  // The constructs that were put in another way.
+  pub readonly rewritten: Set<Gap> = Set(),
+
+  // Undefined names are in here too, or a new rule could give one a meaning.
+  taken_names: Set<Text>,
+  last_numbers: Map<Text, Int> = Map(),
+  // For each new rule, the rule of the original grammar that it was made for.
+  origins: Map<Text, Text> = Map(),
+
+  // The original rule that's being rewritten, and the parameters that are in scope.
+  origin: Text = "",
+  parameters: List<Text> = [],
+  // The helper rules of this pass, by their parameters and the expression that they stand for.
+  helpers: Map<(List<Text>, Expr), Expr> = Map(),
+  new_rules: List<Rule> = [],
+}
+
+// Up to this weight, copies of an expression are easier to read than a helper rule.
+const max_copied_weight = 12
+
+internal fn Rewriter.new(rules: [Rule]) -> Rewriter {
+  Rewriter { rules, taken_names: grammar.all_names(rules) }
+}
+
+// Runs one pass. Each rule is followed by the new ones that were made for it.
+fn Rewriter.rewrite_bodies(edit self, rewrite: fn(edit Rewriter, Expr) -> Expr) {
+  // A helper from an earlier pass gets rewritten too, and mustn't be replaced by its own name.
+  @helpers = Map()
+  for rule in take replace(edit @rules, []) {
+    @origin = @origins.get(rule.name) else rule.name
+    @parameters = rule.parameters
+    body = rewrite(edit self, rule.body)
+    @rules.push(Rule { ..rule, body })
+    @rules.append(replace(edit @new_rules, []))
+  }
+}
+
+fn Rewriter.note(edit self, construct: Construct) {
+  @rewritten.add(Gap { rule: @origin, construct })
+}
+
+fn Rewriter.fresh_name(edit self, origin: Str) -> Text {
+  claim not (old @taken_names).has(result) and @taken_names.has(result)
+  claim every name in old @taken_names { @taken_names.has(name) }
+
+  loop {
+    number = (@last_numbers.get(origin) else 0) + 1
+    @last_numbers[origin] = number
+    name = "{origin}_{number}"
+    if not @taken_names.has(name) {
+      @taken_names.add(name)
+      @origins[name] = origin
+      return name
+    }
+  }
+}
+
+// Returns a use of a helper rule that stands for `meaning`. If there's none yet, `make_body` is
+// given that use, so that the body can be recursive.
+fn Rewriter.helper_for(
+  edit self,
+  meaning: Expr,
+  make_body: fn(edit Rewriter, Expr) -> Expr,
+) -> Expr {
+  key: (List<Text>, Expr) = (@parameters, meaning)
+  if @helpers.get(key) is some(use) { return use }
+
+  name = @fresh_name(copy @origin)
+  use = Expr.rule(name, @parameters.map(parameter => Expr.parameter(parameter)))
+  @helpers[key] = use
+  at = @new_rules.size
+  @new_rules.push(Rule { name, parameters: @parameters, body: expr.empty() })
+  body = make_body(edit self, use)
+  @new_rules[at].body = body
+  use
+}
+
+fn Rewriter.helper(edit self, body: Expr) -> Expr { @helper_for(body, (_, _) => body) }
+
+// Returns an equal expression that's small, so that copies of copies can't pile up.
+fn Rewriter.copyable(edit self, item: Expr) -> Expr {
+  if item.weight() <= max_copied_weight { item } else { @helper(item) }
+}

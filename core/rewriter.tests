@@ -1,0 +1,39 @@
+import ./oracle { Window, accepted }
+import ./outline { outline_rules }
+import ./parser { parse }
+
+fn with_counts(counts: Counts, abnf: Str) -> Text {
+  var rewriter = Rewriter.new(parse(abnf, :abnf).rules)
+  rewriter.limit_counts(counts)
+  outline_rules(rewriter.rules)
+}
+
+test with_counts {
+  :absent, "a = 1*b 2*4c 0d"  => "a = (b b#0.. c c (c c#0..1)#0..1)"
+  :absent, "a = 10b a_1"      => "a = (a_2 a_2 a_2 a_2 a_2 a_1); a_2 = (b b)"
+  :one_or_more, "a = 1*b 2*c" => "a = (b#1.. c c c#0..)"
+  :exact, "a = 2*5b"          => "a = (b#2..2 b#0..1#3..3)"
+  :bounded, "a = 2*5b 2*c"    => "a = (b#2..5 c#2..2 c#0..)"
+}
+
+fn without_brackets(w3c: Str) -> Text {
+  var rewriter = Rewriter.new(parse(w3c, :w3c).rules)
+  rewriter.remove_brackets()
+  outline_rules(rewriter.rules)
+}
+
+test without_brackets {
+  "a ::= b? | c (d | e)"            => "a = (b | '' | (c a_1)); a_1 = (d | e)"
+  "a ::= (b | c?)* z ::= (b | c?)*" => "a = a_1; a_1 = ((b a_1) | (c a_1) | ''); z = a_1"
+}
+
+test "a count keeps both its ends" {
+  counts = each(Counts.all)
+  (least, extra) = (each(0, 1, 9, 10, 23), each(0, 1, 9, 10, 22))
+  var rewriter = Rewriter.new(parse("a = {least}*{least + extra}%x61", :abnf).rules)
+  rewriter.limit_counts(counts)
+
+  lengths =
+    accepted(rewriter.rules, "a", Window { alphabet: ['a'], max_length: 47 }).map(text => text.size)
+  expect lengths.sorted() == List.filled_by(extra + 1, more => least + more)
+}
