@@ -1,17 +1,20 @@
 // Rewrites rules to do without the constructs that a style lacks. Each part of this module is one
 // pass, and no pass changes which strings a rule accepts.
 
-part rewrite_counts, rewrite_brackets
+part rewrite_exceptions, rewrite_counts, rewrite_brackets
 
+import graph { Graph }
+import ./char_set { CharRange, CharSet }
 import ./count_plan { Plan }
 import ./expr { Count, Expr }
-import ./gaps { Construct, Gap }
+import ./gaps { Construct, Gap, Inexpressible }
 import ./grammar { Rule }
 
 internal type Rewriter {
-  pub readonly rules: List<Rule>,
-  // The constructs that were put in another way.
-  pub readonly rewritten: Set<Gap> = Set(),
+  rules: List<Rule>,
+  // The constructs that were put in another way, and those that couldn't be.
+  rewritten: Set<Gap> = Set(),
+  refused: Set<Gap> = Set(),
 
   // Undefined names are in here too, or a new rule could give one a meaning.
   taken_names: Set<Text>,
@@ -27,11 +30,22 @@ internal type Rewriter {
   new_rules: List<Rule> = [],
 }
 
+internal data Rewritten { rules: List<Rule>, gaps: List<Gap> }
+
 // Up to this weight, copies of an expression are easier to read than a helper rule.
 const max_copied_weight = 12
 
 internal fn Rewriter.new(rules: [Rule]) -> Rewriter {
   Rewriter { rules, taken_names: grammar.all_names(rules) }
+}
+
+// A pass carries on after a refusal, so that they're all reported at once. This is the only way to
+// get the rules out.
+internal fn Rewriter.finish(take self) -> Rewritten {
+  claim succeeds == (old @refused).is_empty()
+
+  if not @refused.is_empty() { fail Inexpressible { gaps: @refused.keys() } }
+  Rewritten { rules: @rules, gaps: @rewritten.keys() }
 }
 
 // Runs one pass. Each rule is followed by the new ones that were made for it.
@@ -49,6 +63,10 @@ fn Rewriter.rewrite_bodies(edit self, rewrite: fn(edit Rewriter, Expr) -> Expr) 
 
 fn Rewriter.note(edit self, construct: Construct) {
   @rewritten.add(Gap { rule: @origin, construct })
+}
+
+fn Rewriter.refuse(edit self, construct: Construct) {
+  @refused.add(Gap { rule: @origin, construct })
 }
 
 fn Rewriter.fresh_name(edit self, origin: Str) -> Text {

@@ -37,3 +37,20 @@ test "a count keeps both its ends" {
     accepted(rewriter.rules, "a", Window { alphabet: ['a'], max_length: 47 }).map(text => text.size)
   expect lengths.sorted() == List.filled_by(extra + 1, more => least + more)
 }
+
+fn without_exceptions(text: Str) -> Text {
+  var rewriter = Rewriter.new(parse(text, :w3c).rules)
+  rewriter.remove_exceptions()
+  rules = rewriter.finish().rules catch error { return error.gaps.map(gap => gap.rule).join(" ") }
+  outline_rules(rules[..1])
+}
+
+test without_exceptions {
+  "a ::= ([0-9] - '5')*"                               => "a = [48-52 54-57]#0.."
+  "a ::= b - c b ::= c | [x-z] - 'y' c ::= '1' | '2'"  => "a = [120-120 122-122]"
+  "a ::= b - b b ::= 'x'"                              => "a = []"
+  // Each of these has a side that's longer than a character, recursive, undefined or prose.
+  "a ::= [a-z] - 'if' b ::= [a-z]+ - 'x'"              => "a b"
+  "a ::= b - 'x' b ::= 'y' | a"                        => "a"
+  "a ::= [a-z] - b c ::= d - 'x' d ::= /* a letter */" => "a c"
+}

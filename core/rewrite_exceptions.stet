@@ -1,0 +1,68 @@
+// Works out `a - b` where both sides are sets of characters. Any other is refused: in general, what
+// it leaves isn't a context-free language.
+
+part of rewriter
+
+internal fn Rewriter.remove_exceptions(edit self) {
+  sets = sets_of_rules(@rules)
+  @rewrite_bodies((edit rewriter, body) => rewriter.without_exceptions(body, sets))
+}
+
+fn Rewriter.without_exceptions(edit self, item: Expr, sets: Map<Text, CharSet>) -> Expr {
+  if item is not :except(_, _) {
+    return item.map_parts(part => @without_exceptions(part, sets))
+  }
+
+  set = set_of(item, sets) else {
+    @refuse(:exception)
+    return item
+  }
+
+  @note(:exception)
+  expr.chars(set)
+}
+
+// Finds the rules that match just a set of characters, among those that an exception leads to.
+fn sets_of_rules(rules: [Rule]) -> Map<Text, CharSet> {
+  var numbers = Map<Text, Int>()
+  for number, rule in rules { numbers[rule.name] = number }
+  var starts = Set<Int>()
+  for rule in rules {
+    rule.body.walk(part => if part is :except(_, _) { starts.extend(rules_used(part, numbers)) })
+  }
+
+  // A rule comes after those that it uses, so one on a cycle finds a name missing, and isn't a set.
+  uses = Graph.of_lists(rules.map(rule => rules_used(rule.body, numbers)))
+  var sets = Map<Text, CharSet>()
+  for number in uses.postorder(starts.keys()) {
+    rule = rules[number]
+    if not rule.is_only_added_to and set_of(rule.body, sets) is some(set) { sets[rule.name] = set }
+  }
+
+  sets
+}
+
+fn rules_used(item: Expr, numbers: Map<Text, Int>) -> List<Int> {
+  var used = List<Int>()
+  item.walk(part => if part is :rule(name, _) and numbers.get(name) is some(n) { used.push(n) })
+  used
+}
+
+// Returns none if the expression may match anything that isn't a single character.
+fn set_of(item: Expr, sets: Map<Text, CharSet>) -> CharSet? {
+  match item {
+    :chars(set) => set
+    :text(text) => {
+      [char] = text.char_list() else return none
+      CharSet.between(Int(char), Int(char))
+    }
+    :rule(name, _) => sets.get(name)
+    :choice(alternatives) => {
+      var ranges = List<CharRange>()
+      for alternative in alternatives { ranges.extend((try set_of(alternative, sets)).ranges) }
+      CharSet.of(ranges)
+    }
+    :except(left, right) => (try set_of(left, sets)).without(try set_of(right, sets))
+    :caseless(_) | :prose(_) | :parameter(_) | :sequence(_) | :repeat(_, _) => none
+  }
+}
