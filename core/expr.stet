@@ -29,7 +29,7 @@ internal const zero_or_more = Count { min: 0, max: none }
 internal const one_or_more = Count { min: 1, max: none }
 
 // Returns this expression with each of its direct parts replaced.
-internal fn Expr.map_parts(self, change: fn(Expr) -> Expr) -> Expr {
+internal fn Expr.map_parts<E>(self, change: fn(Expr) -> Expr fails E) -> Expr fails E {
   match self {
     :text(_) | :caseless(_) | :chars(_) | :prose(_) | :parameter(_) => self
     :rule(name, arguments) => :rule(name, arguments.map(change))

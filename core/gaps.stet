@@ -7,6 +7,10 @@ pub type Construct =
   | count
   // `a - b`. It can be put in another way only if both sides are sets of single characters.
   | exception
+  // Parameters, or a use with arguments of a rule that isn't defined.
+  | parameters
+  // Arguments that grow without end, as in `f{x}: x | f{x x}`.
+  | endless_arguments
 
 // `rule` is a name from the grammar as it was read.
 pub data Gap { rule: Text, construct: Construct }
@@ -14,12 +18,17 @@ pub data Gap { rule: Text, construct: Construct }
 // Every construct that couldn't be put in any other way.
 pub data Inexpressible { gaps: List<Gap> }
 
+// A short grammar can stand for a huge one, so the caller sets how much rewriting may add.
+pub data TooLarge { rule: Text, max_growth: Size }
+
 Construct is Shown {
   fn text(self) -> Text {
     match self {
       :brackets => "a group, an option or a repetition"
       :count => "a repetition count"
       :exception => "an exception"
+      :parameters => "parameters or arguments"
+      :endless_arguments => "arguments that grow without end"
     }
   }
 }
@@ -31,5 +40,11 @@ Gap is Shown {
 Inexpressible is Shown {
   fn text(self) -> Text {
     "this can't be expressed: {@gaps.map(gap => "{gap}").join("; ")}"
+  }
+}
+
+TooLarge is Shown {
+  fn text(self) -> Text {
+    "at `{@rule}`, the grammar grew by more than max_growth ({@max_growth})"
   }
 }

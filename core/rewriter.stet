@@ -1,13 +1,13 @@
 // Rewrites rules to do without the constructs that a style lacks. Each part of this module is one
 // pass, and no pass changes which strings a rule accepts.
 
-part rewrite_exceptions, rewrite_counts, rewrite_brackets
+part rewrite_parameters, rewrite_exceptions, rewrite_counts, rewrite_brackets
 
 import graph { Graph }
 import ./char_set { CharRange, CharSet }
 import ./count_plan { Plan }
 import ./expr { Count, Expr }
-import ./gaps { Construct, Gap, Inexpressible }
+import ./gaps { Construct, Gap, Inexpressible, TooLarge }
 import ./grammar { Rule }
 
 internal type Rewriter {
@@ -15,6 +15,8 @@ internal type Rewriter {
   // The constructs that were put in another way, and those that couldn't be.
   rewritten: Set<Gap> = Set(),
   refused: Set<Gap> = Set(),
+  max_growth: Size,
+  growth: Size = 0,
 
   // Undefined names are in here too, or a new rule could give one a meaning.
   taken_names: Set<Text>,
@@ -32,11 +34,13 @@ internal type Rewriter {
 
 internal data Rewritten { rules: List<Rule>, gaps: List<Gap> }
 
+pub const default_max_growth = 1_000_000
+
 // Up to this weight, copies of an expression are easier to read than a helper rule.
 const max_copied_weight = 12
 
-internal fn Rewriter.new(rules: [Rule]) -> Rewriter {
-  Rewriter { rules, taken_names: grammar.all_names(rules) }
+internal fn Rewriter.new(rules: [Rule], max_growth: Size = default_max_growth) -> Rewriter {
+  Rewriter { rules, max_growth, taken_names: grammar.all_names(rules) }
 }
 
 // A pass carries on after a refusal, so that they're all reported at once. This is the only way to
@@ -49,7 +53,7 @@ internal fn Rewriter.finish(take self) -> Rewritten {
 }
 
 // Runs one pass. Each rule is followed by the new ones that were made for it.
-fn Rewriter.rewrite_bodies(edit self, rewrite: fn(edit Rewriter, Expr) -> Expr) {
+fn Rewriter.rewrite_bodies<E>(edit self, rewrite: fn(edit Rewriter, Expr) -> Expr fails E) fails E {
   // A helper from an earlier pass gets rewritten too, and mustn't be replaced by its own name.
   @helpers = Map()
   for rule in take replace(edit @rules, []) {
@@ -67,6 +71,12 @@ fn Rewriter.note(edit self, construct: Construct) {
 
 fn Rewriter.refuse(edit self, construct: Construct) {
   @refused.add(Gap { rule: @origin, construct })
+}
+
+// Only the rewrites that aren't in proportion to the grammar's size have to call this.
+fn Rewriter.grow(edit self, weight: Int) {
+  if weight > @max_growth - @growth { fail TooLarge { rule: @origin, max_growth: @max_growth } }
+  @growth += weight
 }
 
 fn Rewriter.fresh_name(edit self, origin: Str) -> Text {

@@ -1,3 +1,4 @@
+import ./gaps { Inexpressible, TooLarge }
 import ./oracle { Window, accepted }
 import ./outline { outline_rules }
 import ./parser { parse }
@@ -53,4 +54,28 @@ test without_exceptions {
   "a ::= [a-z] - 'if' b ::= [a-z]+ - 'x'"              => "a b"
   "a ::= b - 'x' b ::= 'y' | a"                        => "a"
   "a ::= [a-z] - b c ::= d - 'x' d ::= /* a letter */" => "a c"
+}
+
+fn without_parameters(lark: Str) -> Text {
+  var rewriter = Rewriter.new(parse(lark, :lark).rules, max_growth: 1000)
+  rewriter.remove_parameters()
+  rules = rewriter.finish().rules catch error { return "{error.gaps[0]}" }
+  outline_rules(rules)
+}
+
+test without_parameters {
+  `f{x, y}: x y a: f{b, "c"} f{b, "c"} f{x, x}` => "a = (f_1 f_1 f_2); f_1 = (b 'c'); f_2 = (x x)"
+  `a: f{b, c} f{x, y}: x | f{y, x}`             => "a = f_1; f_1 = (b | f_2); f_2 = (c | f_1)"
+  `a: f{b} f{x}: x | f{g{c}} g{x}: x`           => "a = f_1; f_1 = (b | f_2); g_1 = c; f_2 = (g_1 | f_2)"
+  `a: b f{x}: f{x x}`                           => "a = b"
+  `a: f{b} f{x}: x | g{x x} g{y}: f{y}`         => "`f` has arguments that grow without end"
+  `a: f{b}`                                     => "`a` has parameters or arguments"
+  `a: f{b} %extend f{x}: x`                     => "`a` has parameters or arguments"
+  `f{x}: x`                                     => "`f` has parameters or arguments"
+}
+
+test "a grammar that doubles at each step stops at the limit" {
+  var text = "a: f0\{b}\nf40\{x}: x"
+  for n in 0..40 { text.add("\nf{n}\{x}: f{n + 1}\{x b} f{n + 1}\{x c}") }
+  expect without_parameters(text) fails TooLarge { max_growth: 1000, .. }
 }
