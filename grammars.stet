@@ -5,9 +5,12 @@ pub module
 import ./core/char_set
 import ./core/detection
 import ./core/expr
+import ./core/gaps
 import ./core/grammar
 import ./core/lexer
+import ./core/lowering
 import ./core/parser
+import ./core/rewriter
 import ./core/style
 
 pub type Style = style.Style
@@ -39,4 +42,18 @@ pub type NoStyleFits = detection.NoStyleFits
 pub fn detect(text: Str) -> Reading
     fails detection.Ambiguous | detection.NoStyleFits | parser.NestedTooDeeply {
   detection.detect(text)
+}
+
+pub type Production = lowering.Production
+pub type Symbol = lowering.Symbol
+pub type Inexpressible = gaps.Inexpressible
+pub type Gap = gaps.Gap
+pub type Construct = gaps.Construct
+pub type TooLarge = gaps.TooLarge
+
+// Rewrites a grammar as plain productions. Each rule without parameters keeps its name, and accepts
+// the same strings. `max_growth` limits how much may be added, in names and characters.
+pub fn lower(source: Grammar, max_growth: Size = rewriter.default_max_growth) -> List<Production>
+    fails gaps.Inexpressible | gaps.TooLarge {
+  lowering.lower(source.rules, max_growth)
 }

@@ -11,6 +11,7 @@ pub type Construct =
   | parameters
   // Arguments that grow without end, as in `f{x}: x | f{x x}`.
   | endless_arguments
+  | caseless_text
 
 // `rule` is a name from the grammar as it was read.
 pub data Gap { rule: Text, construct: Construct }
@@ -29,6 +30,7 @@ Construct is Shown {
       :exception => "an exception"
       :parameters => "parameters or arguments"
       :endless_arguments => "arguments that grow without end"
+      :caseless_text => "a text that ignores case"
     }
   }
 }

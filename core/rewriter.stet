@@ -1,7 +1,7 @@
 // Rewrites rules to do without the constructs that a style lacks. Each part of this module is one
 // pass, and no pass changes which strings a rule accepts.
 
-part rewrite_parameters, rewrite_exceptions, rewrite_counts, rewrite_brackets
+part rewrite_parameters, rewrite_exceptions, rewrite_counts, rewrite_terminals, rewrite_brackets
 
 import graph { Graph }
 import ./char_set { CharRange, CharSet }

@@ -1,0 +1,72 @@
+import ./gaps { Gap, Inexpressible }
+import ./oracle { accepted }
+import ./outline { outline_rules }
+import ./parser { parse }
+import ./samples { sample }
+import ./style { Style }
+
+fn as_rules(productions: [Production]) -> List<Rule> {
+  var alternatives = Map<Text, List<Expr>>()
+  for production in productions {
+    items = production.symbols.map(symbol => match symbol {
+      :rule(name) => Expr.rule(name, [])
+      :text(text) => Expr.text(text)
+      :chars(set) => Expr.chars(set)
+      :prose(words) => Expr.prose(words)
+    })
+
+    alternatives.get_or_insert(production.name, []).push(:sequence(items))
+  }
+
+  alternatives.map((name, all) => Rule { name, body: :choice(all) })
+}
+
+fn lowered(style: Style, text: Str) -> Text {
+  outline_rules(as_rules(lower(parse(text, style).rules, 1000)))
+}
+
+test lowered {
+  :abnf, `a = ["x1"] <words> b`     => "a = ((a_1 <words> b)); a_1 = (([88-88 120-120] '1') | ())"
+  :lark, `a: some{"x"} some{x}: x+` => "a = ((some_1)); some_1 = (('x' some_2)); some_2 = (('x' some_2) | ())"
+}
+
+test "every construct that can't be lowered is reported" {
+  rules = parse("a ::= b - 'if' b ::= [a-z]+ c ::= (b - a)*", :w3c).rules
+  gaps: List<Gap> = [
+    Gap { rule: "a", construct: :exception },
+    Gap { rule: "c", construct: :exception },
+  ]
+  expect lower(rules, 1000) fails Inexpressible { gaps }
+}
+
+test "huge and nested counts stay small" {
+  most = Int.max_value()
+  expect lower(parse("a = {most / 2}*{most}b", :abnf).rules, 0).size < 400
+  expect lower(parse("a = {"3*8(".repeat(150)}b{")".repeat(150)}", :abnf).rules, 0).size < 2000
+}
+
+test "lowering keeps the strings that each rule accepts" (seed: Int) {
+  var compared = 0
+  for index in 0..20 {
+    grammar = sample(seed, index)
+    productions = lower(grammar.rules, 100_000) catch Inexpressible { gaps } {
+      expect gaps.all(gap => gap.construct is :exception | :endless_arguments | :parameters)
+      continue
+    }
+
+    // What another document defines for a rule is left to the caller, before and after.
+    plain = as_rules(productions).map(rule => {
+      is_only_added_to = grammar.rules.any(each => each.name == rule.name and each.is_only_added_to)
+      Rule { ..rule, is_only_added_to }
+    })
+
+    for rule in grammar.rules.filter(each => each.parameters.is_empty()) {
+      expect accepted(plain, rule.name, grammar.window)
+        == accepted(grammar.rules, rule.name, grammar.window)
+    }
+
+    compared += 1
+  }
+
+  expect compared >= 8
+}
