@@ -6,6 +6,8 @@ import unicode
 internal type Names =
   // Letters, digits and underscores.
   | plain
+  // Read in the same way, but printed in lower case, since Lark keeps capitals for its lexer.
+  | lower_case
   // The same, with hyphens between words.
   | hyphenated
   // The same, but a letter's case doesn't tell one name from another.
@@ -30,7 +32,7 @@ internal fn Names.eat(self, edit input: Scanner) -> Text? {
 
   var name: Text = input.eat_chars_while(is_word_char)
   match self {
-    :plain | :angled => {}
+    :plain | :lower_case | :angled => {}
     :hyphenated | :caseless => while eat_joined_word(edit input, "-") is some(word) {
       name.add("-{word}")
     }
@@ -43,9 +45,52 @@ internal fn Names.eat(self, edit input: Scanner) -> Text? {
 // Two names mean the same rule if they have the same key.
 internal fn Names.key(self, name: Str) -> Text {
   match self {
-    :plain | :hyphenated | :angled => name
+    :plain | :lower_case | :hyphenated | :angled => name
     :caseless => name.lower_ascii()
     :spaced => name.replace(" ", "")
+  }
+}
+
+// Returns the name itself if the style's definition allows it, or else one like it that it does.
+// That's stricter than reading is, so that other tools can read what we print.
+internal fn Names.respell(self, name: Str) -> Text {
+  if @allows(name) { return name }
+
+  kept = name.char_list().map(char => {
+    if is_word_char(char) and char != '_' and (Int(char) < 128 or not @is_ascii()) {
+      "{char}"
+    } else {
+      " "
+    }
+  })
+
+  var words = kept.join("").words().map(word => "{word}")
+  if words.first()?.get(0) is none | some('0'..='9') { words.insert(0, "rule") }
+  joined = words.join(@separator())
+  if self is :lower_case { joined.lower_ascii() } else { joined }
+}
+
+internal fn Names.separator(self) -> Str {
+  from constants
+
+  match self {
+    :plain | :lower_case | :hyphenated | :angled => "_"
+    :caseless => "-"
+    :spaced => " "
+  }
+}
+
+fn Names.is_ascii(self) -> Bool { self is :lower_case | :caseless }
+
+fn Names.allows(self, name: Str) -> Bool {
+  written: Text = if self is :angled { "<{name}>" } else { name }
+  var input = scan.new(written)
+  if @eat(edit input) != name or (@is_ascii() and not name.bytes.is_ascii()) { return false }
+
+  match self {
+    :plain | :hyphenated | :angled => true
+    :caseless | :spaced => not name.has('_')
+    :lower_case => name == name.lower_ascii() and name.trim_prefix("_").get(0) is some('a'..='z')
   }
 }
 

@@ -139,7 +139,7 @@ const python = Notation {
 }
 
 const lark = Notation {
-  names: :plain,
+  names: :lower_case,
   quotes: "\"",
   has_escapes: true,
   line_comment: "//",

@@ -1,0 +1,62 @@
+// Gives every name a spelling that a style allows, and that means no other rule in that style.
+
+import ./core_rules
+import ./expr { new_name }
+import ./grammar { Rule }
+import ./style { Style }
+
+type Renamer {
+  style: Style,
+  defined: Set<Text>,
+  new_names: Map<Text, Text> = Map(),
+  taken_keys: Set<Text> = Set(),
+  last_numbers: Map<Text, Int> = Map(),
+}
+
+// Maps each name in the rules, and in `originals`, to its new one. The originals get first choice.
+internal fn choose_names(rules: [Rule], originals: Set<Text>, style: Style) -> Map<Text, Text> {
+  defined = rules.filter(rule => not rule.is_only_added_to).map(rule => rule.name)
+  var renamer = Renamer { style, defined: Set.of(defined) }
+  names = style.notation().names
+  for name in originals {
+    if names.respell(name) == name { _ = renamer.try_name(name, name) }
+  }
+
+  for name in originals.union(grammar.all_names(rules)) {
+    if not renamer.new_names.has(name) { renamer.rename(name) }
+  }
+
+  renamer.new_names
+}
+
+fn Renamer.rename(edit self, name: Str) {
+  names = @style.notation().names
+  stem = names.respell(name)
+  var candidate = stem
+  while not @try_name(name, candidate) {
+    number = (@last_numbers.get(stem) else 1) + 1
+    @last_numbers[stem] = number
+    candidate = names.respell("{stem}{names.separator()}{number}")
+  }
+}
+
+fn Renamer.try_name(edit self, name: Str, candidate: Str) -> Bool {
+  // ABNF would take an undefined `digit` to be its own DIGIT.
+  is_captured =
+    @style is :abnf and not @defined.has(name) and core_rules.body_of(candidate) is not none
+  key = @style.notation().names.key(candidate)
+  if is_captured or @taken_keys.has(key) { return false }
+
+  @taken_keys.add(key)
+  @new_names[name] = candidate
+  true
+}
+
+internal fn rename_rule(rule: Rule, new_names: Map<Text, Text>) -> Rule {
+  Rule {
+    name: new_name(new_names, rule.name),
+    parameters: rule.parameters.map(parameter => new_name(new_names, parameter)),
+    body: rule.body.renamed(new_names),
+    is_only_added_to: rule.is_only_added_to,
+  }
+}
