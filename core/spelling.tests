@@ -1,0 +1,41 @@
+import ./lexer
+import ./parser { parse }
+
+// Reads a terminal in the W3C's style, and writes it in another.
+fn respelled(w3c: Str, style: Style) -> Text {
+  spell(parse("a ::= {w3c}", :w3c).rules[0].body, style) else "none"
+}
+
+test respelled {
+  `"if"`, :abnf           => `%s"if"`
+  `"1+"`, :abnf           => `"1+"`
+  `'é"'`, :abnf           => "%xE9.22"
+  `'\"'`, :wirth          => `"\\\""`
+  `'\"'`, :iso            => `'\"'`
+  `""`, :iso              => "()"
+  "#xA", :lark            => `"\n"`
+  "#x7F", :wirth          => `"\u007F"`
+  "#xA", :w3c             => "#x0A"
+  "#xA", :python          => "none"
+  "[a-f]", :abnf          => "%x61-66"
+  "[a-f]", :wirth         => `"a" … "f"`
+  "[a-f]", :python        => `"a"..."f"`
+  "[a-f]", :iso           => "none"
+  "[a-fz]", :lark         => "none"
+  "[#x0-#xD800]", :lark   => "none"
+  "[^<&]", :w3c           => "[^&<]"
+  "[a-f z^]", :w3c        => "[#x20#x5E#x61-#x66z]"
+  "/* any  sign */", :iso => "? any sign ?"
+  "/* why? */", :iso      => "none"
+  "/* any sign */", :abnf => "<any sign>"
+  "/* any sign */", :bnf  => "none"
+}
+
+type Byte = Int where 0 <= it <= 127
+
+test "a set reads back from the W3C's brackets" (ends: [(Byte, Byte)], is_negated: Bool) {
+  listed = CharSet.of(ends.map(((a, b)) => CharRange { first: a, last: a + b % 3 }))
+  set = if is_negated { listed.complement() } else { listed }
+  written = spell(:chars(set), :w3c) else return
+  expect lexer.tokenize(written, :w3c).tokens[0].kind == :terminal(expr.chars(set))
+}
