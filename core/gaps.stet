@@ -1,5 +1,7 @@
 // What a grammar has that a style, or plain productions, have no way to say.
 
+import ./char_set { Code }
+
 pub type Construct =
   // A group, an option or a repetition.
   | brackets
@@ -12,6 +14,13 @@ pub type Construct =
   // Arguments that grow without end, as in `f{x}: x | f{x x}`.
   | endless_arguments
   | caseless_text
+  // A set or a range of characters.
+  | char_set
+  // A text that doesn't fit in one pair of quotes.
+  | mixed_text
+  // A character that there's no way to write, such as a line feed where quotes have no escapes.
+  | character(Code)
+  | prose
 
 // `rule` is a name from the grammar as it was read.
 pub data Gap { rule: Text, construct: Construct }
@@ -31,6 +40,10 @@ Construct is Shown {
       :parameters => "parameters or arguments"
       :endless_arguments => "arguments that grow without end"
       :caseless_text => "a text that ignores case"
+      :char_set => "a set of characters"
+      :mixed_text => "a text that doesn't fit in one pair of quotes"
+      :character(code) => "the character U+{code.hex(4).upper_ascii()}"
+      :prose => "a description in words"
     }
   }
 }

@@ -4,11 +4,13 @@
 part rewrite_parameters, rewrite_exceptions, rewrite_counts, rewrite_terminals, rewrite_brackets
 
 import graph { Graph }
-import ./char_set { CharRange, CharSet }
+import ./char_set { CharRange, CharSet, Code }
 import ./count_plan { Plan }
 import ./expr { Count, Expr }
 import ./gaps { Construct, Gap, Inexpressible, TooLarge }
 import ./grammar { Rule }
+import ./spelling { spell }
+import ./style { Style }
 
 internal type Rewriter {
   rules: List<Rule>,

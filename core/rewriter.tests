@@ -79,3 +79,26 @@ test "a grammar that doubles at each step stops at the limit" {
   for n in 0..40 { text.add("\nf{n}\{x}: f{n + 1}\{x b} f{n + 1}\{x c}") }
   expect without_parameters(text) fails TooLarge { max_growth: 1000, .. }
 }
+
+fn fitted(style: Style, lark: Str) -> Text {
+  var rewriter = Rewriter.new(parse(lark, :lark).rules, max_growth: 1000)
+  rewriter.fit_terminals(style)
+  rules = rewriter.finish().rules catch error { return "{error.gaps[0]}" }
+  outline_rules(rules)
+}
+
+test fitted {
+  :iso, `a: "0".."2" "x1"i` => "a = (('0' | '1' | '2') ('X' | 'x') '1')"
+  :w3c, `a: "x1"i`          => "a = ([88-88 120-120] '1')"
+  :abnf, `a: "\"x"i`        => "a = ('\"' ('X' | 'x'))"
+  :python, `a: "x\"y\"'z"`  => `a = ('x"y"' ''z')`
+  :w3c, `a: "x\r\ny"`       => "a = ('x' '\r' '\n' 'y')"
+  :iso, `a: "x\r\ny"`       => "`a` has the character U+000D"
+  :bnf, `a: "z".."é"`       => "`a` has the character U+007F"
+  :python, `a: "z".."é"`    => "a = [122-233]"
+  :python, `a: "\t".."z"`   => "`a` has the character U+0009"
+}
+
+test "listing a set's characters stops at the limit" {
+  expect fitted(:bnf, `a: "\u4e00".."\u9fff"`) fails TooLarge { rule: "a", max_growth: 1000 }
+}

@@ -70,9 +70,7 @@ fn spell_set(set: CharSet, style: Style) -> Text? {
   "{try spell_code(range.first, style)}{dots}{try spell_code(range.last, style)}"
 }
 
-internal fn spell_code(code: Code, style: Style) -> Text? {
-  spell_text("{try Char.of(u32(code))}", style)
-}
+fn spell_code(code: Code, style: Style) -> Text? { spell_text("{try Char.of(u32(code))}", style) }
 
 fn w3c_set(set: CharSet) -> Text {
   is_negated = set.has(char_set.max_code) and set.has(0) and set.ranges.size > 1
