@@ -10,6 +10,7 @@ import ./core/grammar
 import ./core/lexer
 import ./core/lowering
 import ./core/parser
+import ./core/printing
 import ./core/rewriter
 import ./core/style
 
@@ -56,4 +57,16 @@ pub type TooLarge = gaps.TooLarge
 pub fn lower(source: Grammar, max_growth: Size = rewriter.default_max_growth) -> List<Production>
     fails gaps.Inexpressible | gaps.TooLarge {
   lowering.lower(source.rules, max_growth)
+}
+
+pub type Printed = printing.Printed
+
+// Writes a grammar in a style, so that each rule accepts the same strings, or else fails with all
+// that the style can't express. `max_growth` is as for `lower`.
+pub fn print(
+  source: Grammar,
+  in_style: Style,
+  max_growth: Size = rewriter.default_max_growth,
+) -> Printed fails gaps.Inexpressible | gaps.TooLarge {
+  printing.print(source.rules, in_style, max_growth)
 }

@@ -21,6 +21,8 @@ pub type Construct =
   // A character that there's no way to write, such as a line feed where quotes have no escapes.
   | character(Code)
   | prose
+  // Additions to a rule that the grammar doesn't define.
+  | addition
 
 // `rule` is a name from the grammar as it was read.
 pub data Gap { rule: Text, construct: Construct }
@@ -44,6 +46,7 @@ Construct is Shown {
       :mixed_text => "a text that doesn't fit in one pair of quotes"
       :character(code) => "the character U+{code.hex(4).upper_ascii()}"
       :prose => "a description in words"
+      :addition => "additions but no definition"
     }
   }
 }

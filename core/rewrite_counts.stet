@@ -8,6 +8,7 @@ internal type Counts =
   | exact
   // One or more, and any count that has a maximum.
   | bounded
+  | any
 
 fn Counts.includes(self, count: Count) -> Bool {
   if count == expr.zero_or_one or count == expr.zero_or_more { return true }
@@ -16,6 +17,7 @@ fn Counts.includes(self, count: Count) -> Bool {
     :one_or_more => count == expr.one_or_more
     :exact => count.max == count.min
     :bounded => count == expr.one_or_more or count.max is not none
+    :any => true
   }
 }
 
@@ -24,6 +26,12 @@ internal fn Rewriter.limit_counts(edit self, counts: Counts) {
 }
 
 fn Rewriter.with_counts(edit self, item: Expr, counts: Counts) -> Expr {
+  // What's repeated no times is dropped, so that it can't get a grammar refused.
+  if item is :repeat(_, count) and count.max == 0 {
+    @note(:count)
+    return expr.empty()
+  }
+
   simpler = item.map_parts(part => @with_counts(part, counts))
   :repeat(inner, count) = simpler else return simpler
   if counts.includes(count) { return simpler }

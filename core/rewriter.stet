@@ -67,6 +67,13 @@ fn Rewriter.rewrite_bodies<E>(edit self, rewrite: fn(edit Rewriter, Expr) -> Exp
   }
 }
 
+// Printing additions as a definition would say that the rule has no other alternatives.
+internal fn Rewriter.refuse_additions(edit self) {
+  for rule in @rules {
+    if rule.is_only_added_to { @refused.add(Gap { rule: rule.name, construct: :addition }) }
+  }
+}
+
 fn Rewriter.note(edit self, construct: Construct) {
   @rewritten.add(Gap { rule: @origin, construct })
 }

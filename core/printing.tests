@@ -1,0 +1,102 @@
+import ./gaps { Construct, Inexpressible }
+import ./oracle { accepted }
+import ./parser { parse }
+import ./samples { sample }
+
+fn convert(text: Str, from: Style, to: Style) -> Printed {
+  print(parse(text, from).rules, to, 1000)
+}
+
+fn number_in(style: Style) -> List<Text> {
+  printed = convert(`whole-number = ["-"] 1*BIT / 2*3%s"x"`, :abnf, style)
+  printed.text.lines().map(line => "{line}")
+}
+
+test "one grammar in every style" {
+  expect number_in(:bnf) == [
+    `<whole-number> ::= <whole-number_1> <BIT> <whole-number_2>`,
+    `    | "x" "x" <whole-number_3>`,
+    `<whole-number_1> ::= "-" | ""`,
+    `<whole-number_2> ::= <BIT> <whole-number_2> | ""`,
+    `<whole-number_3> ::= "x" | ""`,
+    `<BIT> ::= "0" | "1"`,
+  ]
+  expect number_in(:ebnf)
+    == [`<whole-number> ::= [ "-" ] <BIT>+ | "x" "x" [ "x" ]`, `<BIT> ::= "0" | "1"`]
+  expect number_in(:abnf) == [`whole-number = [ "-" ] 1*BIT / 2*3%s"x"`, `BIT = %x30-31`]
+  expect number_in(:iso)
+    == [`whole number = [ "-" ], BIT, { BIT } | 2 * "x", [ "x" ] ;`, `BIT = "0" | "1" ;`]
+  expect number_in(:wirth)
+    == [`whole_number = [ "-" ] BIT { BIT } | "x" "x" [ "x" ] .`, `BIT = "0" … "1" .`]
+  expect number_in(:w3c) == [`whole-number ::= "-"? BIT+ | "x" "x" "x"?`, `BIT ::= [0-1]`]
+  expect number_in(:python)
+    == [`whole_number ::= [ "-" ] BIT+ | "x" "x" [ "x" ]`, `BIT ::= "0"..."1"`]
+  expect number_in(:lark) == [`whole_number: [ "-" ] bit+ | "x"~2..3`, `bit: "0".."1"`]
+}
+
+test "what was rewritten or renamed is reported" {
+  printed = convert(`a-b = 2c "x"`, :abnf, :wirth)
+  expect printed.rewritten.map(gap => gap.construct) == [:count, :caseless_text, :char_set]
+  expect printed.rewritten.all(gap => gap.rule == "a-b")
+  expect printed.renamed == Map.of_pairs([("a-b", "a_b")])
+
+  same = convert(`a-b = 2c "x"`, :abnf, :abnf)
+  expect same.rewritten.is_empty() and same.renamed.is_empty()
+}
+
+fn refusal(text: Str, from: Style, to: Style) -> Text {
+  _ = convert(text, from, to) catch Inexpressible(error) {
+    return error.gaps.map(gap => "{gap}").join("; ")
+  }
+
+  "none"
+}
+
+test refusal {
+  "a = CRLF <words>\nb =/ a", :abnf, :bnf => "`b` has additions but no definition; `a` has a description in words; `CRLF` has the character U+000D; `CRLF` has the character U+000A"
+  "a ::= b+ - 'x'", :w3c, :abnf           => "`a` has an exception"
+  "a ::= b+ - 'x'", :w3c, :iso            => "none"
+  "a =/ b", :abnf, :lark                  => "none"
+  // RFC 3986 writes the empty path in this way.
+  "a = 0<pchar>", :abnf, :lark            => "none"
+}
+
+test "a long choice is wrapped between alternatives" {
+  expect convert("a ::= [a-p]", :w3c, :iso).text == """
+    a = "a" | "b" | "c" | "d" | "e" | "f" | "g" | "h" | "i" | "j" | "k" | "l" | "m"
+        | "n" | "o" | "p" ;
+
+    """
+}
+
+// Written from the styles' own documents, and not from the table that the code uses.
+table may_refuse(style: Style, construct: Construct) -> Bool {
+  :iso or :w3c                     | :exception                        => false
+  :lark                            | :parameters or :endless_arguments => false
+  :abnf or :lark                   | :addition                         => false
+  :abnf or :wirth or :w3c or :lark | :character(_)                     => false
+  _                                | :exception or :parameters or :endless_arguments or :addition or :character(_) or :prose => true
+  _                                | _                                 => false
+}
+
+test "what's printed reads back, and each rule accepts the same strings" (seed: Int) {
+  var compared = 0
+  for index in 0..5 {
+    grammar = sample(seed, index)
+    rules = grammar.rules.filter(rule => rule.parameters.is_empty())
+    before = rules.map(rule => accepted(grammar.rules, rule.name, grammar.window))
+    for style in Style.all {
+      printed = print(grammar.rules, style, 10_000_000) catch Inexpressible { gaps } {
+        expect gaps.all(gap => may_refuse(style, gap.construct))
+        continue
+      }
+
+      again = parse(printed.text, style)
+      names = rules.map(rule => printed.renamed.get(rule.name) else rule.name)
+      expect names.map(name => accepted(again.rules, name, grammar.window)) == before
+      compared += 1
+    }
+  }
+
+  expect compared > 0
+}
