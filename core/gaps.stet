@@ -23,6 +23,8 @@ pub type Construct =
   | prose
   // Additions to a rule that the grammar doesn't define.
   | addition
+  // More levels than could be read again.
+  | deep_nesting
 
 // `rule` is a name from the grammar as it was read.
 pub data Gap { rule: Text, construct: Construct }
@@ -47,6 +49,7 @@ Construct is Shown {
       :character(code) => "the character U+{code.hex(4).upper_ascii()}"
       :prose => "a description in words"
       :addition => "additions but no definition"
+      :deep_nesting => "very deep nesting"
     }
   }
 }

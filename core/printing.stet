@@ -3,6 +3,7 @@
 import ./gaps { Gap }
 import ./grammar { Rule }
 import ./layout
+import ./parser
 import ./renaming
 import ./rewriter { Counts, Rewriter }
 import ./style { Style }
@@ -23,6 +24,7 @@ pub fn print(rules: [Rule], style: Style, max_growth: Size) -> Printed {
   rewriter.limit_counts(counts_of(style))
   rewriter.fit_terminals(style)
   if not style.has(:open_group) { rewriter.remove_brackets() }
+  rewriter.limit_depth(parser.max_nesting - 2)
   fitted = rewriter.finish()
 
   originals = grammar.all_names(rules)

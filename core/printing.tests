@@ -1,5 +1,5 @@
 import ./gaps { Construct, Inexpressible }
-import ./oracle { accepted }
+import ./oracle { Window, accepted }
 import ./parser { parse }
 import ./samples { sample }
 
@@ -67,6 +67,17 @@ test "a long choice is wrapped between alternatives" {
         | "n" | "o" | "p" ;
 
     """
+}
+
+test "the deepest grammar that can be read is printed so that it can be read again" {
+  deepest = each(
+    (Style.abnf, "a = {"*[b / ".repeat(199)}%x63{"]".repeat(199)}"),
+    (Style.lark, "a: f\{\"c\"} f\{x}: {"[b | ".repeat(199)}x{"]*".repeat(199)}"),
+  )
+  style = each(Style.all)
+  printed = print(parse(deepest.1, deepest.0).rules, style, 10_000)
+  window = Window { alphabet: ['c'], max_length: 1 }
+  expect accepted(parse(printed.text, style).rules, "a", window).keys().sorted() == ["", "c", "○"]
 }
 
 // Written from the styles' own documents, and not from the table that the code uses.

@@ -1,7 +1,12 @@
 // Rewrites rules to do without the constructs that a style lacks. Each part of this module is one
 // pass, and no pass changes which strings a rule accepts.
 
-part rewrite_parameters, rewrite_exceptions, rewrite_counts, rewrite_terminals, rewrite_brackets
+part rewrite_parameters
+part rewrite_exceptions
+part rewrite_counts
+part rewrite_terminals
+part rewrite_brackets
+part rewrite_nesting
 
 import graph { Graph }
 import ./char_set { CharRange, CharSet, Code }

@@ -19,6 +19,7 @@ test with_counts {
 
 fn without_brackets(w3c: Str) -> Text {
   var rewriter = Rewriter.new(parse(w3c, :w3c).rules)
+  rewriter.limit_counts(:absent)
   rewriter.remove_brackets()
   outline_rules(rewriter.rules)
 }

@@ -1,0 +1,18 @@
+// Keeps printed rules shallow enough to be read again. One style can need more brackets than
+// another for the same thing, as `(a?)*` does for ABNF's `*[a]`.
+
+part of rewriter
+
+// Each level of an expression is printed with at most one pair of brackets.
+internal fn Rewriter.limit_depth(edit self, limit: Int) {
+  @rewrite_bodies((edit rewriter, body) => rewriter.within_depth(body, limit, limit))
+}
+
+fn Rewriter.within_depth(edit self, item: Expr, left: Int, limit: Int) -> Expr {
+  if left > 0 {
+    return item.map_parts(part => @within_depth(part, left - 1, limit))
+  }
+
+  @note(:deep_nesting)
+  @helper_for(item, (edit rewriter, _) => rewriter.within_depth(item, limit, limit))
+}
