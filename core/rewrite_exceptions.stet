@@ -4,7 +4,7 @@
 part of rewriter
 
 internal fn Rewriter.remove_exceptions(edit self) {
-  sets = sets_of_rules(@rules)
+  sets = @sets_of_rules()
   @rewrite_bodies((edit rewriter, body) => rewriter.without_exceptions(body, sets))
 }
 
@@ -19,24 +19,29 @@ fn Rewriter.without_exceptions(edit self, item: Expr, sets: Map<Text, CharSet>) 
   }
 
   @note(:exception)
+  @grow(set.ranges.size)
   expr.chars(set)
 }
 
 // Finds the rules that match just a set of characters, among those that an exception leads to.
-fn sets_of_rules(rules: [Rule]) -> Map<Text, CharSet> {
+fn Rewriter.sets_of_rules(edit self) -> Map<Text, CharSet> {
   var numbers = Map<Text, Int>()
-  for number, rule in rules { numbers[rule.name] = number }
+  for number, rule in @rules { numbers[rule.name] = number }
   var starts = Set<Int>()
-  for rule in rules {
+  for rule in @rules {
     rule.body.walk(part => if part is :except(_, _) { starts.extend(rules_used(part, numbers)) })
   }
 
   // A rule comes after those that it uses, so one on a cycle finds a name missing, and isn't a set.
-  uses = Graph.of_lists(rules.map(rule => rules_used(rule.body, numbers)))
+  uses = Graph.of_lists(@rules.map(rule => rules_used(rule.body, numbers)))
   var sets = Map<Text, CharSet>()
   for number in uses.postorder(starts.keys()) {
-    rule = rules[number]
-    if not rule.is_only_added_to and set_of(rule.body, sets) is some(set) { sets[rule.name] = set }
+    rule = @rules[number]
+    if rule.is_only_added_to { continue }
+    set = set_of(rule.body, sets) else continue
+    @origin = rule.name
+    @grow(set.ranges.size)
+    sets[rule.name] = set
   }
 
   sets

@@ -57,6 +57,13 @@ test without_exceptions {
   "a ::= [a-z] - b c ::= d - 'x' d ::= /* a letter */" => "a c"
 }
 
+test "sets that are built on each other stop at the limit" {
+  var text = "a ::= r0 - 'x' r100 ::= 'x'"
+  for n in 0..100 { text.add(" r{n} ::= #x{n}00 | r{n + 1}") }
+  var rewriter = Rewriter.new(parse(text, :w3c).rules, max_growth: 1000)
+  expect rewriter.remove_exceptions() fails TooLarge { max_growth: 1000, .. }
+}
+
 fn without_parameters(lark: Str) -> Text {
   var rewriter = Rewriter.new(parse(lark, :lark).rules, max_growth: 1000)
   rewriter.remove_parameters()
