@@ -1,0 +1,52 @@
+// Runs grammars far larger than any published one through every call, and prints the times. A step
+// that took quadratic time would not finish.
+
+import grammars { Style }
+
+const size = 50_000
+
+fn joined(separator: Str, piece: fn(Int) -> Text) -> Text {
+  List.filled_by(size, piece).join(separator)
+}
+
+fn run(title: Str, text: Str, style: Style, undefined_count: Int) {
+  start = Clock.monotonic()
+  reading = grammars.detect(text)
+  if not reading.styles.has(style) { panic("{title}: detected {reading.styles}") }
+  if reading.grammar.undefined_rules().size != undefined_count { panic("{title}: undefined rules") }
+  read_at = Clock.monotonic()
+
+  productions = grammars.lower(reading.grammar, max_growth: 10_000_000)
+  lowered_at = Clock.monotonic()
+
+  for target in Style.all {
+    printed = grammars.print(reading.grammar, target, max_growth: 10_000_000)
+    again = grammars.parse(printed.text, target)
+    if again.undefined_rules().size != undefined_count { panic("{title}: read back in {target}") }
+  }
+
+  Console.print("{title}: {text.size} bytes, {productions.size} productions")
+  Console.print("  detect {read_at - start}, lower {lowered_at - read_at}")
+  Console.print("  print and read back in every style {Clock.monotonic() - lowered_at}")
+}
+
+fn main() {
+  run("many rules", joined("\n", n => "r{n} = 1*3r{n + 1} [\"x\" / %x30-33]"), :abnf, 1)
+  run("many additions", "a = b\n" + joined("\n", n => "a =/ u{n}"), :abnf, size + 1)
+  run("one long line", "a ::= " + joined(" ", n => "(u{n} | [a-c])*"), :w3c, size)
+  run(
+    "names that collide",
+    "<a> ::= " + joined(
+      " ",
+      n => "<{Char.of(u32(0x4E00 + n % 1000)) else 'x'}{Char.of(u32(0x4E00 + n / 1000)) else 'x'}>",
+    ),
+    :bnf,
+    size,
+  )
+
+  chain = joined("\n", n => "r{n} ::= r{n + 1} | [a-c]")
+  run("a chain of sets", "top ::= r0 - 'b'\n{chain}\nr{size} ::= 'z'", :w3c, 0)
+
+  templates = joined("\n", n => "f{n}\{x}: x | f{n + 1}\{x \"a\"}")
+  run("a chain of parameters", "top: f0\{b}\n{templates}\nf{size}\{x}: x", :lark, 1)
+}
