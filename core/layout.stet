@@ -77,7 +77,9 @@ fn write_repeat(inner: Expr, count: Count, style: Style) -> (Text, Binding) {
   }
 
   if count == expr.zero_or_more and style.has(:open_repeat) {
-    return ("\{ {write(inner, :choice, style)} }", :atom)
+    // A sign right after the braces would take the place of their own count.
+    binding: Binding = if style.has(:one_or_more) { :repeat } else { :atom }
+    return ("\{ {write(inner, :choice, style)} }", binding)
   }
 
   item = write(inner, :atom, style)

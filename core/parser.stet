@@ -217,8 +217,13 @@ fn Parser.term(edit self) -> Expr {
 
 fn Parser.factor(edit self) -> Expr {
   if @eat_prefix() is some(count) { return expr.repeat(@primary(), count) }
+  is_in_braces = @is_mark_at(@at, :open_repeat)
   item = @primary()
-  if @eat_suffix() is some(count) { expr.repeat(item, count) } else { item }
+  count = @eat_suffix() else return item
+
+  // With a sign after them, as in `{ <digit> }+`, braces only group.
+  if is_in_braces and item is :repeat(inner, _) { return expr.repeat(inner, count) }
+  expr.repeat(item, count)
 }
 
 fn Parser.eat_prefix(edit self) -> Count? {

@@ -97,6 +97,7 @@ test bnf {
 fn ebnf(text: Str) -> Text { reading(:ebnf, text) }
 
 test ebnf {
+  `<a> ::= {<b>}+ {<c>}* ({<d>})+`      => "a = (b#1.. c#0.. d#0..#1..)"
   `<a> ::= [ <b> ] { + <c> } (x|*)+ y?` => "a = (b#0..1 ('+' c)#0.. ('x' | '*')#1.. 'y'#0..1)"
   `<a> ::= "/"* '='+`                   => "a = ('/'#0.. '='#1..)"
   `<a> ::= "b" [a-z]`                   => "1:15: this sign has no quotes, though other terminals do"
