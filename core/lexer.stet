@@ -36,6 +36,7 @@ type Lexer {
   first_bare_sign: Position? = none,
 }
 
+const line_ends = ascii_set("\r\n")
 const digits = ascii_set("0123456789")
 
 // The last token is always :end. If there's an error, the tokens before it are still returned,
@@ -96,7 +97,7 @@ fn Lexer.skip_to_token(edit self) -> Text? {
     _ = @input.eat_chars_while(is_space)
     @mark_start()
     if notation.line_comment is some(open) and @input.eat(open) {
-      _ = @input.eat_until('\n')
+      _ = @input.eat_until_one_of(line_ends)
     } else if notation.block_comment is some((open, close)) and @input.eat(open) {
       comment = @eat_comment(open, close)
       if first_comment is none { first_comment = comment }
@@ -155,7 +156,7 @@ fn Lexer.skip_lark_hint(edit self) -> Bool {
 
   if not @starts_line { return false }
   if not @input.eat("%import ") and not @input.eat("%declare ") { return @input.eat("?") }
-  _ = @input.eat_until('\n')
+  _ = @input.eat_until_one_of(line_ends)
   true
 }
 

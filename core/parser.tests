@@ -58,6 +58,7 @@ test wirth {
 fn abnf(text: Str) -> Text { reading(:abnf, text) }
 
 test abnf {
+  "a = b ; note\rc = d"                         => "a = b; c = d"
   "a = *b 1*c 2*4d *5e 3f [g]"                  => "a = (b#0.. c#1.. d#2..4 e#0..5 f#3..3 g#0..1)"
   `a = "If" %s"If" %i"If" "1" <words>`          => "a = (i'if' 'If' i'if' '1' <words>)"
   "a = %x30-39 %d65.66 %b1000011 %xD800.41"     => "a = ([48-57] 'AB' 'C' [55296-55296] 'A')"
