@@ -49,6 +49,12 @@ pub fn detect(text: Str) -> Reading {
     }
   }
 
+  claim if fails Ambiguous { readings } {
+    every style in Style.all {
+      if parse(text, style) returns grammar { is_named(readings, style, grammar) }
+    }
+  }
+
   var fits = List<Fit>(), errors = List<SyntaxError>()
   for at, style in Style.all {
     invariant every i in 0..at {
@@ -77,9 +83,9 @@ pub fn detect(text: Str) -> Reading {
 
 data Fit { style: Style, grammar: Grammar }
 
-spec fn is_named(readings: [Reading], fit: Fit) -> Bool {
+spec fn is_named(readings: [Reading], style: Style, found: Grammar) -> Bool {
   any reading in readings {
-    reading.styles.has(fit.style) and reading.grammar.rules == fit.grammar.rules
+    reading.styles.has(style) and reading.grammar.rules == found.rules
   }
 }
 
@@ -94,7 +100,7 @@ fn choose(fits: [Fit]) -> Reading {
   }
 
   claim if fails Ambiguous { readings } {
-    every fit in fits { is_named(readings, fit) }
+    every fit in fits { is_named(readings, fit.style, fit.grammar) }
   }
 
   if fits.any(fit => fit.grammar.rules != fits[0].grammar.rules) {
@@ -105,11 +111,11 @@ fn choose(fits: [Fit]) -> Reading {
 }
 
 fn group_by_meaning(fits: [Fit]) -> List<Reading> {
-  claim every fit in fits { is_named(result, fit) }
+  claim every fit in fits { is_named(result, fit.style, fit.grammar) }
 
   var readings = List<Reading>()
   for at, fit in fits {
-    invariant every i in 0..at { is_named(readings, fits[i]) }
+    invariant every i in 0..at { is_named(readings, fits[i].style, fits[i].grammar) }
 
     if readings.find_where(reading => reading.grammar.rules == fit.grammar.rules) is some(same) {
       readings[same].styles.push(fit.style)

@@ -1,3 +1,9 @@
+import ./gaps { Inexpressible }
+import ./parser { parse }
+import ./printing
+import ./samples { sample }
+import ./style { Style }
+
 fn use_at(name: Str, column: Int) -> Use {
   Use { name, in_rule: "top", position: Position { line: 1, column } }
 }
@@ -12,4 +18,26 @@ test "undefined rules are listed in order, each with all its uses" {
     UndefinedRule { name: "b", uses: [use_at("b", 1), use_at("b", 4)] },
     UndefinedRule { name: "added", uses: [use_at("added", 3)] },
   ]
+}
+
+test "each use in a rule is recorded, at the place where its name is written" (seed: Int) {
+  rules = sample(seed, 0).rules
+  for style in Style.all {
+    text = printing.print(rules, style, 10_000_000).text catch Inexpressible(_) { continue }
+    grammar = parse(text, style)
+
+    var in_rules = List<(Text, Text)>()
+    for rule in grammar.rules {
+      if rule.is_only_added_to { in_rules.push((rule.name, rule.name)) }
+      rule.body.walk(part => if part is :rule(name, _) { in_rules.push((name, rule.name)) })
+    }
+
+    expect grammar.uses.map(use => (use.name, use.in_rule)) == in_rules
+    lines = text.lines()
+    for use in grammar.uses {
+      line = lines[use.position.line - 1]
+      rest = line.trim_prefix(line.first_chars(use.position.column - 1))
+      expect rest.trim_prefix("<").starts_with(use.name)
+    }
+  }
 }
