@@ -18,17 +18,19 @@ fn Rewriter.plain_alternatives(edit self, item: Expr) -> List<Expr> {
   }
 }
 
+// The inside is rewritten first, so that a helper's key doesn't hold all that's nested in it.
 fn Rewriter.plain_symbol(edit self, item: Expr) -> Expr {
   if item is not :choice(_) | :repeat(_, _) { return item }
 
   @note(:brackets)
-  @helper_for(item, (edit rewriter, itself) => {
-    if item is :repeat(inner, count) and count != expr.zero_or_one {
-      if count != expr.zero_or_more { panic("counts are removed before brackets") }
-      steps = rewriter.plain_alternatives(inner).filter(step => step != expr.empty())
-      return expr.choice(steps.map(step => expr.sequence([step, itself])) + [expr.empty()])
-    }
+  if item is :repeat(inner, count) and count != expr.zero_or_one {
+    if count != expr.zero_or_more { panic("counts are removed before brackets") }
+    steps = @plain_alternatives(inner).filter(step => step != expr.empty())
+    return @helper_for(:repeat(expr.choice(steps), count), (_, itself) => {
+      expr.choice(steps.map(step => expr.sequence([step, itself])) + [expr.empty()])
+    })
+  }
 
-    expr.choice(rewriter.plain_alternatives(item))
-  })
+  body = expr.choice(@plain_alternatives(item))
+  @helper(body)
 }

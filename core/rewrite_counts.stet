@@ -65,11 +65,11 @@ fn Rewriter.at_most(edit self, times: Int, unit: Expr, counts: Counts) -> Expr {
 fn Rewriter.follow(edit self, plan: Plan, unit: Expr) -> Expr {
   match plan {
     :done => expr.empty()
-    :one(rest) => expr.sequence([unit, @follow(rest, unit)])
-    :maybe_one(rest) => expr.sequence([@follow(rest, unit), :repeat(unit, expr.zero_or_one)])
+    :one(rest) => expr.sequence([copy unit, @follow(rest, unit)])
+    :maybe_one(rest) => expr.sequence([@follow(rest, unit), :repeat(copy unit, expr.zero_or_one)])
     :optional(rest) => :repeat(@follow(rest, unit), expr.zero_or_one)
     :in_pairs(rest) => {
-      pair = @helper(expr.sequence([unit, unit]))
+      pair = @helper(expr.sequence([copy unit, copy unit]))
       @follow(rest, pair)
     }
   }

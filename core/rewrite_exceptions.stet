@@ -35,6 +35,8 @@ fn Rewriter.sets_of_rules(edit self) -> Map<Text, CharSet> {
   // A rule comes after those that it uses, so one on a cycle finds a name missing, and isn't a set.
   uses = Graph.of_lists(@rules.map(rule => rules_used(rule.body, numbers)))
   var sets = Map<Text, CharSet>()
+
+  // allow(slow-guard): the starts are checked once, and not in the loop.
   for number in uses.postorder(starts.keys()) {
     rule = @rules[number]
     if rule.is_only_added_to { continue }

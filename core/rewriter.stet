@@ -116,7 +116,7 @@ fn Rewriter.helper_for(
   meaning: Expr,
   make_body: fn(edit Rewriter, Expr) -> Expr,
 ) -> Expr {
-  key: (List<Text>, Expr) = (@parameters, meaning)
+  key: (List<Text>, Expr) = (@parameters, copy meaning)
   if @helpers.get(key) is some(use) { return use }
 
   name = @fresh_name(copy @origin)

@@ -44,6 +44,14 @@ fn main() {
     size,
   )
 
+  wide = joined(" ", n => "u{n}")
+  run(
+    "deep and wide",
+    "a ::= {"(b | c ".repeat(199)}{wide}{")*".repeat(199)} [a-c]",
+    :w3c,
+    size + 2,
+  )
+
   chain = joined("\n", n => "r{n} ::= r{n + 1} | [a-c]")
   run("a chain of sets", "top ::= r0 - 'b'\n{chain}\nr{size} ::= 'z'", :w3c, 0)
 
