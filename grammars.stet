@@ -30,8 +30,7 @@ pub type SyntaxError = lexer.SyntaxError
 pub type NestedTooDeeply = parser.NestedTooDeeply
 
 // Reads a grammar in the style that you name.
-pub fn parse(text: Str, in_style: Style) -> Grammar
-    fails lexer.SyntaxError | parser.NestedTooDeeply {
+pub fn parse(text: Str, in_style: Style) -> Grammar fails SyntaxError | NestedTooDeeply {
   parser.parse(text, in_style)
 }
 
@@ -40,8 +39,7 @@ pub type Ambiguous = detection.Ambiguous
 pub type NoStyleFits = detection.NoStyleFits
 
 // Reads a grammar in whichever style fits it. Several may fit, if they agree on what it means.
-pub fn detect(text: Str) -> Reading
-    fails detection.Ambiguous | detection.NoStyleFits | parser.NestedTooDeeply {
+pub fn detect(text: Str) -> Reading fails Ambiguous | NoStyleFits | NestedTooDeeply {
   detection.detect(text)
 }
 
@@ -53,9 +51,9 @@ pub type Construct = gaps.Construct
 pub type TooLarge = gaps.TooLarge
 
 // Rewrites a grammar as plain productions. Each rule without parameters keeps its name, and accepts
-// the same strings. `max_growth` limits how much may be added, in names and characters.
+// the same strings. `max_growth` limits how much may be added, roughly in symbols.
 pub fn lower(source: Grammar, max_growth: Size = rewriter.default_max_growth) -> List<Production>
-    fails gaps.Inexpressible | gaps.TooLarge {
+    fails Inexpressible | TooLarge {
   lowering.lower(source.rules, max_growth)
 }
 
@@ -67,6 +65,6 @@ pub fn print(
   source: Grammar,
   in_style: Style,
   max_growth: Size = rewriter.default_max_growth,
-) -> Printed fails gaps.Inexpressible | gaps.TooLarge {
+) -> Printed fails Inexpressible | TooLarge {
   printing.print(source.rules, in_style, max_growth)
 }

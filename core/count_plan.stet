@@ -34,7 +34,7 @@ internal fn exactly(count: Int) -> Plan {
 
   if count == 0 { return :done }
 
-  // allow(deep-input): the count is halved at every second level.
+  // allow(deep-input): a large count is halved at every second level.
   if count <= max_copies or count % 2 == 1 { return :one(exactly(count - 1)) }
   :in_pairs(exactly(count / 2))
 }
@@ -48,7 +48,7 @@ internal fn at_most(count: Int) -> Plan {
 
   if count == 0 { return :done }
 
-  // allow(deep-input): the count is halved at every second level.
+  // allow(deep-input): a large count is halved at every second level.
   if count <= max_copies or count % 2 == 0 { return :optional(:one(at_most(count - 1))) }
   :maybe_one(:in_pairs(at_most(count / 2)))
 }

@@ -8,6 +8,7 @@ internal fn Rewriter.remove_brackets(edit self) {
 
 fn Rewriter.plain_alternatives(edit self, item: Expr) -> List<Expr> {
   match item {
+    // allow(may-not-terminate): it goes into a part at every second call or sooner.
     :choice(alternatives) => alternatives.flat_map(each => @plain_alternatives(each))
     :sequence(items) => [expr.sequence(items.map(each => @plain_symbol(each)))]
     :repeat(inner, count) if count == expr.zero_or_one => {

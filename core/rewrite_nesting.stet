@@ -5,11 +5,14 @@ part of rewriter
 
 // Each level of an expression is printed with at most one pair of brackets.
 internal fn Rewriter.limit_depth(edit self, limit: Int) {
+  require limit > 0
+
   @rewrite_bodies((edit rewriter, body) => rewriter.within_depth(body, limit, limit))
 }
 
 fn Rewriter.within_depth(edit self, item: Expr, left: Int, limit: Int) -> Expr {
   if left > 0 {
+    // allow(may-not-terminate): `limit` is positive, so at least every second call goes into a part.
     return item.map_parts(part => @within_depth(part, left - 1, limit))
   }
 

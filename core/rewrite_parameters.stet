@@ -77,7 +77,7 @@ fn Rewriter.instance_name(
   arguments: [Expr],
   edit expansion: Expansion,
 ) -> Text {
-  key: (Text, List<Expr>) = (template_name, arguments)
+  key: (Text, List<Expr>) = (template_name, copy arguments)
   if expansion.names.get(key) is some(name) { return name }
 
   template = expansion.templates.get(template_name) else panic("the caller found it")

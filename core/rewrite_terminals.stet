@@ -36,8 +36,11 @@ fn Rewriter.fit(edit self, item: Expr, style: Style) -> Expr {
     :chars(set) => @fit_set(set, style)
     :caseless(text) => {
       @note(:caseless_text)
+
+      // allow(may-not-terminate): what this fits has no caseless text left in it.
       @fit(in_either_case(text), style)
     }
+    // allow(may-not-terminate): this goes into the parts.
     else => item.map_parts(part => @fit(part, style))
   }
 }
