@@ -12,3 +12,27 @@
 4. If two styles read my text differently, I'm given both names, and neither is picked for me.
 5. Every rule that I use and don't define is listed, with every place where I use it.
 6. No text crashes my program. Bad text gets an error with its line and column.
+
+## Other rules
+Reading:
+- A grammar accepts strings of Unicode code points, and nothing is skipped between terminals. ABNF's numbers are code points, and the W3C's `[^a]` is every other code point.
+- Two styles agree if they give equal rules, once nested sequences and choices are flattened. Rules that differ but happen to accept the same strings count as different meanings.
+- A text with no rules is an error. So is a second definition of a rule, except in ISO's style.
+- Additions are merged into their rule, wherever they are. A rule that's only added to is listed as undefined, and each addition is one of its uses.
+- ABNF's names ignore case, and ISO's ignore spaces. A name gets the spelling of its first definition, or else of its first use.
+- The ABNF core rules that a text uses and doesn't define are added to the end of its grammar.
+- In the BNF, ABNF, Python and Lark styles, a line that continues a rule has to be indented, unless it starts with a bar or other punctuation of the notation.
+- In both BNF styles, a quote always starts a quoted terminal, `ε` is the empty text, and a bare `...` is an error. If any terminal is quoted, all those made of signs have to be.
+- In BNF with brackets, `*`, `+` and `?` repeat only what they touch, and braces just before one only group.
+- A backslash is an escape only between the double quotes of Wirth's and Lark's styles. A text that ignores case has to be ASCII.
+- An empty alternative is an error in the ABNF, W3C and Python styles, though Python's allows a bar before the first.
+- In Wirth's and the W3C's styles, a rule whose whole body is a comment is prose.
+- A minus binds more tightly than a sequence. ISO's `{ x }-` is one or more of x, even if x can be empty.
+- Lark's `%import`, `%declare`, `?rule` and `-> alias` are skipped, so imported names are undefined. An addition has to repeat its rule's parameter names.
+
+Lowering and printing:
+- Rules keep their order, and each is followed by its helpers. Comments and layout aren't kept.
+- A rule with parameters is replaced by a numbered copy for each list of arguments, so one that's never used disappears. Printing in Lark's style keeps it as it is.
+- Lowering leaves prose and undefined names as symbols. A rule that's only added to gets productions for just its additions.
+- Whatever is repeated zero times is dropped.
+- Lark's style is printed with lower-case names. In ABNF, an undefined name that matches a core rule is renamed.
