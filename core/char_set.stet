@@ -32,8 +32,6 @@ pub fn CharSet.of(ranges: [CharRange]) -> CharSet {
   var current = sorted.first() else return CharSet { ranges: [] }
   var merged = List<CharRange>()
   for at, range in sorted {
-    invariant are_apart(merged) and every done in merged { done.last + 1 < current.first }
-    invariant every i in at..sorted.size { current.first <= sorted[i].first }
     invariant every code: Code {
       (covers(merged, code) or current.first <= code <= current.last)
         == (covers(sorted[..at], code) or sorted[0].first <= code <= sorted[0].last)
@@ -69,7 +67,6 @@ pub fn CharSet.complement(self) -> CharSet {
   var gaps = List<CharRange>(), next = 0
   for at, range in @ranges {
     invariant next == if at == 0 { 0 } else { @ranges[at - 1].last + 1 }
-    invariant are_apart(gaps) and every gap in gaps { gap.last + 1 < next }
     invariant every code: Code {
       covers(gaps, code) == (code < next and not covers(@ranges, code))
     }

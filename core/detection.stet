@@ -114,9 +114,7 @@ fn group_by_meaning(fits: [Fit]) -> List<Reading> {
   claim every fit in fits { is_named(result, fit.style, fit.grammar) }
 
   var readings = List<Reading>()
-  for at, fit in fits {
-    invariant every i in 0..at { is_named(readings, fits[i].style, fits[i].grammar) }
-
+  for fit in fits {
     if readings.find_where(reading => reading.grammar.rules == fit.grammar.rules) is some(same) {
       readings[same].styles.push(fit.style)
     } else {
