@@ -1,0 +1,55 @@
+// What a user is told when a grammar reaches max_growth.
+
+import grammars { Gap, Inexpressible, Style, TooLarge }
+
+const xml_char = "Char ::= #x9 | #xA | #xD | [#x20-#xD7FF] | [#xE000-#xFFFD] | [#x10000-#x10FFFF]"
+
+test "XML's Char is inexpressible in the styles that have to list its characters" {
+  style = each(Style.iso, Style.bnf, Style.ebnf)
+  codes: List<grammars.Code> = [0x9, 0xA, 0xD, 0x7F, 0x10FE80]
+  gaps = codes.map(code => Gap { rule: "Char", construct: :character(code) })
+  expect grammars.print(grammars.parse(xml_char, :w3c), style) fails Inexpressible { gaps }
+}
+
+test "each of many rules with a huge set gets its gap" {
+  names = List.filled_by(1000, n => "r{n + 1}")
+  grammar = grammars.parse(names.map(name => "{name} ::= [#x10000-#x10FFFF]").join("\n"), :w3c)
+  gaps = names.map(rule => Gap { rule, construct: :character(0x10FE80) })
+  expect grammars.print(grammar, :iso) fails Inexpressible { gaps }
+}
+
+fn printed(text: Str, from: Style, to: Style, max_growth: Size) -> Text {
+  grammar = grammars.parse(text, from)
+  answer = grammars.print(grammar, to, max_growth) catch error {
+    return match error {
+      Inexpressible { gaps } => gaps.map(gap => "{gap}").join("; ")
+      TooLarge { rule, .. } => "too large at {rule}"
+    }
+  }
+
+  "{answer.text.count("|") + 1} alternatives"
+}
+
+test printed {
+  "a ::= [a-z] b ::= #x9", :w3c, :bnf, 10               => "`b` has the character U+0009"
+  "b ::= #x9 a ::= [a-z]", :w3c, :bnf, 10               => "`b` has the character U+0009"
+  "a ::= [a-z]+ - 'if'", :w3c, :bnf, 10                 => "`a` has an exception"
+  "a = %x61-7A <any word>", :abnf, :ebnf, 10            => "`a` has a description in words"
+  "a = %x20-7F", :abnf, :iso, 10                        => "`a` has the character U+007F"
+  "a ::= [a-z]", :w3c, :bnf, 10                         => "too large at a"
+  "a ::= [a-z]", :w3c, :bnf, 25                         => "too large at a"
+  "a ::= [a-z]", :w3c, :bnf, 26                         => "26 alternatives"
+  // The limit is for the whole grammar, and it's the first rule to pass it that's named.
+  "a ::= [a-f] b ::= [a-f] c ::= [a-z]", :w3c, :bnf, 10 => "too large at b"
+}
+
+test "a limit that stops the exceptions or the copying gives the gaps found so far" {
+  (text, style, construct) = each(
+    ("a ::= b+ - 'x' b ::= [a-z] - 'm' c ::= b+ - 'y'", Style.w3c, grammars.Construct.exception),
+    (`a: g{b} b: f{"x"} c: g{b} f{x}: x x`, Style.lark, grammars.Construct.parameters),
+  )
+  grammar = grammars.parse(text, style)
+  gaps: List<Gap> = [Gap { rule: "a", construct }]
+  expect grammars.lower(grammar, max_growth: 1) fails Inexpressible { gaps }
+  expect grammars.print(grammar, :abnf, max_growth: 1) fails Inexpressible { gaps }
+}
