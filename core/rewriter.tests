@@ -1,7 +1,11 @@
+import random
 import ./gaps { Inexpressible, TooLarge }
+import ./lowering
 import ./oracle { Window, accepted }
 import ./outline { outline_rules }
 import ./parser { parse }
+import ./printing
+import ./samples { sample }
 
 fn with_counts(counts: Counts, abnf: Str) -> Text {
   var rewriter = Rewriter.new(parse(abnf, :abnf).rules)
@@ -109,4 +113,83 @@ test fitted {
 
 test "listing a set's characters stops at the limit" {
   expect fitted(:bnf, `a: "\u4e00".."\u9fff"`) fails TooLarge { rule: "a", max_growth: 1000 }
+}
+
+type Outcome = written(Text) | lowered(List<lowering.Production>) | refused(List<Gap>) | too_large
+
+// With no style, the grammar is lowered.
+fn outcome(rules: [Rule], style: Style?, max_growth: Size) -> Outcome {
+  match style {
+    some(target) => Outcome.written(printing.print(rules, target, max_growth).text)
+    none => Outcome.lowered(lowering.lower(rules, max_growth))
+  } catch error {
+    match error {
+      Inexpressible { gaps } => :refused(gaps)
+      TooLarge(_) => :too_large
+    }
+  }
+}
+
+// The gaps found so far, if the limit is reached while copying rules or working out exceptions.
+fn gaps_if_cut_short(rules: [Rule], style: Style?, max_growth: Size) -> List<Gap>? {
+  var rewriter = Rewriter.new(rules, max_growth)
+  if style is not none | some(:abnf | :lark) { rewriter.refuse_additions() }
+  {
+    if style is not some(:lark) { rewriter.remove_parameters() }
+    if style is not some(:iso | :w3c) { rewriter.remove_exceptions() }
+  } catch _ {
+    return rewriter.refused.keys()
+  }
+
+  none
+}
+
+test "a limit changes no answer, except to refuse as too large what could be written" (seed: Int) {
+  targets: List<Style?> = Style.all.map(style => some(style)) + [none]
+  for index in 0..5 {
+    rules = sample(seed, index).rules
+    for style in targets {
+      unlimited = outcome(rules, style, 1_000_000_000)
+      expect unlimited is not :too_large
+      for max_growth in [0, 2, 8, 32] {
+        limited = outcome(rules, style, max_growth)
+        if gaps_if_cut_short(rules, style, max_growth) is some(found) {
+          expect limited == if found.is_empty() { :too_large } else { :refused(found) }
+          all: List<Gap> = if unlimited is :refused(gaps) { gaps } else { [] }
+          expect all.first_items(found.size) == found
+        } else if unlimited is :refused(_) {
+          expect limited == unlimited
+        } else {
+          expect limited is :too_large or limited == unlimited
+        }
+      }
+    }
+  }
+}
+
+// Each is at or near a place where what can be written changes, or is far from any.
+const edges: List<Code> = [
+  0, 0x20, 0x7F, 0xA0, 0x61C, 0x200E, 0x2028, 0x2066, 0x4E00, 0xD800, 0xE000, 0xFFFF, 0x10FE80,
+  0x10FF00, 0x10FFFF,
+]
+
+test "a set is refused for the first of its characters that can't be written" (seed: Int) {
+  var rng = random.new(seed)
+  for style in [Style.bnf, Style.ebnf, Style.iso] {
+    set = CharSet.of(List.filled_by(rng.between(1, 3), _ => {
+      first = (edges[rng.below(edges.size)] + rng.between(-8, 8)).clamp(0, char_set.max_code)
+      CharRange { first, last: min(first + rng.below(8), char_set.max_code) }
+    }))
+
+    codes = set.ranges.flat_map(
+      range => List.filled_by(range.last - range.first + 1, n => range.first + n)
+    )
+    rules: List<Rule> = [Rule { name: "a", body: :chars(set) }]
+    if codes.first_where(code => spell(expr.code(code), style) is none) is some(code) {
+      expect outcome(rules, style, 0) == :refused([Gap { rule: "a", construct: :character(code) }])
+    } else {
+      expect outcome(rules, style, codes.size - 1) is :too_large
+      expect outcome(rules, style, codes.size) is :written(_)
+    }
+  }
 }
