@@ -84,3 +84,20 @@ pub fn CharSet.without(self, other: CharSet) -> CharSet {
 
   CharSet.of(@complement().ranges + other.ranges).complement()
 }
+
+// The lowest code that's in both sets.
+internal fn CharSet.first_shared(self, other: CharSet) -> Code? {
+  claim if result is some(first) { @has(first) and other.has(first) }
+  claim every code: Code {
+    if @has(code) and other.has(code) { result is some(first) and first <= code }
+  }
+
+  for ours in @ranges {
+    for theirs in other.ranges {
+      first = max(ours.first, theirs.first)
+      if first <= min(ours.last, theirs.last) { return first }
+    }
+  }
+
+  none
+}

@@ -19,7 +19,7 @@ fn Rewriter.without_exceptions(edit self, item: Expr, sets: Map<Text, CharSet>) 
   }
 
   @note(:exception)
-  @grow(set.ranges.size)
+  @grow_or_stop(set.ranges.size)
   expr.chars(set)
 }
 
@@ -42,7 +42,7 @@ fn Rewriter.sets_of_rules(edit self) -> Map<Text, CharSet> {
     if rule.is_only_added_to { continue }
     set = set_of(rule.body, sets) else continue
     @origin = rule.name
-    @grow(set.ranges.size)
+    @grow_or_stop(set.ranges.size)
     sets[rule.name] = set
   }
 

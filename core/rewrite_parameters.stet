@@ -81,7 +81,7 @@ fn Rewriter.instance_name(
   if expansion.names.get(key) is some(name) { return name }
 
   template = expansion.templates.get(template_name) else panic("the caller found it")
-  @grow(template.body.weight() + arguments.sum(argument => argument.weight()))
+  @grow_or_stop(template.body.weight() + arguments.sum(argument => argument.weight()))
   name = @fresh_name(template_name)
   expansion.names[key] = name
   expansion.waiting.push_back(Instance { name, template, arguments })

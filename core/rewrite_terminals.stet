@@ -83,20 +83,31 @@ fn Rewriter.fit_set(edit self, set: CharSet, style: Style) -> Expr {
   // A rule that is only itself matches nothing, in any style.
   if set.ranges.is_empty() { return @helper_for(:chars(set), (_, itself) => itself) }
 
+  if style is not :abnf and not style.has(:range) { return @list_characters(set) }
+
   var alternatives = List<Expr>()
   for range in set.ranges {
-    if style is :abnf or style.has(:range) {
-      has_ends = @check_spelling(range.first, style) and @check_spelling(range.last, style)
-      if not has_ends { return :chars(set) }
-      alternatives.push(expr.chars(CharSet.of([range])))
-      continue
-    }
+    has_ends = @check_spelling(range.first, style) and @check_spelling(range.last, style)
+    if not has_ends { return :chars(set) }
+    alternatives.push(expr.chars(CharSet.of([range])))
+  }
 
-    for code in range.first..=range.last {
-      if not @check_spelling(code, style) { return :chars(set) }
-      @grow(1)
-      alternatives.push(expr.code(code))
-    }
+  expr.choice(alternatives)
+}
+
+// This is for the styles that have no ranges, none of which has escapes either. A set can have a
+// million characters, so it's checked and counted by its ranges before any is listed.
+fn Rewriter.list_characters(edit self, set: CharSet) -> Expr {
+  if set.first_shared(spelling.unquotable) is some(code) {
+    @refuse(:character(code))
+    return :chars(set)
+  }
+
+  if not @try_grow(set.ranges.sum(range => range.last - range.first + 1)) { return :chars(set) }
+
+  var alternatives = List<Expr>()
+  for range in set.ranges {
+    for code in range.first..=range.last { alternatives.push(expr.code(code)) }
   }
 
   expr.choice(alternatives)

@@ -24,6 +24,8 @@ internal type Rewriter {
   refused: Set<Gap> = Set(),
   max_growth: Size,
   growth: Size = 0,
+  // The first rule for which the limit left no room.
+  too_large_at: Text? = none,
 
   // Undefined names are in here too, or a new rule could give one a meaning.
   taken_names: Set<Text>,
@@ -53,10 +55,17 @@ internal fn Rewriter.new(rules: [Rule], max_growth: Size = default_max_growth) -
 // A pass carries on after a refusal, so that they're all reported at once. This is the only way to
 // get the rules out.
 internal fn Rewriter.finish(take self) -> Rewritten {
-  claim succeeds == (old @refused).is_empty()
+  claim succeeds == ((old @refused).is_empty() and (old @too_large_at) is none)
+  claim if not (old @refused).is_empty() { fails Inexpressible }
 
-  if not @refused.is_empty() { fail Inexpressible { gaps: @refused.keys() } }
+  @report_problems()
   Rewritten { rules: @rules, gaps: @rewritten.keys() }
+}
+
+// Gaps come first, since no higher limit would get past them.
+fn Rewriter.report_problems(self) {
+  if not @refused.is_empty() { fail Inexpressible { gaps: @refused.keys() } }
+  if @too_large_at is some(rule) { fail TooLarge { rule, max_growth: @max_growth } }
 }
 
 // Runs one pass. Each rule is followed by the new ones that were made for it.
@@ -87,10 +96,24 @@ fn Rewriter.refuse(edit self, construct: Construct) {
   @refused.add(Gap { rule: @origin, construct })
 }
 
-// Only the rewrites that aren't in proportion to the grammar's size have to call this.
-fn Rewriter.grow(edit self, weight: Int) {
-  if weight > @max_growth - @growth { fail TooLarge { rule: @origin, max_growth: @max_growth } }
+// Only the rewrites that aren't in proportion to the grammar's size have to call this. If there's
+// no room, the caller skips its rewrite and carries on, so that the remaining gaps are still found.
+fn Rewriter.try_grow(edit self, weight: Int) -> Bool {
+  if weight > @max_growth - @growth {
+    if @too_large_at is none { @too_large_at = @origin }
+    return false
+  }
+
   @growth += weight
+  true
+}
+
+// This is for a rewrite that can't be skipped, because the remaining gaps depend on what it makes.
+fn Rewriter.grow_or_stop(edit self, weight: Int) {
+  claim fails == (weight > @max_growth - old @growth)
+  claim if fails TooLarge { @refused.is_empty() }
+
+  if not @try_grow(weight) { @report_problems() }
 }
 
 fn Rewriter.fresh_name(edit self, origin: Str) -> Text {

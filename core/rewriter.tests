@@ -47,7 +47,10 @@ test "a count keeps both its ends" {
 fn without_exceptions(text: Str) -> Text {
   var rewriter = Rewriter.new(parse(text, :w3c).rules)
   rewriter.remove_exceptions()
-  rules = rewriter.finish().rules catch error { return error.gaps.map(gap => gap.rule).join(" ") }
+  rules = rewriter.finish().rules catch Inexpressible(error) {
+    return error.gaps.map(gap => gap.rule).join(" ")
+  }
+
   outline_rules(rules[..1])
 }
 
@@ -71,7 +74,7 @@ test "sets that are built on each other stop at the limit" {
 fn without_parameters(lark: Str) -> Text {
   var rewriter = Rewriter.new(parse(lark, :lark).rules, max_growth: 1000)
   rewriter.remove_parameters()
-  rules = rewriter.finish().rules catch error { return "{error.gaps[0]}" }
+  rules = rewriter.finish().rules catch Inexpressible(error) { return "{error.gaps[0]}" }
   outline_rules(rules)
 }
 
@@ -95,7 +98,7 @@ test "a grammar that doubles at each step stops at the limit" {
 fn fitted(style: Style, lark: Str) -> Text {
   var rewriter = Rewriter.new(parse(lark, :lark).rules, max_growth: 1000)
   rewriter.fit_terminals(style)
-  rules = rewriter.finish().rules catch error { return "{error.gaps[0]}" }
+  rules = rewriter.finish().rules catch Inexpressible(error) { return "{error.gaps[0]}" }
   outline_rules(rules)
 }
 

@@ -32,6 +32,19 @@ fn quoted(text: Str) -> Text? {
   if not text.has('"') { "\"{text}\"" } else if not text.has('\'') { "'{text}'" } else { none }
 }
 
+// The code points that can't go between quotes that have no escapes.
+internal const unquotable = find_unquotable()
+
+fn find_unquotable() -> CharSet {
+  var ranges = List<CharRange>()
+  for code in 0..=char_set.max_code {
+    if Char.of(u32(code)) is some(char) and not char.is_unsafe_to_print() { continue }
+    ranges.push(CharRange { first: code, last: code })
+  }
+
+  CharSet.of(ranges)
+}
+
 fn escaped(text: Str) -> Text {
   pieces = text.char_list().map(char => match char {
     '"' | '\\' => "\\{char}"

@@ -39,3 +39,11 @@ test "a set reads back from the W3C's brackets" (ends: [(Byte, Byte)], is_negate
   written = spell(:chars(set), :w3c) else return
   expect lexer.tokenize(written, :w3c).tokens[0].kind == :terminal(expr.chars(set))
 }
+
+test "the unquotable characters are those that a style with no ranges can't spell" {
+  set_time_limit(120s)
+  style = each(Style.bnf, Style.ebnf, Style.iso)
+  for code in 0..=char_set.max_code {
+    expect unquotable.has(code) == (spell(expr.code(code), style) is none)
+  }
+}

@@ -45,11 +45,18 @@ test printed {
 
 test "a limit that stops the exceptions or the copying gives the gaps found so far" {
   (text, style, construct) = each(
-    ("a ::= b+ - 'x' b ::= [a-z] - 'm' c ::= b+ - 'y'", Style.w3c, grammars.Construct.exception),
+    ("a ::= d+ - 'x' b ::= [a-z] - 'm' c ::= d+ - 'y'", Style.w3c, grammars.Construct.exception),
     (`a: g{b} b: f{"x"} c: g{b} f{x}: x x`, Style.lark, grammars.Construct.parameters),
   )
   grammar = grammars.parse(text, style)
   gaps: List<Gap> = [Gap { rule: "a", construct }]
   expect grammars.lower(grammar, max_growth: 1) fails Inexpressible { gaps }
   expect grammars.print(grammar, :abnf, max_growth: 1) fails Inexpressible { gaps }
+}
+
+test "a limit that stops the exceptions before any gap is found is too large" {
+  // The sets that exceptions lead to are worked out before the exceptions themselves.
+  grammar = grammars.parse("a ::= b+ - 'x' b ::= [a-z] - 'm' c ::= b+ - 'y'", :w3c)
+  expect grammars.lower(grammar, max_growth: 1) fails TooLarge { rule: "b", max_growth: 1 }
+  expect grammars.print(grammar, :abnf, max_growth: 1) fails TooLarge { rule: "b", max_growth: 1 }
 }
