@@ -1,7 +1,7 @@
 // Runs grammars far larger than any published one through every call, and prints the times. A step
 // that took quadratic time would not finish.
 
-import grammars { Style }
+import grammars { Inexpressible, Style, TooLarge }
 
 const size = 50_000
 
@@ -30,7 +30,32 @@ fn run(title: Str, text: Str, style: Style, undefined_count: Int) {
   Console.print("  print and read back in every style {Clock.monotonic() - lowered_at}")
 }
 
+// Each of these rules stands for a million alternatives, so listing them all would not finish.
+fn refuse(title: Str, body: Str, gap_count: Int) {
+  grammar = grammars.parse(joined("\n", n => "r{n} ::= {body}"), :w3c)
+  start = Clock.monotonic()
+  for target in [Style.bnf, Style.ebnf, Style.iso] {
+    _ = grammars.print(grammar, target) catch error {
+      found = match error {
+        Inexpressible { gaps } => gaps.size
+        TooLarge(_) => 0
+      }
+
+      if found != gap_count { panic("{title}: {found} gaps in {target}") }
+      continue
+    }
+
+    panic("{title}: printed in {target}")
+  }
+
+  Console.print("{title}: refused in three styles {Clock.monotonic() - start}")
+}
+
 fn main() {
+  refuse("huge sets", "[#x10000-#xFFFFF]", 0)
+  refuse("huge sets that end badly", "[#x10000-#x10FFFF]", size)
+  refuse("gaps after huge sets", "[#x10000-#xFFFFF] #x9", size)
+
   run("many rules", joined("\n", n => "r{n} = 1*3r{n + 1} [\"x\" / %x30-33]"), :abnf, 1)
   run("many additions", "a = b\n" + joined("\n", n => "a =/ u{n}"), :abnf, size + 1)
   run("one long line", "a ::= " + joined(" ", n => "(u{n} | [a-c])*"), :w3c, size)
