@@ -8,7 +8,7 @@
 ## Rules that must always hold
 1. Lowering my grammar never changes which strings a rule accepts.
 2. Printing my grammar in another style never changes which strings a rule accepts.
-3. If a style can't express something in my grammar, I'm told what and where. Nothing is dropped silently.
+3. If a style can't express something in my grammar, I'm told what and where. Nothing is dropped silently, and a size limit doesn't hide it, apart from the one allowance in README.md.
 4. If two styles read my text differently, I'm given both names, and neither is picked for me.
 5. Every rule that I use and don't define is listed, with every place where I use it.
 6. No text crashes my program. Bad text gets an error with its line and column.
@@ -34,5 +34,7 @@ Lowering and printing:
 - Rules keep their order, and each is followed by its helpers. Comments and layout aren't kept.
 - A rule with parameters is replaced by a numbered copy for each list of arguments, so one that's never used disappears. Printing in Lark's style keeps it as it is.
 - Lowering leaves prose and undefined names as symbols. A rule that's only added to gets productions for just its additions.
+- A set of characters gives at most one gap, for the first character that would have to be written and can't be.
+- `TooLarge` names the first rule for which the limit left no room.
 - Whatever is repeated zero times is dropped.
 - Lark's style is printed with lower-case names. In ABNF, an undefined name that matches a core rule is renamed.

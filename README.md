@@ -36,6 +36,8 @@ demo/main.stet is a longer example.
 
 Reading fails with `NestedTooDeeply` at 200 levels of brackets. Lowering and printing fail with `TooLarge` if they'd add more than about a million symbols, which their last argument, `max_growth`, changes.
 
+The limit doesn't hide what can't be expressed. Such a grammar fails with `Inexpressible` and the same gaps whatever `max_growth` is, so `TooLarge` means that a higher limit would succeed. There's one allowance: if the limit is reached while rules with parameters are being copied, or exceptions worked out, the rest of the grammar isn't looked at. You then get the gaps found so far, or `TooLarge` if there are none, and a higher limit may show more.
+
 ## Styles
 | Style | As in | A rule | `[ ]` | Also |
 |-|-|-|-|-|
@@ -58,10 +60,11 @@ What a style lacks is put in another way that accepts the same strings, often wi
 Proved, for calls that return:
 - If `detect` gives a grammar, every style that can read the text is named, and reads the same rules from it. If it fails as ambiguous, every such style is named beside its own meaning.
 - Of the uses that reading recorded, `undefined_rules` lists all those that have no definition, and no others. Recording them is only tested.
-- Building a set of characters from ranges, taking its complement and subtracting one from another each give exactly the right characters.
+- Building a set of characters from ranges, taking its complement and subtracting one from another each give exactly the right characters, and so does finding the first that two sets share.
 - The plans for writing "exactly n" and "at most n" without counts allow just those numbers of items. Turning a plan into rules is only tested.
 
 Only tested:
 - Lowering and printing keep the strings that each rule accepts, and report what they can't keep. On random grammars, an independent oracle compares all strings of up to three characters over a small alphabet, before and after. JSON's grammar is also compared with a JSON parser.
+- The limit hides no gap, apart from the allowance above. On random grammars, the answers under small limits are compared with the answer under one that's never reached.
 - Each style is read as its definition says, by examples. What we print is read back by our own reader, and hasn't been tried on other tools.
 - No text causes a panic or a hang, by random and damaged texts. test/large.stet runs grammars of 50,000 rules, and one of 1.7 MB is detected in under half a second.

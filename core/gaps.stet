@@ -29,10 +29,12 @@ pub type Construct =
 // `rule` is a name from the grammar as it was read.
 pub data Gap { rule: Text, construct: Construct }
 
-// Every construct that couldn't be put in any other way.
+// Every construct that couldn't be put in any other way. If the limit on growth is reached while
+// rules with parameters are copied or exceptions worked out, it's those that were found by then.
 pub data Inexpressible { gaps: List<Gap> }
 
-// A short grammar can stand for a huge one, so the caller sets how much rewriting may add.
+// A short grammar can stand for a huge one, so the caller sets how much rewriting may add. This is
+// only given if no gap was found.
 pub data TooLarge { rule: Text, max_growth: Size }
 
 Construct is Shown {
