@@ -6,7 +6,13 @@ import ./style { Style }
 
 fn strings(style: Style, text: Str) -> Text {
   grammar = parse(text, style)
-  window = Window { alphabet: ['a', 'b', 'A'], max_length: 4 }
+  window = Window {
+    alphabet: ['a', 'b', 'A'],
+    max_length: 4,
+    undefined: ["s", "other"],
+    prose: ["words", "Words"],
+  }
+
   accepted(grammar.rules, "s", window).keys().sorted().join(" ")
 }
 
@@ -15,7 +21,8 @@ test strings {
   :ebnf, "<s> ::= <s> [b] | a"                 => "a ab abb abbb"
   :abnf, `s = "ab" / 2*3%x62`                  => "Ab ab bb bbb"
   :abnf, `s = 5*["b"] "b" "b" "b" / 5"a"`      => "bbb bbbb"
-  :abnf, "s =/ <words> other"                  => "○ ●○"
+  :abnf, "s =/ <words> other"                  => "① ⓐ②"
+  :python, "s ::= <Words> <words> | other"     => "② ⓑⓐ"
   :iso, `s = ({"a"}-) - t; t = 2 * "a";`       => "a aaa aaaa"
   :wirth, `s = "A" … "a" .`                    => "A a"
   :w3c, "s ::= [^a] | [ab] - 'b' 'b'"          => "A ab b"

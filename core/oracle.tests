@@ -7,16 +7,26 @@ import ./grammar { Rule }
 pub type Strings = Set<Text>
 
 // The strings that are looked at.
-pub data Window { alphabet: List<Char>, max_length: Int }
+pub data Window {
+  alphabet: List<Char>,
+  max_length: Int,
+  // Each of these stands for a letter of its own, which no alphabet has: ① for the first name
+  // that's defined elsewhere, ② for the second, and ⓐ, ⓑ and so on for prose.
+  undefined: List<Text> = [],
+  prose: List<Text> = [],
+}
 
 // A rule, and the strings that each of its arguments matches.
 type Instance = (Text, List<List<Text>>)
 
 type Oracle { rules: List<Rule>, window: Window, known: Map<Instance, Strings> = Map() }
 
-// What's defined elsewhere stands for a letter of its own, which no alphabet has.
-const undefined_letter = "○"
-const prose_letter = "●"
+fn letter_for(text: Str, among: [Text], first_letter: Char) -> Strings {
+  at = among.find_where(each => each == text) else panic("the window has no letter for `{text}`")
+  just("{Char.of(u32(Int(first_letter) + at)) else panic("there are only a few letters")}")
+}
+
+fn Window.defined_elsewhere(self, name: Str) -> Strings { letter_for(name, @undefined, '①') }
 
 pub fn accepted(rules: [Rule], name: Str, window: Window) -> Strings {
   solve(rules, :rule(name, []), window)
@@ -39,11 +49,12 @@ fn solve(rules: [Rule], goal: Expr, window: Window) -> Strings {
 
 fn Oracle.strings_of(edit self, instance: Instance) -> Strings {
   (name, arguments) = instance
-  rule = copy @rules.first_where(each => each.name == name) else return just(undefined_letter)
+  rule =
+    copy @rules.first_where(each => each.name == name) else return @window.defined_elsewhere(name)
   var bindings = Map<Text, Strings>()
   for at, parameter in rule.parameters { bindings[parameter] = Set.of(arguments[at]) }
   own = @strings(rule.body, bindings)
-  if rule.is_only_added_to { own.union(just(undefined_letter)) } else { own }
+  if rule.is_only_added_to { own.union(@window.defined_elsewhere(name)) } else { own }
 }
 
 fn just(text: Str) -> Strings {
@@ -60,7 +71,7 @@ fn Oracle.strings(edit self, item: Expr, bindings: Map<Text, Strings>) -> String
     :chars(set) => for char in @window.alphabet {
       if set.ranges.any(range => range.first <= Int(char) <= range.last) { all.add("{char}") }
     }
-    :prose(_) => all.add(prose_letter)
+    :prose(words) => all = letter_for(words, @window.prose, 'ⓐ')
     :parameter(name) => all = bindings.get(name) else panic("`{name}` isn't a parameter here")
     :rule(name, arguments) => {
       values = arguments.map(argument => @strings(argument, bindings).keys().sorted())

@@ -76,8 +76,8 @@ test "the deepest grammar that can be read is printed so that it can be read aga
   )
   style = each(Style.all)
   printed = print(parse(deepest.1, deepest.0).rules, style, 10_000)
-  window = Window { alphabet: ['c'], max_length: 1 }
-  expect accepted(parse(printed.text, style).rules, "a", window).keys().sorted() == ["", "c", "○"]
+  window = Window { alphabet: ['c'], max_length: 1, undefined: ["b"] }
+  expect accepted(parse(printed.text, style).rules, "a", window).keys().sorted() == ["", "c", "①"]
 }
 
 // Written from the styles' own documents, and not from the table that the code uses.
@@ -89,6 +89,8 @@ table may_refuse(style: Style, construct: Construct) -> Bool {
   _                                | :exception or :parameters or :endless_arguments or :addition or :character(_) or :prose => true
   _                                | _                                 => false
 }
+
+fn new_name(printed: Printed, name: Str) -> Text { printed.renamed.get(name) else name }
 
 test "what's printed reads back, and each rule accepts the same strings" (seed: Int) {
   var compared = 0
@@ -103,8 +105,10 @@ test "what's printed reads back, and each rule accepts the same strings" (seed: 
       }
 
       again = parse(printed.text, style)
-      names = rules.map(rule => printed.renamed.get(rule.name) else rule.name)
-      expect names.map(name => accepted(again.rules, name, grammar.window)) == before
+      undefined = grammar.window.undefined.map(name => new_name(printed, name))
+      window = Window { ..grammar.window, undefined }
+      expect rules.map(rule => accepted(again.rules, new_name(printed, rule.name), window))
+        == before
       compared += 1
     }
   }

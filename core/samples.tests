@@ -15,7 +15,10 @@ const names: List<Text> = [
 
 const plain_chars = "abfAF0"
 const odd_chars = "aA\"'`\\[]^-#x<>*?;/ \n\u{0}\u{7F}é😀\u{10FFFF}"
-const prose: List<Text> = ["some words", "a > b", "why?", "a */ b", "é", ""]
+
+const prose: List<Text> = [
+  "some words", "Some Words", "some", "a > b", "why?", "a */ b", "(* <é> /* *", "",
+]
 
 type Maker {
   rng: Rng,
@@ -24,6 +27,7 @@ type Maker {
   callable: List<(Text, Int)>,
   parameters: List<Text> = [],
   has_exceptions: Bool,
+  has_prose: Bool,
 }
 
 pub fn sample(seed: Int, index: Int) -> Sample {
@@ -31,12 +35,13 @@ pub fn sample(seed: Int, index: Int) -> Sample {
   pool: Str = if rng.chance(0.5) { plain_chars } else { odd_chars }
   alphabet = rng.sample(pool.char_list(), 3)
 
-  // The last name is left undefined, and the one before it is a rule for a set of characters.
-  chosen = rng.sample(names, 5)
+  // The last two names are left undefined, and the one before is a rule for a set of characters.
+  chosen = rng.sample(names, 6)
   has_parameters = rng.chance(0.3)
   callable =
-    List.filled_by(5, at => (chosen[at], if has_parameters and 1 <= at <= 2 { at } else { 0 }))
-  var maker = Maker { has_exceptions: rng.chance(0.3), rng, alphabet, callable }
+    List.filled_by(6, at => (chosen[at], if has_parameters and 1 <= at <= 2 { at } else { 0 }))
+  (has_exceptions, has_prose) = (rng.chance(0.3), rng.chance(0.25))
+  var maker = Maker { has_exceptions, has_prose, rng, alphabet, callable }
 
   var rules = List<Rule>()
   for (name, arity) in callable[..3] {
@@ -46,8 +51,13 @@ pub fn sample(seed: Int, index: Int) -> Sample {
     rules.push(Rule { name, parameters: maker.parameters, body, is_only_added_to })
   }
 
-  rules.push(Rule { name: chosen[3], body: expr.choice([maker.any_set(), maker.any_text(1)]) })
-  Sample { rules, window: Window { alphabet, max_length: 3 } }
+  set = expr.choice([maker.any_set(), maker.any_text(1)])
+  rules.push(Rule { name: chosen[3], body: set, is_only_added_to: maker.rng.chance(0.1) })
+
+  // A name that the grammar doesn't have is free to be another's new spelling, so it gets no
+  // letter.
+  undefined = chosen.filter(name => grammar.all_names(rules).has(name))
+  Sample { rules, window: Window { alphabet, max_length: 3, undefined, prose } }
 }
 
 fn Maker.any_expr(edit self, depth: Int) -> Expr {
@@ -84,7 +94,7 @@ fn Maker.any_leaf(edit self) -> Expr {
     4..=6 => @any_use(0)
     7..=11 if @rng.choice(@parameters) is some(parameter) => :parameter(parameter)
     12 | 13 if @any_text(2) is :text(text) and text.bytes.is_ascii() => expr.caseless(text)
-    14 if @rng.chance(0.3) => :prose(prose[@rng.below(prose.size)])
+    14..=17 if @has_prose => :prose(prose[@rng.below(prose.size)])
     else => {
       length = [0, 1, 1, 1, 2, 3][@rng.below(6)]
       @any_text(length)
