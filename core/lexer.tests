@@ -50,3 +50,46 @@ test error_in {
   "a ;"      => "1:3: `;` means nothing here"
   "\u{1B}"   => "1:1: U+001B means nothing here"
 }
+
+// The code points of a terminal that's read as one text, or else the error.
+fn codes_in(style: Style, terminal: Str) -> Text {
+  tokenized = tokenize(terminal, style)
+  if tokenized.error is some(error) { return error.message }
+  [:terminal(:text(text)), :end] = tokenized.tokens.map(token => token.kind) else return "no text"
+  text.char_list().map(char => Int(char).hex(1)).join(" ")
+}
+
+test "each escape is the character that Go and Python take it for" {
+  style = each(Style.wirth, Style.lark)
+  expect codes_in(style, `"\n\r\t\f\"\\"`) == "a d 9 c 22 5c"
+  expect codes_in(style, `"\x7e0\u20Ac0\U0001F6000"`) == "7e 30 20ac 30 1f600 30"
+  expect codes_in(style, `"\x00\xFF\uFFFF\U0010FFFF"`) == "0 ff ffff 10ffff"
+}
+
+test codes_in {
+  // Only Wirth's and Lark's double quotes have escapes.
+  :bnf, `"\n"`                => "5c 6e"
+  :ebnf, `'\n'`               => "5c 6e"
+  :abnf, `%s"\n"`             => "5c 6e"
+  :iso, `"\n"`                => "5c 6e"
+  :w3c, `"\n"`                => "5c 6e"
+  :python, `"\n"`             => "5c 6e"
+  :wirth, `'\n'`              => "5c 6e"
+  :lark, `'n'`                => "`'` means nothing here"
+  :abnf, `'n'`                => "`'` means nothing here"
+  :lark, `"\U00110000"`       => "expected the number of a character, up to hexadecimal 10FFFF"
+  :lark, `"\x+1"`             => "expected the number of a character, up to hexadecimal 10FFFF"
+  :lark, `"\u00é"`            => "this escape needs 4 hexadecimal digits"
+  :lark, `"é"i`               => "a text that ignores case has to be ASCII"
+  // ABNF's numbers, whose letters may be in either case.
+  :abnf, "%B101.110"          => "5 6"
+  :abnf, "%D10.1114111"       => "a 10ffff"
+  :abnf, "%Xa.fF"             => "a ff"
+  :abnf, `%S"a"`              => "61"
+  :abnf, "%d1A"               => "expected the number of a character, up to hexadecimal 10FFFF"
+  :abnf, "%x8000000000000000" => "expected the number of a character, up to hexadecimal 10FFFF"
+  :abnf, "%s a"               => "expected a quoted text after `%s`"
+  :abnf, "%i"                 => "expected a quoted text after `%i`"
+  :abnf, "%o7"                => "expected one of b, d, x, s and i after `%`"
+  :ebnf, "ϵ"                  => ""
+}

@@ -16,6 +16,7 @@ test respelled {
   "#xA", :lark            => `"\n"`
   "#x7F", :wirth          => `"\u007F"`
   "#xA", :w3c             => "#x0A"
+  "#x10FE80", :lark       => `"\U0010FE80"`
   "#xA", :python          => "none"
   "[a-f]", :abnf          => "%x61-66"
   "[a-f]", :wirth         => `"a" … "f"`
@@ -45,5 +46,22 @@ test "the unquotable characters are those that a style with no ranges can't spel
   style = each(Style.bnf, Style.ebnf, Style.iso)
   for code in 0..=char_set.max_code {
     expect unquotable.has(code) == (spell(expr.code(code), style) is none)
+  }
+}
+
+// Each is special in some style, or is beside a place where the way to write it changes.
+const awkward =
+  "\u{0}\t\n\u{B}\u{C}\r\u{1F} !\"#'*-/0:;<>?AF[\\]^`afinx~\u{7F}\u{9F}\u{A0}éε\u{2028}"
+    + "\u{D7FF}\u{E000}\u{FEFF}\u{FFFF}\u{10000}\u{10FE80}\u{10FFFF}"
+
+test "a text that can be spelled reads back as just that text" {
+  style = each(Style.all)
+  for first in awkward.chars {
+    for text in awkward.char_list().map(second => "{first}{second}") + ["{first}"] {
+      written = spell(:text(text), style) else continue
+      tokenized = lexer.tokenize(written, style)
+      expect tokenized.error is none
+      expect tokenized.tokens.map(token => token.kind) == [:terminal(:text(text)), :end]
+    }
   }
 }
