@@ -19,6 +19,7 @@ pub data Production { name: Text, symbols: List<Symbol> }
 
 pub fn lower(rules: [Rule], max_growth: Size) -> List<Production> {
   var rewriter = Rewriter.new(rules, max_growth)
+  rewriter.drop_zero_repeats()
   rewriter.remove_parameters()
   rewriter.remove_exceptions()
   rewriter.limit_counts(:absent)

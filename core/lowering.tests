@@ -28,6 +28,7 @@ fn lowered(style: Style, text: Str) -> Text {
 test lowered {
   :abnf, `a = ["x1"] <words> b`     => "a = ((a_1 <words> b)); a_1 = (([88-88 120-120] '1') | ())"
   :abnf, "a = <Any Word> <any> B c" => "a = ((<Any Word> <any> B c))"
+  :iso, `a = b, 0 * (c - "xy");`    => "a = ((b))"
   :lark, `a: some{"x"} some{x}: x+` => "a = ((some_1)); some_1 = (('x' some_2)); some_2 = (('x' some_2) | ())"
 }
 

@@ -18,6 +18,7 @@ pub data Printed {
 
 pub fn print(rules: [Rule], style: Style, max_growth: Size) -> Printed {
   var rewriter = Rewriter.new(rules, max_growth)
+  rewriter.drop_zero_repeats()
   if not style.has(:adds) and not style.has(:extend) { rewriter.refuse_additions() }
   if not style.has(:open_arguments) { rewriter.remove_parameters() }
   if not style.has(:minus) { rewriter.remove_exceptions() }

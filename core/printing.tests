@@ -42,6 +42,7 @@ test "what was rewritten or renamed is reported" {
 
   same = convert(`a-b = 2c "x"`, :abnf, :abnf)
   expect same.rewritten.is_empty() and same.renamed.is_empty()
+  expect convert("a = b\nb = 0c", :abnf, :abnf).rewritten == [Gap { rule: "b", construct: :count }]
 }
 
 fn refusal(text: Str, from: Style, to: Style) -> Text {
@@ -53,12 +54,16 @@ fn refusal(text: Str, from: Style, to: Style) -> Text {
 }
 
 test refusal {
-  "a = CRLF <words>\nb =/ a", :abnf, :bnf => "`b` has additions but no definition; `a` has a description in words; `CRLF` has the character U+000D; `CRLF` has the character U+000A"
-  "a ::= b+ - 'x'", :w3c, :abnf           => "`a` has an exception"
-  "a ::= b+ - 'x'", :w3c, :iso            => "none"
-  "a =/ b", :abnf, :lark                  => "none"
+  "a = CRLF <words>\nb =/ a", :abnf, :bnf  => "`b` has additions but no definition; `a` has a description in words; `CRLF` has the character U+000D; `CRLF` has the character U+000A"
+  "a ::= b+ - 'x'", :w3c, :abnf            => "`a` has an exception"
+  "a ::= b+ - 'x'", :w3c, :iso             => "none"
+  "a =/ b", :abnf, :lark                   => "none"
   // RFC 3986 writes the empty path in this way.
-  "a = 0<pchar>", :abnf, :lark            => "none"
+  "a = 0<pchar>", :abnf, :lark             => "none"
+  // Nor can anything else that's repeated no times get a grammar refused.
+  `a = 0 * (b - "xy");`, :iso, :abnf       => "none"
+  `a: g{b}~0`, :lark, :abnf                => "none"
+  `a: f{b} f{x}: x f{x x}~0`, :lark, :abnf => "none"
 }
 
 test "a long choice is wrapped between alternatives" {

@@ -21,17 +21,33 @@ fn Counts.includes(self, count: Count) -> Bool {
   }
 }
 
+// This runs before any pass that refuses things, so that what's repeated no times can't get a
+// grammar refused.
+internal fn Rewriter.drop_zero_repeats(edit self) {
+  // Few grammars have one, and looking is much cheaper than rebuilding every rule.
+  var has_one = false
+  for rule in @rules {
+    rule.body.walk(part => if is_zero_repeat(part) { has_one = true })
+  }
+
+  if has_one {
+    @rewrite_bodies((edit rewriter, body) => rewriter.without_zero_repeats(body))
+  }
+}
+
+fn is_zero_repeat(item: Expr) -> Bool { item is :repeat(_, count) and count.max == 0 }
+
+fn Rewriter.without_zero_repeats(edit self, item: Expr) -> Expr {
+  if not is_zero_repeat(item) { return item.map_parts(part => @without_zero_repeats(part)) }
+  @note(:count)
+  expr.empty()
+}
+
 internal fn Rewriter.limit_counts(edit self, counts: Counts) {
   @rewrite_bodies((edit rewriter, body) => rewriter.with_counts(body, counts))
 }
 
 fn Rewriter.with_counts(edit self, item: Expr, counts: Counts) -> Expr {
-  // What's repeated no times is dropped, so that it can't get a grammar refused.
-  if item is :repeat(_, count) and count.max == 0 {
-    @note(:count)
-    return expr.empty()
-  }
-
   simpler = item.map_parts(part => @with_counts(part, counts))
   :repeat(inner, count) = simpler else return simpler
   if counts.includes(count) { return simpler }
