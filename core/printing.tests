@@ -66,6 +66,18 @@ test refusal {
   `a: f{b} f{x}: x f{x x}~0`, :lark, :abnf => "none"
 }
 
+test "rules that come to share a helper rule each get its gaps" {
+  both = "`a` has the character U+0009; `z` has the character U+0009"
+  expect refusal("a = 10%x09 z = 10%x09", :abnf, :bnf) == both
+
+  // Here the helper for the argument has a helper of its own, for the count.
+  argument = `"a long argument" "\t"~10`
+  expect refusal("a: f\{{argument}} z: f\{{argument}} f\{x}: x", :lark, :bnf) == both
+
+  rewritten = convert(`a = 10"x" z = 10"x"`, :abnf, :w3c).rewritten
+  expect rewritten.filter(gap => gap.construct is :caseless_text).map(gap => gap.rule) == ["a", "z"]
+}
+
 test "a long choice is wrapped between alternatives" {
   expect convert("a ::= [a-p]", :w3c, :iso).text == """
     a = "a" | "b" | "c" | "d" | "e" | "f" | "g" | "h" | "i" | "j" | "k" | "l" | "m"

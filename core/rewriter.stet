@@ -32,12 +32,16 @@ internal type Rewriter {
   last_numbers: Map<Text, Int> = Map(),
   // For each new rule, the rule of the original grammar that it was made for.
   origins: Map<Text, Text> = Map(),
+  // For a helper rule, the other original rules that it stands in. Its gaps are theirs too.
+  sharers_of: Map<Text, Set<Text>> = Map(),
 
-  // The original rule that's being rewritten, and the parameters that are in scope.
+  // The original rule that's being rewritten, any that share this part of it, and the parameters
+  // that are in scope.
   origin: Text = "",
+  sharers: List<Text> = [],
   parameters: List<Text> = [],
   // The helper rules of this pass, by their parameters and the expression that they stand for.
-  helpers: Map<(List<Text>, Expr), Expr> = Map(),
+  helpers: Map<(List<Text>, Expr), Text> = Map(),
   new_rules: List<Rule> = [],
 }
 
@@ -74,6 +78,7 @@ fn Rewriter.rewrite_bodies<E>(edit self, rewrite: fn(edit Rewriter, Expr) -> Exp
   @helpers = Map()
   for rule in take replace(edit @rules, []) {
     @origin = @origins.get(rule.name) else rule.name
+    @sharers = @sharers_of.get(rule.name).map(names => names.keys()) else []
     @parameters = rule.parameters
     body = rewrite(edit self, rule.body)
     @rules.push(Rule { ..rule, body })
@@ -90,10 +95,12 @@ internal fn Rewriter.refuse_additions(edit self) {
 
 fn Rewriter.note(edit self, construct: Construct) {
   @rewritten.add(Gap { rule: @origin, construct })
+  for rule in @sharers { @rewritten.add(Gap { rule, construct }) }
 }
 
 fn Rewriter.refuse(edit self, construct: Construct) {
   @refused.add(Gap { rule: @origin, construct })
+  for rule in @sharers { @refused.add(Gap { rule, construct }) }
 }
 
 // Only the rewrites that aren't in proportion to the grammar's size have to call this. If there's
@@ -140,16 +147,22 @@ fn Rewriter.helper_for(
   make_body: fn(edit Rewriter, Expr) -> Expr,
 ) -> Expr {
   key: (List<Text>, Expr) = (@parameters, copy meaning)
-  if @helpers.get(key) is some(use) { return use }
+  if copy @helpers.get(key) is some(name) { return @use_helper(name) }
 
   name = @fresh_name(copy @origin)
-  use = Expr.rule(name, @parameters.map(parameter => Expr.parameter(parameter)))
-  @helpers[key] = use
+  use = @use_helper(name)
+  @helpers[key] = name
   at = @new_rules.size
   @new_rules.push(Rule { name, parameters: @parameters, body: expr.empty() })
   body = make_body(edit self, use)
   @new_rules[at].body = body
   use
+}
+
+fn Rewriter.use_helper(edit self, name: Str) -> Expr {
+  if @origins.get(name) != @origin { @sharers_of.get_or_insert(name, Set()).add(@origin) }
+  for rule in @sharers { @sharers_of.get_or_insert(name, Set()).add(rule) }
+  :rule(name, @parameters.map(parameter => Expr.parameter(parameter)))
 }
 
 fn Rewriter.helper(edit self, body: Expr) -> Expr { @helper_for(body, (_, _) => body) }
