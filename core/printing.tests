@@ -97,7 +97,8 @@ test "the deepest grammar that can be read is printed so that it can be read aga
   expect accepted(parse(printed.text, style).rules, "a", window).keys().sorted() == ["", "c", "①"]
 }
 
-// Written from the styles' own documents, and not from the table that the code uses.
+// Written from the styles' own documents, and not from the table that the code uses. It only says
+// which kinds a style may refuse. gaps.tests says exactly which gaps each of these samples has.
 table may_refuse(style: Style, construct: Construct) -> Bool {
   :iso or :w3c                     | :exception                        => false
   :lark                            | :parameters or :endless_arguments => false

@@ -38,8 +38,13 @@ pub fn sample(seed: Int, index: Int) -> Sample {
   // The last two names are left undefined, and the one before is a rule for a set of characters.
   chosen = rng.sample(names, 6)
   has_parameters = rng.chance(0.3)
-  callable =
-    List.filled_by(6, at => (chosen[at], if has_parameters and 1 <= at <= 2 { at } else { 0 }))
+  arities = if has_parameters {
+    [0, 1, 2, 0, 0, if rng.chance(0.2) { 1 } else { 0 }]
+  } else {
+    [0; 6]
+  }
+
+  callable = List.filled_by(6, at => (chosen[at], arities[at]))
   (has_exceptions, has_prose) = (rng.chance(0.3), rng.chance(0.25))
   var maker = Maker { has_exceptions, has_prose, rng, alphabet, callable }
 
@@ -75,6 +80,10 @@ fn Maker.any_expr(edit self, depth: Int) -> Expr {
       :except(left, if @rng.chance(0.5) { @any_set() } else { :rule(@callable[3].0, []) })
     }
     8 => @any_use(depth - 1)
+    7 | 9 if @callable[1].1 > 0 => {
+      (name, arity) = copy @callable[@rng.between(1, 2)]
+      :rule(name, @any_exprs(arity, depth - 1))
+    }
     else => @any_leaf()
   }
 }
