@@ -13,6 +13,7 @@ fn Rewriter.without_exceptions(edit self, item: Expr, sets: Map<Text, CharSet>) 
     return item.map_parts(part => @without_exceptions(part, sets))
   }
 
+  @grow_or_stop(cost_of_named_sets(item, sets))
   set = set_of(item, sets) else {
     @refuse(:exception)
     return item
@@ -40,8 +41,9 @@ fn Rewriter.sets_of_rules(edit self) -> Map<Text, CharSet> {
   for number in uses.postorder(starts.keys()) {
     rule = @rules[number]
     if rule.is_only_added_to { continue }
-    set = set_of(rule.body, sets) else continue
     @origin = rule.name
+    @grow_or_stop(cost_of_named_sets(rule.body, sets))
+    set = set_of(rule.body, sets) else continue
     @grow_or_stop(set.ranges.size)
     sets[rule.name] = set
   }
@@ -53,6 +55,16 @@ fn rules_used(item: Expr, numbers: Map<Text, Int>) -> List<Int> {
   var used = List<Int>()
   item.walk(part => if part is :rule(name, _) and numbers.get(name) is some(n) { used.push(n) })
   used
+}
+
+// `set_of` copies a rule's set at each use, however few ranges are left in the end.
+fn cost_of_named_sets(item: Expr, sets: Map<Text, CharSet>) -> Int {
+  match item {
+    :rule(name, _) if sets.get(name) is some(set) => cost_of_copy(set.ranges.size)
+    :choice(alternatives) => alternatives.sum(each => cost_of_named_sets(each, sets))
+    :except(left, right) => cost_of_named_sets(left, sets) + cost_of_named_sets(right, sets)
+    else => 0
+  }
 }
 
 // Returns none if the expression may match anything that isn't a single character.

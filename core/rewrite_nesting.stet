@@ -16,6 +16,9 @@ fn Rewriter.within_depth(edit self, item: Expr, left: Int, limit: Int) -> Expr {
     return item.map_parts(part => @within_depth(part, left - 1, limit))
   }
 
+  // A helper is passed all of its rule's parameters.
+  if not @try_grow(cost_of_copy(@parameters.size)) { return item }
+
   @note(:deep_nesting)
   @helper_for(item, (edit rewriter, _) => rewriter.within_depth(item, limit, limit))
 }

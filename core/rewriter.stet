@@ -115,6 +115,11 @@ fn Rewriter.try_grow(edit self, weight: Int) -> Bool {
   true
 }
 
+// Small copies keep in proportion to the grammar's size, so they're free.
+fn cost_of_copy(weight: Int) -> Int {
+  if weight <= max_copied_weight { 0 } else { weight }
+}
+
 // This is for a rewrite that can't be skipped, because the remaining gaps depend on what it makes.
 fn Rewriter.grow_or_stop(edit self, weight: Int) {
   claim fails == (weight > @max_growth - old @growth)

@@ -51,7 +51,25 @@ fn refuse(title: Str, body: Str, gap_count: Int) {
   Console.print("{title}: refused in three styles {Clock.monotonic() - start}")
 }
 
+// Each of these takes memory in proportion to the square of its size, unless the limit stops it.
+fn stop(title: Str, text: Str, style: Style, target: Style) {
+  start = Clock.monotonic()
+  _ = grammars.print(grammars.parse(text, style), target) catch TooLarge(_) {
+    Console.print("{title}: stopped {Clock.monotonic() - start}")
+    return
+  }
+
+  panic("{title}: printed in {target}")
+}
+
 fn main() {
+  scattered = joined("", n => "#x{(0x10000 + 2 * n).hex(5)}")
+  uses = joined(" | ", _ => "b")
+  stop("many uses of a large set", "a ::= ({uses}) - 'x' b ::= [{scattered}]", :w3c, :abnf)
+
+  deep = "{"[".repeat(197)}{joined(" ", n => "p{n}")}{"]".repeat(197)}"
+  stop("many parameters, deep down", "f\{{joined(", ", n => "p{n}")}}: {deep}", :lark, :lark)
+
   refuse("huge sets", "[#x10000-#xFFFFF]", 0)
   refuse("huge sets that end badly", "[#x10000-#x10FFFF]", size)
   refuse("gaps after huge sets", "[#x10000-#xFFFFF] #x9", size)

@@ -60,3 +60,20 @@ test "a limit that stops the exceptions before any gap is found is too large" {
   expect grammars.lower(grammar, max_growth: 1) fails TooLarge { rule: "b", max_growth: 1 }
   expect grammars.print(grammar, :abnf, max_growth: 1) fails TooLarge { rule: "b", max_growth: 1 }
 }
+
+test "each use of a large set in an exception counts toward the limit" {
+  set = List.filled_by(100, n => "#x{(0x4E00 + 2 * n).hex(4)}").join("")
+  uses = List.filled(20, "b").join(" | ")
+  rules = each("a ::= 'x' - ({uses})", "top ::= 'x' - a a ::= {uses}")
+  grammar = grammars.parse("{rules} b ::= [{set}]", :w3c)
+  expect grammars.lower(grammar, max_growth: 2000) fails TooLarge { rule: "a", .. }
+  expect grammars.lower(grammar, max_growth: 2400) succeeds
+}
+
+test "the parameters that a deep rule passes to its helpers count toward the limit" {
+  names = List.filled_by(20, n => "p{n}")
+  body = "{"[".repeat(197)}{names.join(" ")}{"]".repeat(197)}"
+  grammar = grammars.parse("f\{{names.join(", ")}}: {body}", :lark)
+  expect grammars.print(grammar, :lark, max_growth: 399) fails TooLarge { rule: "f", .. }
+  expect grammars.print(grammar, :lark, max_growth: 400) succeeds
+}
