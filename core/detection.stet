@@ -2,7 +2,7 @@
 
 import ./grammar { Grammar }
 import ./lexer { SyntaxError }
-import ./parser { parse }
+import ./parser { NestedTooDeeply, parse }
 import ./style { Style }
 
 // One meaning of a text, and every style that gives it that meaning.
@@ -55,6 +55,24 @@ pub fn detect(text: Str) -> Reading {
     }
   }
 
+  // No style is named that doesn't read the text so, and no ambiguity is made up.
+  claim if succeeds { is_true_of(text, result) }
+  claim if fails Ambiguous { readings } {
+    readings.size >= 2
+      and all_differ(readings)
+      and every reading in readings { is_true_of(text, reading) }
+  }
+
+  // Those two are the only outcomes, unless no style can read the text or one runs out of depth.
+  claim if fails NoStyleFits { errors } {
+    errors.size == Style.all.size and every style in Style.all {
+      parse(text, style) fails SyntaxError(error) and errors.has(error)
+    }
+  }
+
+  claim (fails NestedTooDeeply)
+    == any style in Style.all { parse(text, style) fails NestedTooDeeply }
+
   var fits = List<Fit>(), errors = List<SyntaxError>()
   for at, style in Style.all {
     invariant every i in 0..at {
@@ -62,6 +80,18 @@ pub fn detect(text: Str) -> Reading {
         any fit in fits {
           fit.style == Style.all[i] and fit.grammar.rules == found.rules
         }
+      }
+    }
+
+    invariant every fit in fits {
+      parse(text, fit.style) returns found and found == fit.grammar
+    }
+
+    invariant fits.size + errors.size == at
+    invariant every i in 0..at { not (parse(text, Style.all[i]) fails NestedTooDeeply) }
+    invariant every i in 0..at {
+      if fits.is_empty() {
+        parse(text, Style.all[i]) fails SyntaxError(error) and errors.has(error)
       }
     }
 
@@ -89,6 +119,34 @@ spec fn is_named(readings: [Reading], style: Style, found: Grammar) -> Bool {
   }
 }
 
+// Each of its styles reads those rules, and its uses are those that the first one reads.
+spec fn is_true_of(text: Str, reading: Reading) -> Bool {
+  reading.styles.size > 0
+    and parse(text, reading.styles[0]) returns first
+    and first == reading.grammar
+    and every style in reading.styles {
+      parse(text, style) returns found and found.rules == reading.grammar.rules
+    }
+}
+
+spec fn comes_from(fits: [Fit], reading: Reading) -> Bool {
+  reading.styles.size > 0
+    and (any fit in fits {
+      fit.style == reading.styles[0] and fit.grammar == reading.grammar
+    })
+    and every style in reading.styles {
+      any fit in fits {
+        fit.style == style and fit.grammar.rules == reading.grammar.rules
+      }
+    }
+}
+
+spec fn all_differ(readings: [Reading]) -> Bool {
+  every j in 0..readings.size {
+    every i in 0..j { readings[i].grammar.rules != readings[j].grammar.rules }
+  }
+}
+
 // Returns the one meaning that all the styles give the text.
 fn choose(fits: [Fit]) -> Reading {
   require not fits.is_empty()
@@ -103,6 +161,13 @@ fn choose(fits: [Fit]) -> Reading {
     every fit in fits { is_named(readings, fit.style, fit.grammar) }
   }
 
+  claim if succeeds { comes_from(fits, result) }
+  claim if fails Ambiguous { readings } {
+    readings.size >= 2
+      and all_differ(readings)
+      and every reading in readings { comes_from(fits, reading) }
+  }
+
   if fits.any(fit => fit.grammar.rules != fits[0].grammar.rules) {
     fail Ambiguous { readings: group_by_meaning(fits) }
   }
@@ -112,6 +177,8 @@ fn choose(fits: [Fit]) -> Reading {
 
 fn group_by_meaning(fits: [Fit]) -> List<Reading> {
   claim every fit in fits { is_named(result, fit.style, fit.grammar) }
+  claim all_differ(result)
+  claim every reading in result { comes_from(fits, reading) }
 
   var readings = List<Reading>()
   for fit in fits {
