@@ -62,6 +62,12 @@ pub fn Grammar.undefined_rules(self) -> List<UndefinedRule> {
       and every use in entry.uses { use.name == entry.name and @uses.has(use) }
   }
 
+  // Nothing is listed twice, and a rule's uses keep their order.
+  claim every entry in result { entry.uses == @uses.filter(use => use.name == entry.name) }
+  claim every j in 0..result.size {
+    every i in 0..j { result[i].name != result[j].name }
+  }
+
   defined = @defined_names()
   var missing = Map<Text, List<Use>>()
   for at, use in @uses {
@@ -73,6 +79,11 @@ pub fn Grammar.undefined_rules(self) -> List<UndefinedRule> {
       not defined.has(name)
         and all.size > 0
         and every one in all { one.name == name and @uses.has(one) }
+    }
+
+    invariant every name: Text {
+      defined.has(name)
+        or (missing.get(name) else []) == @uses[..at].filter(one => one.name == name)
     }
 
     if not defined.has(use.name) { missing.get_or_insert(use.name, []).push(use) }

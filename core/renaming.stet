@@ -12,9 +12,35 @@ type Renamer {
   taken_keys: Set<Text> = Set(),
   last_numbers: Map<Text, Int> = Map(),
 }
+  claim every _, spelling in @new_names { @taken_keys.has(key_of(spelling, @style)) }
+  claim are_told_apart(@new_names, @style)
+  claim every name, spelling in @new_names {
+    @style is not :abnf or core_rules.body_of(spelling) is none or @defined.has(name)
+  }
+
+spec fn key_of(name: Text, style: Style) -> Text { style.notation().names.key(name) }
+
+// No two names get spellings that the style would take for the same rule.
+spec fn are_told_apart(new_names: Map<Text, Text>, style: Style) -> Bool {
+  every name, spelling in new_names {
+    every other, other_spelling in new_names {
+      name == other or key_of(spelling, style) != key_of(other_spelling, style)
+    }
+  }
+}
 
 // Maps each name in the rules, and in `originals`, to its new one. The originals get first choice.
 internal fn choose_names(rules: [Rule], originals: Set<Text>, style: Style) -> Map<Text, Text> {
+  claim every name in originals.union(grammar.all_names(rules)) { result.has(name) }
+  claim are_told_apart(result, style)
+
+  // ABNF would give a core rule's meaning to a name that has no definition.
+  claim every name, spelling in result {
+    if style is :abnf and core_rules.body_of(spelling) is not none {
+      any rule in rules { rule.name == name and not rule.is_only_added_to }
+    }
+  }
+
   defined = rules.filter(rule => not rule.is_only_added_to).map(rule => rule.name)
   var renamer = Renamer { style, defined: Set.of(defined) }
   names = style.notation().names
@@ -22,7 +48,10 @@ internal fn choose_names(rules: [Rule], originals: Set<Text>, style: Style) -> M
     if names.respell(name) == name { _ = renamer.try_name(name, name) }
   }
 
-  for name in originals.union(grammar.all_names(rules)) {
+  all = originals.union(grammar.all_names(rules))
+  for name in all {
+    invariant every done in all { _rest.has(done) or renamer.new_names.has(done) }
+
     if not renamer.new_names.has(name) { renamer.rename(name) }
   }
 
@@ -30,6 +59,8 @@ internal fn choose_names(rules: [Rule], originals: Set<Text>, style: Style) -> M
 }
 
 fn Renamer.rename(edit self, name: Str) {
+  claim @new_names.has(name) and every other, _ in old @new_names { @new_names.has(other) }
+
   names = @style.notation().names
   stem = names.respell(name)
   var candidate = stem

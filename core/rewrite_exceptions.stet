@@ -26,6 +26,13 @@ fn Rewriter.without_exceptions(edit self, item: Expr, sets: Map<Text, CharSet>) 
 
 // Finds the rules that match just a set of characters, among those that an exception leads to.
 fn Rewriter.sets_of_rules(edit self) -> Map<Text, CharSet> {
+  // A rule that's only added to has other alternatives elsewhere, so its characters aren't known.
+  claim if succeeds {
+    every name, _ in result {
+      any rule in @rules { rule.name == name and not rule.is_only_added_to }
+    }
+  }
+
   var numbers = Map<Text, Int>()
   for number, rule in @rules { numbers[rule.name] = number }
   var starts = Set<Int>()
@@ -67,8 +74,37 @@ fn cost_of_named_sets(item: Expr, sets: Map<Text, CharSet>) -> Int {
   }
 }
 
+// Whether each part of the expression matches only single characters, given the rules that do.
+spec fn is_set(item: Expr, sets: Map<Text, CharSet>) -> Bool {
+  match item {
+    :chars(_) => true
+    :text(text) => text.char_list().size == 1
+    :rule(name, _) => sets.has(name)
+    :choice(alternatives) => every each in alternatives { is_set(each, sets) }
+    :except(left, right) => is_set(left, sets) and is_set(right, sets)
+    else => false
+  }
+}
+
+// Whether such an expression matches this character.
+spec fn matches(item: Expr, sets: Map<Text, CharSet>, code: Code) -> Bool {
+  match item {
+    :chars(set) => set.has(code)
+    :text(text) => text.char_list() is [char] and Int(char) == code
+    :rule(name, _) => sets.get(name) is some(set) and set.has(code)
+    :choice(alternatives) => any each in alternatives { matches(each, sets, code) }
+    :except(left, right) => matches(left, sets, code) and not matches(right, sets, code)
+    else => false
+  }
+}
+
 // Returns none if the expression may match anything that isn't a single character.
 fn set_of(item: Expr, sets: Map<Text, CharSet>) -> CharSet? {
+  claim (result is not none) == is_set(item, sets)
+  claim if result is some(set) {
+    every code: Code { set.has(code) == matches(item, sets, code) }
+  }
+
   match item {
     :chars(set) => set
     :text(text) => {
@@ -78,7 +114,16 @@ fn set_of(item: Expr, sets: Map<Text, CharSet>) -> CharSet? {
     :rule(name, _) => sets.get(name)
     :choice(alternatives) => {
       var ranges = List<CharRange>()
-      for alternative in alternatives { ranges.extend((try set_of(alternative, sets)).ranges) }
+      for at, alternative in alternatives {
+        invariant every i in 0..at { is_set(alternatives[i], sets) }
+        invariant every code: Code {
+          (any range in ranges { range.first <= code <= range.last })
+            == any i in 0..at { matches(alternatives[i], sets, code) }
+        }
+
+        ranges.extend((try set_of(alternative, sets)).ranges)
+      }
+
       CharSet.of(ranges)
     }
     :except(left, right) => (try set_of(left, sets)).without(try set_of(right, sets))

@@ -17,7 +17,7 @@ fn Rewriter.within_depth(edit self, item: Expr, left: Int, limit: Int) -> Expr {
   }
 
   // A helper is passed all of its rule's parameters.
-  if not @try_grow(cost_of_copy(@parameters.size)) { return item }
+  if not @try_grow(cost_of_copy(@parameters.size)) { return copy item }
 
   @note(:deep_nesting)
   @helper_for(item, (edit rewriter, _) => rewriter.within_depth(item, limit, limit))
