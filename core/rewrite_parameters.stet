@@ -25,14 +25,14 @@ internal fn Rewriter.remove_parameters(edit self) {
 
   @rules.retain(rule => rule.parameters.is_empty())
   var expansion = Expansion { endless: endless_templates(templates.values()), templates }
-  @rewrite_bodies((edit rewriter, body) => {
-    expanded = rewriter.substitute(body, Map(), edit expansion)
-    while expansion.waiting.pop_front() is some(instance) {
-      rewriter.write(instance, edit expansion)
-    }
+  @rewrite_bodies((edit rewriter, body) => rewriter.expand(body, edit expansion))
+}
 
-    expanded
-  })
+// Rewrites one body, and writes the copies that it leads to.
+fn Rewriter.expand(edit self, body: Expr, edit expansion: Expansion) -> Expr {
+  expanded = @substitute(body, Map(), edit expansion)
+  while expansion.waiting.pop_front() is some(instance) { @write(instance, edit expansion) }
+  expanded
 }
 
 fn Rewriter.write(edit self, instance: Instance, edit expansion: Expansion) {

@@ -44,6 +44,13 @@ internal type Rewriter {
   helpers: Map<(List<Text>, Expr), Text> = Map(),
   new_rules: List<Rule> = [],
 }
+  // Once something is refused, or skipped for lack of room, no later step can make us forget it.
+  claim every method except [finish] { @remembers(old self) }
+
+spec fn Rewriter.remembers(self, earlier: Rewriter) -> Bool {
+  (every gap in earlier.refused { @refused.has(gap) })
+    and (earlier.too_large_at is none or @too_large_at == earlier.too_large_at)
+}
 
 internal data Rewritten { rules: List<Rule>, gaps: List<Gap> }
 
@@ -60,7 +67,9 @@ internal fn Rewriter.new(rules: [Rule], max_growth: Size = default_max_growth) -
 // get the rules out.
 internal fn Rewriter.finish(take self) -> Rewritten {
   claim succeeds == ((old @refused).is_empty() and (old @too_large_at) is none)
-  claim if not (old @refused).is_empty() { fails Inexpressible }
+  claim if not (old @refused).is_empty() {
+    fails Inexpressible { gaps } and gaps == (old @refused).keys()
+  }
 
   @report_problems()
   Rewritten { rules: @rules, gaps: @rewritten.keys() }
@@ -77,6 +86,8 @@ fn Rewriter.rewrite_bodies<E>(edit self, rewrite: fn(edit Rewriter, Expr) -> Exp
   // A helper from an earlier pass gets rewritten too, and mustn't be replaced by its own name.
   @helpers = Map()
   for rule in take replace(edit @rules, []) {
+    invariant @remembers(old self)
+
     @origin = @origins.get(rule.name) else rule.name
     @sharers = @sharers_of.get(rule.name).map(names => names.keys()) else []
     @parameters = rule.parameters
