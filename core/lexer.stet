@@ -2,6 +2,9 @@
 
 part lexer_terminals, lexer_bare
 
+// No text may crash a caller, so each index and conversion here has to be proved.
+must only panic explicitly
+
 import scan { Scanner }
 import ./char_set { CharRange, CharSet, Code }
 import ./expr { Count, Expr }
@@ -15,7 +18,9 @@ SyntaxError is Shown {
   fn text(self) -> Text { "{@position}: {@message} (in {@style.title})" }
 }
 
-internal type Kind = name(Text) | terminal(Expr) | number(Int) | count(Count) | mark(Mark) | end
+internal type Natural = Int where it >= 0
+
+internal type Kind = name(Text) | terminal(Expr) | number(Natural) | count(Count) | mark(Mark) | end
 
 internal data Token {
   kind: Kind,
@@ -35,6 +40,7 @@ type Lexer {
   has_quotes: Bool = false,
   first_bare_sign: Position? = none,
 }
+  claim @start <= @input.text.size
 
 const line_ends = ascii_set("\r\n")
 const digits = ascii_set("0123456789")
@@ -43,7 +49,13 @@ const digits = ascii_set("0123456789")
 // since the parser may find an earlier one in them.
 internal data Tokenized { tokens: List<Token>, error: SyntaxError? }
 
+internal spec fn has_end(tokens: [Token]) -> Bool {
+  tokens.size > 0 and tokens[tokens.size - 1].kind is :end
+}
+
 internal fn tokenize(text: Str, style: Style) -> Tokenized {
+  claim has_end(result.tokens)
+
   var lexer = Lexer { style, input: scan.new(text.trim_prefix("\u{FEFF}")) }
   var tokens = List<Token>()
   lexer.read_all(edit tokens) catch error {
@@ -76,7 +88,8 @@ fn Lexer.error(self, message: Str) -> SyntaxError {
 fn Lexer.mark_start(edit self) {
   for char in @input.text_since(@start).chars {
     if char == '\n' {
-      @position = Position { line: @position.line + 1, column: 1 }
+      @position.line += 1
+      @position.column = 1
       @starts_line = true
     } else {
       @position.column += 1
@@ -111,7 +124,11 @@ fn Lexer.skip_to_token(edit self) -> Text? {
 fn Lexer.eat_comment(edit self, open: Str, close: Str) -> Text {
   words = @eat_words_until(close)
   var unclosed = if @style is :iso { words.count(open) } else { 0 }
-  while unclosed > 0 { unclosed += @eat_words_until(close).count(open) - 1 }
+  while unclosed > 0 {
+    opened = @eat_words_until(close).count(open)
+    unclosed = (unclosed - 1).checked_add(opened) else panic("each one is somewhere in the text")
+  }
+
   words
 }
 
@@ -198,10 +215,10 @@ fn Lexer.touches_previous_item(self) -> Bool {
   not previous.is_space() and previous is not '=' | '/' | '|' | '(' | '[' | '{'
 }
 
-fn Lexer.eat_number(edit self) -> Int? {
+fn Lexer.eat_number(edit self) -> Natural? {
   number: Text = @input.eat_while(digits)
   if number.is_empty() { return none }
-  number.to_int() else fail @error("this count doesn't fit in 63 bits")
+  number.parse_digits(10) else fail @error("this count doesn't fit in 63 bits")
 }
 
 // Reads the `2`, `*`, `1*` or `2*4` before an item.

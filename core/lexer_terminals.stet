@@ -2,6 +2,8 @@
 
 part of lexer
 
+type Radix = Int where 2 <= it <= 16
+
 const hex_digits = ascii_set("0123456789abcdefABCDEF")
 
 fn Lexer.eat_terminal(edit self) -> Expr? {
@@ -71,7 +73,7 @@ fn Lexer.eat_char_before(edit self, close: Str) -> Char {
   fail @error("this has no closing `{close}` on its line")
 }
 
-fn Lexer.code_of(self, number: Str, radix: Int) -> Code {
+fn Lexer.code_of(self, number: Str, radix: Radix) -> Code {
   if number.parse_digits(radix) is some(value) and Code.of(value) is some(code) { return code }
   fail @error("expected the number of a character, up to hexadecimal 10FFFF")
 }
@@ -108,7 +110,7 @@ fn Lexer.eat_abnf_terminal(edit self) -> Expr? {
   }
 }
 
-fn Lexer.eat_abnf_numbers(edit self, radix: Int) -> Expr {
+fn Lexer.eat_abnf_numbers(edit self, radix: Radix) -> Expr {
   first = @eat_code(radix)
   if @input.eat("-") {
     last = @eat_code(radix)
@@ -123,7 +125,7 @@ fn Lexer.eat_abnf_numbers(edit self, radix: Int) -> Expr {
   :text(chars.map(char => "{char}").join(""))
 }
 
-fn Lexer.eat_code(edit self, radix: Int) -> Code {
+fn Lexer.eat_code(edit self, radix: Radix) -> Code {
   number = @input.eat_while(hex_digits)
   @code_of(number, radix)
 }

@@ -1,9 +1,12 @@
 // Reads a text in one style, and works out where its rules end.
 
+// No text may crash a caller, so each index and conversion here has to be proved.
+must only panic explicitly
+
 import ./char_set { CharSet, Code }
 import ./expr { Count, Expr }
 import ./grammar { Grammar, Position, Use }
-import ./lexer { Kind, SyntaxError, Token, Tokenized }
+import ./lexer { Kind, Natural, SyntaxError, Token, Tokenized }
 import ./linking { Call, Definition }
 import ./style { Mark, Style }
 
@@ -25,6 +28,9 @@ type Parser {
   parameters: Set<Text> = Set(),
   calls: List<Call> = [],
 }
+  // Nothing consumes the :end token, so there's always a current one.
+  claim lexer.has_end(@tokens) and @at < @tokens.size
+  claim every method { @at >= old @at and @calls.size >= (old @calls).size }
 
 pub fn parse(text: Str, style: Style) -> Grammar {
   Tokenized { tokens, error: token_error } = take lexer.tokenize(text, style)
@@ -49,7 +55,6 @@ fn Parser.definitions(edit self) -> List<Definition> {
   definitions
 }
 
-// Nothing consumes the :end token, so there's always a current one.
 fn Parser.token(self) -> read Token { @tokens[@at] }
 
 fn Parser.error(self, message: Str) -> SyntaxError { @error_at(@token().position, message) }
@@ -78,7 +83,7 @@ fn Parser.name(edit self) -> Text {
   name
 }
 
-fn Parser.number(edit self) -> Int {
+fn Parser.number(edit self) -> Natural {
   :number(number) = copy @token().kind else fail @error("expected a number")
   @at += 1
   number
@@ -144,6 +149,8 @@ fn Parser.note_call(edit self, name: Str, position: Position, argument_count: Si
 
 // Without this check, a page heading or a sentence below a rule would be read as part of it.
 fn Parser.check_indentation(self, first: Size) {
+  require first < @at
+
   for token in @tokens[first + 1..@at] {
     is_outdented = token.starts_line and token.position.column <= @tokens[first].position.column
     if is_outdented and token.kind is not :mark(_) {
@@ -283,6 +290,8 @@ fn Parser.choice_until(edit self, close: Mark) -> Expr {
 }
 
 fn Parser.range(edit self) -> Expr {
+  require @is_mark_at(@at + 1, :range)
+
   first = @range_end()
   @at += 2
   last = @range_end()
