@@ -41,6 +41,11 @@ type Lexer {
   first_bare_sign: Position? = none,
 }
   claim @start <= @input.text.size
+  claim every method { @input.remaining() <= old @input.remaining() }
+
+spec fn Lexer.is_past(self, earlier: Lexer) -> Bool {
+  @input.remaining() < earlier.input.remaining()
+}
 
 const line_ends = ascii_set("\r\n")
 const digits = ascii_set("0123456789")
@@ -55,6 +60,7 @@ internal spec fn has_end(tokens: [Token]) -> Bool {
 
 internal fn tokenize(text: Str, style: Style) -> Tokenized {
   claim has_end(result.tokens)
+  claim terminates
 
   var lexer = Lexer { style, input: scan.new(text.trim_prefix("\u{FEFF}")) }
   var tokens = List<Token>()
@@ -68,6 +74,8 @@ internal fn tokenize(text: Str, style: Style) -> Tokenized {
 
 fn Lexer.read_all(edit self, edit tokens: List<Token>) {
   loop {
+    decreases @input.remaining()
+
     comment = @skip_to_token()
     kind = @eat_token()
     tokens.push(@token(kind, comment))
@@ -107,6 +115,8 @@ fn Lexer.skip_to_token(edit self) -> Text? {
   notation = @style.notation()
   var first_comment: Text? = none
   loop {
+    decreases @input.remaining()
+
     _ = @input.eat_chars_while(is_space)
     @mark_start()
     if notation.line_comment is some(open) and @input.eat(open) {
@@ -122,9 +132,13 @@ fn Lexer.skip_to_token(edit self) -> Text? {
 
 // Consumes the rest of a comment, and returns its words. In ISO's style, comments nest.
 fn Lexer.eat_comment(edit self, open: Str, close: Str) -> Text {
+  proved require close.size > 0
+
   words = @eat_words_until(close)
   var unclosed = if @style is :iso { words.count(open) } else { 0 }
   while unclosed > 0 {
+    decreases @input.remaining()
+
     opened = @eat_words_until(close).count(open)
     unclosed = (unclosed - 1).checked_add(opened) else panic("each one is somewhere in the text")
   }
@@ -134,6 +148,8 @@ fn Lexer.eat_comment(edit self, open: Str, close: Str) -> Text {
 
 // Consumes up to the end of a comment or of prose, and returns its words on one line.
 fn Lexer.eat_words_until(edit self, close: Str) -> Text {
+  claim if succeeds and close.size > 0 { @is_past(old self) }
+
   words = @input.eat_until_text(close).words().list().join(" ")
   if not @input.eat(close) { fail @error("this has no closing `{close}`") }
   words
@@ -142,6 +158,8 @@ fn Lexer.eat_words_until(edit self, close: Str) -> Text {
 // Skips square brackets that are neither a set nor an option: a constraint such as
 // `[ WFC: Legal Character ]`, or the number in a line that begins `[4a] NameChar ::=`.
 fn Lexer.skip_w3c_label(edit self) -> Bool {
+  claim if result { @is_past(old self) }
+
   var ahead = @input
   if not ahead.eat("[") { return false }
   label = ahead.eat_until_one_of(ascii_set("]\n")).trim().lower_ascii()
@@ -165,6 +183,8 @@ fn Lexer.has_rule_head(self, take ahead: Scanner) -> Bool {
 
 // Skips what only shapes Lark's parse trees, or says that a name is defined elsewhere.
 fn Lexer.skip_lark_hint(edit self) -> Bool {
+  claim if succeeds and result { @is_past(old self) }
+
   if @input.eat("->") {
     _ = @input.eat_while(" ")
     if @input.eat_chars_while(is_word_char).is_empty() { fail @error("expected a name after `->`") }
@@ -178,6 +198,8 @@ fn Lexer.skip_lark_hint(edit self) -> Bool {
 }
 
 fn Lexer.eat_token(edit self) -> Kind {
+  claim if succeeds { result is :end or @is_past(old self) }
+
   next = @input.peek() else return :end
   if @eat_terminal() is some(terminal) { return :terminal(terminal) }
   if @style.notation().names.eat(edit @input) is some(name) { return :name(name) }
@@ -191,6 +213,8 @@ fn Lexer.eat_token(edit self) -> Kind {
 }
 
 fn Lexer.eat_mark(edit self) -> Mark? {
+  claim result is none or @is_past(old self)
+
   (mark, spelling) = try mark_at_start(@style, @input.rest)
   _ = @input.eat(spelling)
   mark
@@ -198,6 +222,8 @@ fn Lexer.eat_mark(edit self) -> Mark? {
 
 // Finds the longest mark that a text starts with.
 fn mark_at_start(style: Style, text: Str) -> (Mark, Text)? {
+  claim if result is some((_, found)) { found.size > 0 and text.starts_with(found) }
+
   var found: (Mark, Text)? = none
   for mark in Mark.all {
     for spelling in style.spellings(mark).words() {
@@ -216,6 +242,8 @@ fn Lexer.touches_previous_item(self) -> Bool {
 }
 
 fn Lexer.eat_number(edit self) -> Natural? {
+  claim if succeeds { result is none or @is_past(old self) }
+
   number: Text = @input.eat_while(digits)
   if number.is_empty() { return none }
   number.parse_digits(10) else fail @error("this count doesn't fit in 63 bits")
@@ -223,6 +251,8 @@ fn Lexer.eat_number(edit self) -> Natural? {
 
 // Reads the `2`, `*`, `1*` or `2*4` before an item.
 fn Lexer.eat_abnf_count(edit self) -> Count? {
+  claim if succeeds { result is none or @is_past(old self) }
+
   least = @eat_number()
   if not @input.eat("*") { return least.map(times => Count { min: times, max: times }) }
   most = @eat_number()

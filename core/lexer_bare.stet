@@ -4,6 +4,8 @@ part of lexer
 
 // Consumes a word, or a run of signs that mean nothing else in the style.
 fn Lexer.eat_bare(edit self) -> Expr? {
+  claim if succeeds { result is none or @is_past(old self) }
+
   word: Text = @input.eat_chars_while(is_word_char)
   if word == "ε" or word == "ϵ" { return expr.empty() }
   if not word.is_empty() { return :text(word) }

@@ -7,6 +7,8 @@ type Radix = Int where 2 <= it <= 16
 const hex_digits = ascii_set("0123456789abcdefABCDEF")
 
 fn Lexer.eat_terminal(edit self) -> Expr? {
+  claim if succeeds { result is none or @is_past(old self) }
+
   if @style.notation().prose is some(:between(open, close)) and @input.eat(open) {
     return :prose(@eat_words_until(close))
   }
@@ -28,6 +30,8 @@ fn Lexer.caseless(self, text: Str) -> Expr {
 }
 
 fn Lexer.eat_quoted(edit self) -> Text? {
+  claim if succeeds { result is none or @is_past(old self) }
+
   // This is how Wirth writes a quotation mark. It isn't two empty texts.
   if @style is :wirth and @input.eat(`""""`) { return `"` }
 
@@ -84,6 +88,8 @@ fn Lexer.range_of(self, first: Code, last: Code) -> CharRange {
 }
 
 fn Lexer.eat_lark_terminal(edit self) -> Expr? {
+  claim if succeeds { result is none or @is_past(old self) }
+
   // Both decide which strings are accepted, so skipping them would change the grammar.
   if @input.eat("/") { fail @error("regular expressions aren't read") }
   if @input.eat("%ignore") { fail @error("`%ignore` isn't read") }
@@ -94,6 +100,8 @@ fn Lexer.eat_lark_terminal(edit self) -> Expr? {
 
 // Reads `"if"`, which ignores case, or `%s"if"`, `%i"if"`, `%x69.66` or `%d48-57`.
 fn Lexer.eat_abnf_terminal(edit self) -> Expr? {
+  claim if succeeds { result is none or @is_past(old self) }
+
   if @eat_quoted() is some(text) { return @caseless(text) }
   if not @input.eat("%") { return none }
 
@@ -132,6 +140,8 @@ fn Lexer.eat_code(edit self, radix: Radix) -> Code {
 
 // Reads `#x20`, or a set such as `[^a-z#x20]`.
 fn Lexer.eat_w3c_terminal(edit self) -> Expr? {
+  claim if succeeds { result is none or @is_past(old self) }
+
   if @eat_w3c_code() is some(code) { return expr.code(code) }
   if not @input.eat("[") { return none }
 

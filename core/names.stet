@@ -26,6 +26,9 @@ internal fn is_word_char(char: Char) -> Bool {
 
 // Consumes a name and returns it. If none comes next, it consumes nothing.
 internal fn Names.eat(self, edit input: Scanner) -> Text? {
+  claim input.remaining() <= old input.remaining()
+  claim result is none or input.remaining() < old input.remaining()
+
   if self is :angled { return eat_angled(edit input) }
   first = try input.peek()
   if not is_word_char(first) or first.is_digit() { return none }

@@ -33,6 +33,8 @@ type Parser {
   claim every method { @at >= old @at and @calls.size >= (old @calls).size }
 
 pub fn parse(text: Str, style: Style) -> Grammar {
+  claim terminates
+
   Tokenized { tokens, error: token_error } = take lexer.tokenize(text, style)
   var parser = Parser { style, tokens }
   definitions = parser.definitions() catch failure {
@@ -206,6 +208,8 @@ fn Parser.is_at_item(self) -> Bool {
 }
 
 fn Parser.term(edit self) -> Expr {
+  claim if succeeds { @at > old @at }
+
   item = @factor()
   var exceptions = List<Expr>()
   while @eat(:minus) {
@@ -223,6 +227,8 @@ fn Parser.term(edit self) -> Expr {
 }
 
 fn Parser.factor(edit self) -> Expr {
+  claim if succeeds { @at > old @at }
+
   if @eat_prefix() is some(count) { return expr.repeat(@primary(), count) }
   is_in_braces = @is_mark_at(@at, :open_repeat)
   item = @primary()
@@ -262,6 +268,8 @@ fn Parser.eat_suffix(edit self) -> Count? {
 }
 
 fn Parser.primary(edit self) -> Expr {
+  claim if succeeds { @at > old @at }
+
   if @eat(:open_group) { return @choice_until(:close_group) }
   if @eat(:open_optional) {
     return :repeat(@choice_until(:close_optional), expr.zero_or_one)
@@ -306,6 +314,8 @@ fn Parser.range_end(self) -> Code {
 }
 
 fn Parser.reference(edit self) -> Expr {
+  claim if succeeds { @at > old @at }
+
   position = @token().position
   name = @name()
   if @parameters.has(name) {
