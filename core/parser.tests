@@ -1,4 +1,7 @@
+import ./gaps { Inexpressible }
 import ./outline { reading }
+import ./printing
+import ./samples { sample }
 
 fn w3c(text: Str) -> Text { reading(:w3c, text) }
 
@@ -144,5 +147,35 @@ test "nesting has a limit" {
   expect w3c(nested(199)) == "a = b"
   expect parse(nested(200), :w3c) fails NestedTooDeeply {
     position: Position { line: 1, column: 207 },
+  }
+}
+
+// A sample as it's printed in each style that can express it.
+fn printed_samples(seed: Int) -> List<(Style, Text)> {
+  rules = sample(seed, 0).rules
+  Style.all.filter_map(style => {
+    printed = printing.print(rules, style, 10_000_000) catch Inexpressible(_) { return none }
+    (style, printed.text)
+  })
+}
+
+test "rules end in the same places however their lines are broken" (seed: Int) {
+  for (style, text) in printed_samples(seed) {
+    rules = parse(text, style).rules
+    for line_end in [" ", "\r\n", "\n\n"] {
+      expect parse(text.replace("\n", line_end), style).rules == rules
+    }
+  }
+}
+
+test "a stray character is reported at its own line and column" (seed: Int) {
+  for (style, text) in printed_samples(seed) {
+    for use in parse(text, style).uses {
+      // A name is a place that isn't inside a terminal.
+      var lines = text.lines().map(line => "{line}")
+      edit line = lines[use.position.line - 1]
+      line.insert(line.first_chars(use.position.column - 1).size, "\u{1}")
+      expect reading(style, lines.join("\n")) == "{use.position}: U+0001 means nothing here"
+    }
   }
 }

@@ -77,3 +77,19 @@ test "the parameters that a deep rule passes to its helpers count toward the lim
   expect grammars.print(grammar, :lark, max_growth: 399) fails TooLarge { rule: "f", .. }
   expect grammars.print(grammar, :lark, max_growth: 400) succeeds
 }
+
+fn message(text: Str) -> Text {
+  {
+    _ = grammars.print(grammars.parse(text, :w3c), :bnf, max_growth: 10)
+  } catch error {
+    return "{error}"
+  }
+
+  "none"
+}
+
+test message {
+  "a ::= [a-z]"             => "at `a`, the grammar grew by more than max_growth (10)"
+  "a ::= #xA b ::= c - d"   => "this can't be expressed: `b` has an exception; `a` has the character U+000A"
+  "a ::= {"(".repeat(200)}" => "1:207: brackets are nested 200 deep"
+}

@@ -113,3 +113,40 @@ test "any text gets an answer, and whatever is read can be printed and read agai
     }
   }
 }
+
+fn is_inside(position: grammars.Position, text: Str) -> Bool {
+  line = text.split('\n').get(position.line - 1) else return false
+  1 <= position.column <= line.char_count() + 1
+}
+
+test "a damaged grammar is read, or else each style's error is at a place in it" (seed: Int) {
+  pieces = breaks + signs.words().map(sign => "{sign}")
+  var rng = random.new(seed)
+  var chars = [json_text, xml_text, go_text][rng.below(3)].char_list().map(char => "{char}")
+  for _ in 0..rng.between(1, 4) {
+    at = rng.below(chars.size)
+    chars[at] = if rng.chance(0.3) { "" } else { pieces[rng.below(pieces.size)] }
+  }
+
+  text = chars[..if rng.chance(0.2) { rng.below(chars.size) } else { chars.size }].join("")
+  reading = grammars.detect(text) catch failure {
+    match failure {
+      grammars.NoStyleFits { errors } => {
+        expect errors.all(error => is_inside(error.position, text))
+        expect errors.map(error => error.position).reversed().is_sorted()
+      }
+      grammars.Ambiguous(_) => {}
+      grammars.NestedTooDeeply(_) => panic("these have few brackets")
+    }
+
+    return
+  }
+
+  expect reading.grammar.uses.all(use => is_inside(use.position, text))
+}
+
+test "a rule is found by its name" {
+  go = grammars.parse(go_text, :wirth)
+  expect go.rules.all(rule => go.rule(rule.name) == rule)
+  expect go.rule("unicode_char") is none
+}
