@@ -17,6 +17,8 @@ test w3c {
   "a ::= b -\nc ::= d"                 => "2:1: expected a name, a terminal or a bracket"
   "a ::= b)"                           => "1:8: expected the end of the rule `a`"
   "a ::= b\na ::= c"                   => "2:1: `a` is already defined at 1:1"
+  "a ::= b [VC: One] [ NSC: Two ]"     => "a = b"
+  "a ::= b [12] c ::= d"               => "a = (b [49-50]); c = d"
 }
 
 fn python(text: Str) -> Text { reading(:python, text) }
@@ -43,6 +45,9 @@ test iso {
   "a = b-;"                               => "1:7: expected a name, a terminal or a bracket"
   "a = 3 b;"                              => "1:7: expected `*`"
   "a = 9223372036854775808 * b;"          => "1:5: this count doesn't fit in 63 bits"
+  "a = [b]-;"                             => "1:9: expected a name, a terminal or a bracket"
+  "a = \{b} - c -;"                       => "1:14: expected a name, a terminal or a bracket"
+  "a = b;\nA = c;"                        => "a = b; A = c"
 }
 
 fn wirth(text: Str) -> Text { reading(:wirth, text) }
@@ -78,6 +83,8 @@ test abnf {
   "a = %b12"                                    => "1:5: expected the number of a character, up to hexadecimal 10FFFF"
   `a = "é"`                                     => "1:5: a text that ignores case has to be ASCII"
   "a = b\nStandards Track"                      => "2:1: this line neither starts a rule nor is indented to continue one"
+  "a = b * c"                                   => "1:7: a star has to be just before the item that it repeats"
+  "a =/ b\na = c\na = d"                        => "3:1: `a` is already defined at 2:1"
 }
 
 test "a rule that's only added to is undefined, and a core rule isn't" {
@@ -96,6 +103,7 @@ test bnf {
   "<d> ::= 0 | ... | 9"                             => "1:13: an ellipsis leaves something out, so spell that out or put the dots in quotes"
   "<a> ::= b\nSemantics"                            => "2:1: this line neither starts a rule nor is indented to continue one"
   "a ::= b"                                         => "1:1: expected a name"
+  "<d> ::= 0 | … | 9"                               => "1:13: an ellipsis leaves something out, so spell that out or put the dots in quotes"
 }
 
 fn ebnf(text: Str) -> Text { reading(:ebnf, text) }
@@ -122,6 +130,7 @@ test lark {
   "a: b~5..2"                                    => "1:6: this count runs backward"
   "a: /b+/"                                      => "1:4: regular expressions aren't read"
   "a: b\n%ignore c"                              => "2:1: `%ignore` isn't read"
+  "%declare B\na: B"                             => "a = B"
 }
 
 test "a parameter isn't an undefined rule, apart from outside its own rule" {
@@ -142,6 +151,12 @@ test "each use of an undefined rule has its place" {
 }
 
 fn nested(depth: Int) -> Text { "a ::= {"(".repeat(depth)}b{")".repeat(depth)}" }
+
+test "an addition is a use, and a use names its rule as the definition spells it" {
+  extended = parse("%extend a: a", :lark).undefined_rules()[0].uses
+  expect extended.map(use => "{use.position}") == ["1:9", "1:12"]
+  expect parse("top = b\nTOP =/ b", :abnf).uses.all(use => use.in_rule == "top")
+}
 
 test "nesting has a limit" {
   expect w3c(nested(199)) == "a = b"

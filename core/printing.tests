@@ -45,6 +45,27 @@ test "what was rewritten or renamed is reported" {
   expect convert("a = b\nb = 0c", :abnf, :abnf).rewritten == [Gap { rule: "b", construct: :count }]
 }
 
+fn rewrites(text: Str, from: Style, to: Style) -> Text {
+  convert(text, from, to).rewritten.map(gap => "{gap}").join("; ")
+}
+
+test rewrites {
+  "a ::= b?", :w3c, :bnf                                  => "`a` has a group, an option or a repetition"
+  "a ::= b c ::= d (e | f)", :w3c, :bnf                   => "`c` has a group, an option or a repetition"
+  "a ::= b+", :w3c, :wirth                                => "`a` has a repetition count"
+  "a ::= [a-z] - 'x'", :w3c, :abnf                        => "`a` has an exception; `a` has a set of characters"
+  "a: f\{b} f\{x}: x", :lark, :abnf                       => "`f` has parameters or arguments"
+  `a: "x"i`, :lark, :w3c                                  => "`a` has a text that ignores case"
+  `a: "'\""`, :lark, :w3c                                 => "`a` has a text that doesn't fit in one pair of quotes"
+  "a = b <words>", :abnf, :w3c                            => "`a` has a description in words"
+  "a = {"[".repeat(199)}b{"]".repeat(199)}", :abnf, :abnf => "`a` has very deep nesting"
+  // Nothing is rewritten that the style has a notation for.
+  "a = <words>", :abnf, :w3c                              => ""
+  "a ::= b+ - [a-cx]", :w3c, :w3c                         => ""
+  "a ::= b+", :w3c, :python                               => ""
+  `a: f{b~2..3} f{x}: x "y"i`, :lark, :lark               => ""
+}
+
 fn refusal(text: Str, from: Style, to: Style) -> Text {
   _ = convert(text, from, to) catch Inexpressible(error) {
     return error.gaps.map(gap => "{gap}").join("; ")
@@ -76,6 +97,21 @@ test "rules that come to share a helper rule each get its gaps" {
 
   rewritten = convert(`a = 10"x" z = 10"x"`, :abnf, :w3c).rewritten
   expect rewritten.filter(gap => gap.construct is :caseless_text).map(gap => gap.rule) == ["a", "z"]
+}
+
+fn printed_text(text: Str, from: Style, to: Style) -> Text { convert(text, from, to).text.trim() }
+
+// Our own reader would take each of these in a looser form, which a style's definition doesn't.
+test printed_text {
+  "a ::= b (c - d)", :w3c, :w3c  => "a ::= b (c - d)"
+  "a ::= '~' #x7F", :w3c, :abnf  => `a = "~" %x7F`
+  "a ::= ''", :w3c, :lark        => "a: ()"
+  "a ::= _b __c _1", :w3c, :lark => "a: _b c rule_1"
+}
+
+test "only the grammar's own names are listed as renamed" {
+  printed = convert("a: f\{b} f\{x}: x", :lark, :abnf)
+  expect printed.text == "a = f-1\nf-1 = b\n" and printed.renamed.is_empty()
 }
 
 test "a long choice is wrapped between alternatives" {
