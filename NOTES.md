@@ -1,6 +1,7 @@
 # Notes
 
 ## Open questions
+- **Should a rule's name have a longest length?** We set none, since no style does. But each use and each helper rule holds a copy of its rule's name, so a 40 KB text that's half one name takes 400 MB, and a larger one could use up the memory, against rule 6. A limit would refuse valid text, and sharing the name would change the public type `Use`.
 - **Which styles?** SPEC.md names none. We take BNF, BNF with brackets, ABNF, ISO 14977, Wirth's, the W3C's, the Python reference's and Lark's.
 - **What is a parameter?** We take it to stand for an expression, as in Lark's `list{item, ","}`. ECMAScript's on/off flags, as in `Expression[+In]`, aren't read.
 - **When does a style fit?** We say that it fits when the whole text is valid in it. No reading is dropped for being unlikely, so `a ::= [b]` is ambiguous even if `b` is a rule.
@@ -35,6 +36,9 @@ Lowering and printing:
 - A rule with parameters is replaced by a numbered copy for each list of arguments, so one that's never used disappears. Printing in Lark's style keeps it as it is.
 - Lowering leaves prose and undefined names as symbols. A rule that's only added to gets productions for just its additions.
 - A set of characters gives at most one gap, for the first character that would have to be written and can't be.
+- A gap names every rule that has the construct. But a character in an argument is judged where the argument is used, so its gap may name the rule with parameters, and not the one that passed it.
+- A side of an exception counts as a set only by how it's written: sets, single characters, choices and exceptions of those, and defined rules that are such sets and don't lead back to themselves.
+- Besides what's added, `max_growth` counts each use of a set of more than 12 ranges in working out an exception, and the parameters that a very deep rule passes to its helpers, if it has more than 12.
 - `TooLarge` names the first rule for which the limit left no room.
-- Whatever is repeated zero times is dropped.
+- Whatever is repeated zero times is dropped first, so nothing in it is refused.
 - Lark's style is printed with lower-case names. In ABNF, an undefined name that matches a core rule is renamed.

@@ -58,13 +58,20 @@ What a style lacks is put in another way that accepts the same strings, often wi
 
 ## What's proved, and what's tested
 Proved, for calls that return:
-- If `detect` gives a grammar, every style that can read the text is named, and reads the same rules from it. If it fails as ambiguous, every such style is named beside its own meaning.
-- Of the uses that reading recorded, `undefined_rules` lists all those that have no definition, and no others. Recording them is only tested.
-- Building a set of characters from ranges, taking its complement and subtracting one from another each give exactly the right characters, and so does finding the first that two sets share.
-- The plans for writing "exactly n" and "at most n" without counts allow just those numbers of items. Turning a plan into rules is only tested.
+- **Detecting.** If `detect` gives a grammar, it names just the styles that can read the text, and they all read those rules from it. If it fails as ambiguous, there are at least two different meanings, each with just the styles that give it. It fails with `NoStyleFits` only if no style reads the text, and with `NestedTooDeeply` just when some style does. This is all in terms of what `parse` does, which is only tested.
+- **Reading ends.** `parse` never loops forever, and no index, range or conversion in the lexer or the parser can fail. That doesn't bound time or memory.
+- **Undefined rules.** Of the uses that reading recorded, `undefined_rules` lists all those that have no definition, and no others. Each name is listed once, with its uses in order. Recording them is only tested.
+- **Sets of characters.** Building one from ranges, taking its complement and subtracting one from another each give exactly the right characters, and so does finding the first that two sets share.
+- **Exceptions.** One is worked out just when both its sides are written as sets, and the result has exactly the right characters, given the sets of the rules that it names. A rule that's only added to is never taken for a set. Finding the other rules' sets is only tested.
+- **Counts.** The plans for writing "exactly n" and "at most n" without counts allow just those numbers of items. Turning a plan into rules is only tested.
+- **Names.** Printing chooses a spelling for every name, never the same for two by the style's way of comparing names, and never one that ABNF would take for a core rule if the name is undefined. That the spellings are valid, and read back, is only tested.
+- **Gaps aren't lost.** Once a gap is recorded, no later pass removes it, and the last step fails with all that were recorded. Finding them is only tested.
 
 Only tested:
-- Lowering and printing keep the strings that each rule accepts, and report what they can't keep. On random grammars, an independent oracle compares all strings of up to three characters over a small alphabet, before and after. JSON's grammar is also compared with a JSON parser.
+- Lowering and printing keep the strings that each rule accepts. On random grammars, an independent oracle compares all strings of up to three symbols, before and after. The symbols are three characters, each undefined name and each piece of prose. JSON's grammar is also compared with a JSON parser.
+- A grammar is refused for just what can't be expressed, in each rule that has it. On random grammars, the gaps are compared with those of a model that's written from this page. For a character in an argument, it allows the gap to name any rule with parameters. What's listed as `rewritten` is tested by examples.
 - The limit hides no gap, apart from the allowance above. On random grammars, the answers under small limits are compared with the answer under one that's never reached.
-- Each style is read as its definition says, by examples. What we print is read back by our own reader, and hasn't been tried on other tools.
-- No text causes a panic or a hang, by random and damaged texts. test/large.stet runs grammars of 50,000 rules, and one of 1.7 MB is detected in under half a second.
+- Each style is read as its definition says, by examples, and ABNF's core rules are compared with the text of RFC 5234. Where rules end, and the places of uses and errors, are also tested on random grammars. What we print is read back by our own reader, and hasn't been tried on other tools.
+- No text causes a panic in the rest of the library, or takes very long, by random and damaged texts. test/large.stet runs grammars of 50,000 rules, and one of 1.7 MB is detected in under a second. One known kind of text takes far more memory than its size: a rule with a huge name and very many items (see NOTES.md).
+
+Checked at run time, with a panic that only a bug of ours should reach: the depth of the stack, counters that could overflow, the indexes and ranges outside the lexer and the parser, and that each pass leaves only what the next can handle.
