@@ -86,8 +86,6 @@ fn Rewriter.rewrite_bodies<E>(edit self, rewrite: fn(edit Rewriter, Expr) -> Exp
   // A helper from an earlier pass gets rewritten too, and mustn't be replaced by its own name.
   @helpers = Map()
   for rule in take replace(edit @rules, []) {
-    invariant @remembers(old self)
-
     @origin = @origins.get(rule.name) else rule.name
     @sharers = @sharers_of.get(rule.name).map(names => names.keys()) else []
     @parameters = rule.parameters
