@@ -57,12 +57,12 @@ What a style lacks is put in another way that accepts the same strings, often wi
 - When printing, additions to a rule that isn't defined, except in `:abnf` and `:lark`.
 
 ## What's proved, and what's tested
-Proved, for calls that return:
+Proved, for calls that don't panic:
 - **Detecting.** If `detect` gives a grammar, it names just the styles that can read the text, and they all read those rules from it. If it fails as ambiguous, there are at least two different meanings, each with just the styles that give it. It fails with `NoStyleFits` only if no style reads the text, and with `NestedTooDeeply` just when some style does. This is all in terms of what `parse` does, which is only tested.
 - **Reading ends.** `parse` never loops forever, and no index, range or conversion in the lexer or the parser can fail. That doesn't bound time or memory.
 - **Undefined rules.** Of the uses that reading recorded, `undefined_rules` lists all those that have no definition, and no others. Each name is listed once, with its uses in order. Recording them is only tested.
 - **Sets of characters.** Building one from ranges, taking its complement and subtracting one from another each give exactly the right characters, and so does finding the first that two sets share.
-- **Exceptions.** One is worked out just when both its sides are written as sets, and the result has exactly the right characters, given the sets of the rules that it names. A rule that's only added to is never taken for a set. Finding the other rules' sets is only tested.
+- **Exceptions.** Working one out gives a set just when both its sides are written as sets, and it has exactly the right characters, given the sets of the rules that it names. A rule that's only added to is never taken for a set. Finding the other rules' sets, and putting the result in place, are only tested.
 - **Counts.** The plans for writing "exactly n" and "at most n" without counts allow just those numbers of items. Turning a plan into rules is only tested.
 - **Names.** Printing chooses a spelling for every name, never the same for two by the style's way of comparing names, and never one that ABNF would take for a core rule if the name is undefined. That the spellings are valid, and read back, is only tested.
 - **Gaps aren't lost.** Once a gap is recorded, no later pass removes it, and the last step fails with all that were recorded. Finding them is only tested.
