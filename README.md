@@ -72,6 +72,6 @@ Only tested:
 - A grammar is refused for just what can't be expressed, in each rule that has it. On random grammars, the gaps are compared with those of a model that's written from this page. For a character in an argument, it allows the gap to name any rule with parameters. What's listed as `rewritten` is tested by examples.
 - The limit hides no gap, apart from the allowance above. On random grammars, the answers under small limits are compared with the answer under one that's never reached.
 - Each style is read as its definition says, by examples, and ABNF's core rules are compared with the text of RFC 5234. Where rules end, and the places of uses and errors, are also tested on random grammars. What we print is read back by our own reader, and hasn't been tried on other tools.
-- No text causes a panic in the rest of the library, or takes very long, by random and damaged texts. test/large.stet runs grammars of 50,000 rules, and one of 1.7 MB is detected in under a second. One known kind of text takes far more memory than its size: a rule with a huge name and very many items (see NOTES.md).
+- No text causes a panic in the rest of the library, or takes very long, by random and damaged texts. test/large.stet runs grammars of 50,000 rules, and one of 1.7 MB is detected in about a second. One known kind of text takes far more memory than its size: a rule with a huge name and very many items (see NOTES.md).
 
 Checked at run time, with a panic that only a bug of ours should reach: the depth of the stack, counters that could overflow, the indexes and ranges outside the lexer and the parser, and that each pass leaves only what the next can handle.
