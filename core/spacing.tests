@@ -1,7 +1,9 @@
 // Grammars are copied from web pages, mail and PDF files, which each lay them out in their own way.
 
+import unicode
 import ./detection { Ambiguous, detect }
-import ./outline { reading }
+import ./outline { outline_rules, reading }
+import ./parser { parse }
 import ./style { Style }
 
 test "a no-break space separates things as a plain one does" {
@@ -15,4 +17,51 @@ test "a no-break space separates things as a plain one does" {
 
 test "a no-break space doesn't get a style assumed" {
   expect detect("<e> ::= <t> \{\u{A0}+ <t> }") fails Ambiguous { .. }
+}
+
+// These have each place where a style allows a space. Where a space is written `·`, the line can't
+// be broken.
+const examples: List<(Style, Text)> = [
+  (:bnf, "<a sum> ::= <a sum> + <a term> | minus <a term>\n<a term> ::= ( <b> ) <= ε\n"),
+  (:ebnf, "<a sum> ::= <b> \{ + <b> } [ * <a sum> ] ? <b>+\n<b> ::= ( x | y )* z\n"),
+  (:abnf, "a = *b 1*c *( d / \"e\" ) [ *2f ] <some more words> ;·a·note\na =/ %x30-39 <more>\n"),
+  (:iso, "top rule = 3 * a part , \{ top rule }- , ? some words ? ;\n(* a note *) a part = b ;\n"),
+  (:wirth, "a = b [ \"0\" … \"9\" ] \{ c } . //·a·note\nb = /* some words */ .\n"),
+  (
+    :w3c,
+    "[1]·a ::= b ? - c [·WFC:·Legal·Character·]\n[2]·b ::= /* some words */\n[3]·c ::= [01]\n",
+  ),
+  (:python, "a ::= b ? [ 'x' ] <some more words> #·a·note\nb : 'a' ... 'z' <more>\n"),
+  (
+    :lark,
+    "%import·common.INT\n%declare·B\n?a : ( b B ) ? c ->·alias //·a·note\n"
+      + "?f \{ x , y } : x ~ 2 .. 3 y ?\n%extend a : f \{ INT , \"z\" }\n",
+  ),
+]
+
+fn plain(example: Str) -> Text { example.replace("·", " ") }
+
+// Each text that an example becomes, if just one of the characters that are picked is replaced.
+fn variants(example: Str, is_picked: fn(Char) -> Bool, by: Str) -> List<Text> {
+  var all = List<Text>()
+  for (at, char) in unicode.char_indices(example) {
+    if is_picked(char) {
+      all.push(plain("{example[..at]}{by}{example[at + char.utf8_size()..]}"))
+    }
+  }
+
+  all
+}
+
+const spaces = "\t\u{B}\u{C}\u{85}\u{A0}\u{1680}\u{2003}\u{2009}\u{2028}\u{202F}\u{205F}\u{3000}"
+
+test "any kind of space gives the same rules, with their uses in the same places" {
+  (style, example) = each(examples)
+  expected = parse(plain(example), style)
+  for space in spaces.chars {
+    for text in variants(example, char => char is ' ' | '·', "{space}") {
+      expect reading(style, text) == outline_rules(expected.rules)
+      expect parse(text, style).uses == expected.uses
+    }
+  }
 }
