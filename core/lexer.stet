@@ -6,6 +6,7 @@ part lexer_terminals, lexer_bare
 must only panic explicitly
 
 import scan { Scanner }
+import unicode
 import ./char_set { CharRange, CharSet, Code }
 import ./expr { Count, Expr }
 import ./grammar { Position }
@@ -37,6 +38,8 @@ type Lexer {
   start: Size = 0,
   position: Position = Position { line: 1, column: 1 },
   starts_line: Bool = true,
+  // The character just before that place.
+  previous: Char = '\n',
   has_quotes: Bool = false,
   first_bare_sign: Position? = none,
 }
@@ -102,13 +105,18 @@ fn Lexer.mark_start(edit self) {
     } else {
       @position.column += 1
     }
+
+    @previous = char
   }
 
   @start = @input.offset()
 }
 
-// Text that's copied from a web page is often laid out with no-break spaces.
-fn is_space(char: Char) -> Bool { char.is_space() or char == '\u{A0}' }
+// Text that's copied from a web page is often laid out with no-break spaces, so a space is any of
+// Unicode's. Test characters for that, since bytes, `words` and `trim` only know ASCII's.
+fn is_space(char: Char) -> Bool { char.is_space() }
+
+fn is_space_in_line(char: Char) -> Bool { is_space(char) and char != '\n' }
 
 // Skips whatever has no meaning, and returns the first block comment in it.
 fn Lexer.skip_to_token(edit self) -> Text? {
@@ -150,7 +158,7 @@ fn Lexer.eat_comment(edit self, open: Str, close: Str) -> Text {
 fn Lexer.eat_words_until(edit self, close: Str) -> Text {
   claim if succeeds and close.size > 0 { @is_past(old self) }
 
-  words = @input.eat_until_text(close).words().list().join(" ")
+  words = unicode.words(@input.eat_until_text(close)).join(" ")
   if not @input.eat(close) { fail @error("this has no closing `{close}`") }
   words
 }
@@ -162,7 +170,7 @@ fn Lexer.skip_w3c_label(edit self) -> Bool {
 
   var ahead = @input
   if not ahead.eat("[") { return false }
-  label = ahead.eat_until_one_of(ascii_set("]\n")).trim().lower_ascii()
+  label = unicode.words(ahead.eat_until_one_of(ascii_set("]\n"))).join(" ").lower_ascii()
   if not ahead.eat("]") { return false }
 
   is_constraint = ["wfc: ", "vc: ", "nsc: "].any(kind => label.starts_with(kind))
@@ -175,7 +183,7 @@ fn Lexer.skip_w3c_label(edit self) -> Bool {
 }
 
 fn Lexer.has_rule_head(self, take ahead: Scanner) -> Bool {
-  _ = ahead.eat_chars_while(char => is_space(char) and char != '\n')
+  _ = ahead.eat_chars_while(is_space_in_line)
   if @style.notation().names.eat(edit ahead) is none { return false }
   _ = ahead.eat_chars_while(is_space)
   ahead.eat("::=")
@@ -186,14 +194,18 @@ fn Lexer.skip_lark_hint(edit self) -> Bool {
   claim if succeeds and result { @is_past(old self) }
 
   if @input.eat("->") {
-    _ = @input.eat_while(" ")
+    _ = @input.eat_chars_while(is_space_in_line)
     if @input.eat_chars_while(is_word_char).is_empty() { fail @error("expected a name after `->`") }
     return true
   }
 
   if not @starts_line { return false }
-  if not @input.eat("%import ") and not @input.eat("%declare ") { return @input.eat("?") }
-  _ = @input.eat_until_one_of(line_ends)
+  var ahead = @input
+  is_declaration = (ahead.eat("%import") or ahead.eat("%declare"))
+    and not ahead.eat_chars_while(is_space_in_line).is_empty()
+  if not is_declaration { return @input.eat("?") }
+  _ = ahead.eat_until_one_of(line_ends)
+  @input = ahead
   true
 }
 
@@ -237,8 +249,7 @@ fn mark_at_start(style: Style, text: Str) -> (Mark, Text)? {
 
 // Whether the current token follows something that may be an item, with no space between.
 fn Lexer.touches_previous_item(self) -> Bool {
-  previous = @input.text.bytes[..@start].last() else return false
-  not previous.is_space() and previous is not '=' | '/' | '|' | '(' | '[' | '{'
+  not is_space(@previous) and @previous is not '=' | '/' | '|' | '(' | '[' | '{'
 }
 
 fn Lexer.eat_number(edit self) -> Natural? {

@@ -17,7 +17,6 @@ internal type Names =
   // Nearly anything on one line, in angle brackets.
   | angled
 
-const spaces = ascii_set(" \t\r\n")
 const not_in_angled = ascii_set("<>|\"\n")
 
 internal fn is_word_char(char: Char) -> Bool {
@@ -36,10 +35,13 @@ internal fn Names.eat(self, edit input: Scanner) -> Text? {
   var name: Text = input.eat_chars_while(is_word_char)
   match self {
     :plain | :lower_case | :angled => {}
-    :hyphenated | :caseless => while eat_joined_word(edit input, "-") is some(word) {
+    :hyphenated | :caseless => while eat_joined_word(edit input, char => char == '-')
+        is some(word) {
       name.add("-{word}")
     }
-    :spaced => while eat_joined_word(edit input, spaces) is some(word) { name.add(" {word}") }
+    :spaced => while eat_joined_word(edit input, char => char.is_space()) is some(word) {
+      name.add(" {word}")
+    }
   }
 
   name
@@ -101,16 +103,16 @@ fn Names.allows(self, name: Str) -> Bool {
 fn eat_angled(edit input: Scanner) -> Text? {
   var ahead = input
   if not ahead.eat("<") or not is_word_char(try ahead.peek()) { return none }
-  name = ahead.eat_until_one_of(not_in_angled).words().list().join(" ")
+  name = unicode.words(ahead.eat_until_one_of(not_in_angled)).join(" ")
   if not ahead.eat(">") { return none }
   input = ahead
   name
 }
 
 // Consumes a word that follows a run of separators.
-fn eat_joined_word(edit input: Scanner, separators: AsciiSet) -> Text? {
+fn eat_joined_word(edit input: Scanner, is_separator: fn(Char) -> Bool) -> Text? {
   var ahead = input
-  if ahead.eat_while(separators).is_empty() { return none }
+  if ahead.eat_chars_while(is_separator).is_empty() { return none }
   word: Text = ahead.eat_chars_while(is_word_char)
   if word.is_empty() { return none }
   input = ahead
