@@ -65,3 +65,12 @@ test "any kind of space gives the same rules, with their uses in the same places
     }
   }
 }
+
+test "a carriage return alone ends a line" {
+  (style, text, meaning) = each(
+    (Style.lark, "a: b\r?c: d", "a = b; c = d"),
+    (Style.w3c, "[1] a ::= b\r[2] c ::= d", "a = b; c = d"),
+    (Style.w3c, "a ::= b\rc ::= 'd\re ::= f'", "2:7: this has no closing `'` on its line"),
+  )
+  expect reading(style, text) == meaning
+}
