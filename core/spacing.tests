@@ -2,6 +2,7 @@
 
 import unicode
 import ./detection { Ambiguous, detect }
+import ./grammar { Use }
 import ./outline { outline_rules, reading }
 import ./parser { parse }
 import ./style { Style }
@@ -73,4 +74,19 @@ test "a carriage return alone ends a line" {
     (Style.w3c, "a ::= b\rc ::= 'd\re ::= f'", "2:7: this has no closing `'` on its line"),
   )
   expect reading(style, text) == meaning
+}
+
+// All that a caller is told.
+fn answer(style: Style, text: Str) -> (Text, List<Use>) {
+  (reading(style, text), parse(text, style).uses catch _ { [] })
+}
+
+test "any kind of line end gives the same rules, uses and errors" {
+  (style, example) = each(examples)
+  damaged = variants(example, _ => true, "") + variants(example, _ => true, "\n")
+  for text in damaged + [plain(example)] {
+    for line_end in ["\r\n", "\r"] {
+      expect answer(style, text.replace("\n", line_end)) == answer(style, text)
+    }
+  }
 }
