@@ -17,6 +17,7 @@
 ## Other rules
 Reading:
 - A grammar accepts strings of Unicode code points, and nothing is skipped between terminals. ABNF's numbers are code points, and the W3C's `[^a]` is every other code point.
+- A line ends at a line feed, a carriage return, or the pair of them.
 - Outside terminals, a tab, a no-break space or any other of Unicode's spaces means the same as a plain one.
 - Two styles agree if they give equal rules, once nested sequences and choices are flattened. Rules that differ but happen to accept the same strings count as different meanings.
 - A text with no rules is an error. So is a second definition of a rule, except in ISO's style.

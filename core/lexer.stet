@@ -50,7 +50,6 @@ spec fn Lexer.is_past(self, earlier: Lexer) -> Bool {
   @input.remaining() < earlier.input.remaining()
 }
 
-const line_ends = ascii_set("\r\n")
 const digits = ascii_set("0123456789")
 
 // The last token is always :end. If there's an error, the tokens before it are still returned,
@@ -65,7 +64,9 @@ internal fn tokenize(text: Str, style: Style) -> Tokenized {
   claim has_end(result.tokens)
   claim terminates
 
-  var lexer = Lexer { style, input: scan.new(text.trim_prefix("\u{FEFF}")) }
+  // From here on, only a line feed ends a line.
+  lines = text.trim_prefix("\u{FEFF}").replace("\r\n", "\n").replace("\r", "\n")
+  var lexer = Lexer { style, input: scan.new(lines) }
   var tokens = List<Token>()
   lexer.read_all(edit tokens) catch error {
     tokens.push(lexer.token(:end, none))
@@ -128,7 +129,7 @@ fn Lexer.skip_to_token(edit self) -> Text? {
     _ = @input.eat_chars_while(is_space)
     @mark_start()
     if notation.line_comment is some(open) and @input.eat(open) {
-      _ = @input.eat_until_one_of(line_ends)
+      _ = @input.eat_until('\n')
     } else if notation.block_comment is some((open, close)) and @input.eat(open) {
       comment = @eat_comment(open, close)
       if first_comment is none { first_comment = comment }
@@ -204,7 +205,7 @@ fn Lexer.skip_lark_hint(edit self) -> Bool {
   is_declaration = (ahead.eat("%import") or ahead.eat("%declare"))
     and not ahead.eat_chars_while(is_space_in_line).is_empty()
   if not is_declaration { return @input.eat("?") }
-  _ = ahead.eat_until_one_of(line_ends)
+  _ = ahead.eat_until('\n')
   @input = ahead
   true
 }
