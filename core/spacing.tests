@@ -90,3 +90,13 @@ test "any kind of line end gives the same rules, uses and errors" {
     }
   }
 }
+
+const runs_on = "this runs on into a line that isn't indented, so its closing sign may be missing"
+
+test "prose that isn't closed doesn't swallow the rules below it" {
+  expect reading(:abnf, "a = <one\nb = c\nd = <two>") == "1:5: {runs_on}"
+  expect reading(:python, "  a ::= b <one\n    more\n  c ::= <two>") == "1:11: {runs_on}"
+
+  // It may still go on over lines that are indented or blank.
+  expect reading(:abnf, "  a = <one\n\n \n   two> b\n  b = a") == "a = (<one two> b); b = a"
+}
