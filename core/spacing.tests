@@ -2,9 +2,13 @@
 
 import unicode
 import ./detection { Ambiguous, detect }
+import ./gaps { Inexpressible }
 import ./grammar { Use }
+import ./lexer { SyntaxError }
 import ./outline { outline_rules, reading }
 import ./parser { parse }
+import ./printing
+import ./samples { sample }
 import ./style { Style }
 
 test "a no-break space separates things as a plain one does" {
@@ -99,4 +103,22 @@ test "prose that isn't closed doesn't swallow the rules below it" {
 
   // It may still go on over lines that are indented or blank.
   expect reading(:abnf, "  a = <one\n\n \n   two> b\n  b = a") == "a = (<one two> b); b = a"
+}
+
+test "no rule vanishes for lack of one closing sign" (seed: Int) {
+  rules = sample(seed, 0).rules
+
+  // In the other styles, a comment or prose may run over any lines, so one that a missing quote
+  // opens can't be told from one that's meant.
+  printed = [Style.bnf, Style.ebnf, Style.abnf, Style.python, Style.lark].filter_map(style => {
+    (style, printing.print(rules, style, 10_000_000).text catch Inexpressible(_) { return none })
+  })
+
+  for (style, example) in examples + printed.filter(((_, text)) => text.size < 2000) {
+    rule_count = parse(plain(example), style).rules.size
+    for text in variants(example, char => char is '>' | '"' | '\'' | ')' | ']' | '}' | '?', "") {
+      damaged = parse(text, style) catch SyntaxError(_) { continue }
+      expect (damaged.rules.size, text) == (rule_count, text)
+    }
+  }
 }
