@@ -24,12 +24,13 @@ Reading:
 - Additions are merged into their rule, wherever they are. A rule that's only added to is listed as undefined, and each addition is one of its uses.
 - ABNF's names ignore case, and ISO's ignore spaces. A name gets the spelling of its first definition, or else of its first use.
 - The ABNF core rules that a text uses and doesn't define are added to the end of its grammar.
-- In the BNF, ABNF, Python and Lark styles, a line that continues a rule has to be indented, unless it starts with a bar or other punctuation of the notation.
+- In the BNF, ABNF, Python and Lark styles, a line that continues a rule has to be indented, unless it starts with a bar or other punctuation of the notation. A line that continues prose always has to be.
 - In both BNF styles, a quote always starts a quoted terminal, `ε` is the empty text, and a bare `...` is an error. If any terminal is quoted, all those made of signs have to be.
 - In BNF with brackets, `*`, `+` and `?` repeat only what they touch, and braces just before one only group.
 - A backslash is an escape only between the double quotes of Wirth's and Lark's styles. A text that ignores case has to be ASCII.
 - An empty alternative is an error in the ABNF, W3C and Python styles, though Python's allows a bar before the first.
 - In Wirth's and the W3C's styles, a rule whose whole body is a comment is prose.
+- A set in the W3C's style can't have `::=` in it, since that's the sign of a missing bracket.
 - A minus binds more tightly than a sequence. ISO's `{ x }-` is one or more of x, even if x can be empty.
 - Lark's `%import`, `%declare`, `?rule` and `-> alias` are skipped, so imported names are undefined. An addition has to repeat its rule's parameter names.
 

@@ -27,6 +27,8 @@ internal data Token {
   kind: Kind,
   position: Position,
   starts_line: Bool,
+  // If it runs over lines, the least indentation of those after its first.
+  later_indent: Int?,
   // The first block comment between the previous token and this one.
   comment: Text?,
 }
@@ -89,7 +91,13 @@ fn Lexer.read_all(edit self, edit tokens: List<Token>) {
 }
 
 fn Lexer.token(self, take kind: Kind, take comment: Text?) -> Token {
-  Token { kind, position: @position, starts_line: @starts_line, comment }
+  later_indent = later_indent_of(@input.text_since(@start))
+  Token { kind, position: @position, starts_line: @starts_line, later_indent, comment }
+}
+
+fn later_indent_of(token: Str) -> Int? {
+  lines = (try token.cut('\n').1).split('\n').filter(line => not unicode.trim(line).is_empty())
+  lines.map(line => unicode.split_prefix_where(line, is_space).0.char_count()).min()
 }
 
 fn Lexer.error(self, message: Str) -> SyntaxError {

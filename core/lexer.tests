@@ -41,14 +41,15 @@ fn error_in(text: Str) -> Text {
 }
 
 test error_in {
-  "a 'b\n'"  => "1:3: this has no closing `'` on its line"
-  "a\n /* b" => "2:2: this has no closing `*/`"
-  "[a"       => "1:1: this has no closing `]` on its line"
-  "[z-a]"    => "1:1: this range runs backward"
-  "[^]"      => "1:1: this set lists no characters"
-  "#x110000" => "1:1: expected the number of a character, up to hexadecimal 10FFFF"
-  "a ;"      => "1:3: `;` means nothing here"
-  "\u{1B}"   => "1:1: U+001B means nothing here"
+  "a 'b\n'"       => "1:3: this has no closing `'` on its line"
+  "a\n /* b"      => "2:2: this has no closing `*/`"
+  "[a"            => "1:1: this has no closing `]` on its line"
+  "[3 c ::= [01]" => "1:1: this has no closing `]` before `::=`"
+  "[z-a]"         => "1:1: this range runs backward"
+  "[^]"           => "1:1: this set lists no characters"
+  "#x110000"      => "1:1: expected the number of a character, up to hexadecimal 10FFFF"
+  "a ;"           => "1:3: `;` means nothing here"
+  "\u{1B}"        => "1:1: U+001B means nothing here"
 }
 
 // The code points of a terminal that's read as one text, or else the error.

@@ -148,6 +148,8 @@ fn Lexer.eat_w3c_terminal(edit self) -> Expr? {
   is_negated = @input.eat("^")
   var ranges = List<CharRange>()
   while not @input.eat("]") {
+    // No set needs two colons, and reading on would swallow a rule.
+    if @input.rest.starts_with("::=") { fail @error("this has no closing `]` before `::=`") }
     first = @eat_w3c_member()
     is_range = not @input.rest.starts_with("-]") and @input.eat("-")
     last = if is_range { @eat_w3c_member() } else { first }

@@ -153,10 +153,16 @@ fn Parser.note_call(edit self, name: Str, position: Position, argument_count: Si
 fn Parser.check_indentation(self, first: Size) {
   require first < @at
 
-  for token in @tokens[first + 1..@at] {
-    is_outdented = token.starts_line and token.position.column <= @tokens[first].position.column
+  margin = @tokens[first].position.column
+  for at, token in @tokens[first..@at] {
+    is_outdented = at > 0 and token.starts_line and token.position.column <= margin
     if is_outdented and token.kind is not :mark(_) {
       message = "this line neither starts a rule nor is indented to continue one"
+      fail @error_at(token.position, message)
+    }
+
+    if token.later_indent is some(indent) and indent < margin {
+      message = "this runs on into a line that isn't indented, so its closing sign may be missing"
       fail @error_at(token.position, message)
     }
   }
