@@ -122,3 +122,11 @@ test "no rule vanishes for lack of one closing sign" (seed: Int) {
     }
   }
 }
+
+test "a long rule can be wrapped inside a name, or before a question mark" {
+  (style, text, meaning) = each(
+    (Style.bnf, "<a> ::= <b> <unsigned\n    integer>", "a = (b unsigned integer)"),
+    (Style.lark, "a: (b c)\n  ? d", "a = ((b c)#0..1 d)"),
+  )
+  expect reading(style, text) == meaning
+}
