@@ -130,3 +130,12 @@ test "a long rule can be wrapped inside a name, or before a question mark" {
   )
   expect reading(style, text) == meaning
 }
+
+test "a rule means the same wherever it's wrapped onto an indented line" {
+  (style, example) = each(examples)
+  for line_break in ["\n ", "\n\t", " \n\n    "] {
+    for text in variants(example, char => char == ' ', line_break) {
+      expect reading(style, text) == reading(style, plain(example))
+    }
+  }
+}
