@@ -24,7 +24,7 @@ Reading:
 - Additions are merged into their rule, wherever they are. A rule that's only added to is listed as undefined, and each addition is one of its uses.
 - ABNF's names ignore case, and ISO's ignore spaces. A name gets the spelling of its first definition, or else of its first use.
 - The ABNF core rules that a text uses and doesn't define are added to the end of its grammar.
-- In the BNF, ABNF, Python and Lark styles, a line that continues a rule has to be indented, unless it starts with a bar or other punctuation of the notation. A line that continues prose always has to be.
+- In the BNF, ABNF, Python and Lark styles, a line that continues a rule has to be indented, unless it starts with a bar or other punctuation of the notation. A line that continues prose, or a name in angle brackets, always has to be.
 - In both BNF styles, a quote always starts a quoted terminal, `ε` is the empty text, and a bare `...` is an error. If any terminal is quoted, all those made of signs have to be.
 - In BNF with brackets, `*`, `+` and `?` repeat only what they touch, and braces just before one only group.
 - A backslash is an escape only between the double quotes of Wirth's and Lark's styles. A text that ignores case has to be ASCII.

@@ -212,7 +212,7 @@ fn Lexer.skip_lark_hint(edit self) -> Bool {
   var ahead = @input
   is_declaration = (ahead.eat("%import") or ahead.eat("%declare"))
     and not ahead.eat_chars_while(is_space_in_line).is_empty()
-  if not is_declaration { return @input.eat("?") }
+  if not is_declaration { return false }
   _ = ahead.eat_until('\n')
   @input = ahead
   true

@@ -14,10 +14,10 @@ internal type Names =
   | caseless
   // Words with spaces between them. The spaces don't tell one name from another.
   | spaced
-  // Nearly anything on one line, in angle brackets.
+  // Nearly anything, in angle brackets.
   | angled
 
-const not_in_angled = ascii_set("<>|\"\n")
+const not_in_angled = ascii_set("<>|\"")
 
 internal fn is_word_char(char: Char) -> Bool {
   unicode.is_letter(char) or char.is_digit() or char == '_'

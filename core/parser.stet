@@ -95,12 +95,24 @@ fn Parser.number(edit self) -> Natural {
 fn Parser.is_at_rule_end(self) -> Bool {
   match @token().kind {
     :end | :mark(:terminator | :extend) => true
-    :name(_) => {
-      after = @after_parameters(@at + 1)
-      @is_mark_at(after, :defines) or @is_mark_at(after, :adds)
-    }
-    else => false
+    :name(_) => @is_head_at(@at)
+    else => @is_at_inline_hint()
   }
+}
+
+fn Parser.is_head_at(self, at: Size) -> Bool {
+  if @tokens.get(at)?.kind is not some(:name(_)) { return false }
+  after = @after_parameters(at + 1)
+  @is_mark_at(after, :defines) or @is_mark_at(after, :adds)
+}
+
+// The `?` of Lark's `?rule: …` only shapes its parse trees. Any other makes an item optional.
+fn Parser.is_at_inline_hint(self) -> Bool {
+  @style is :lark
+    and @token().starts_line
+    and @is_mark_at(@at, :optional)
+    and not @tokens[@at + 1].starts_line
+    and @is_head_at(@at + 1)
 }
 
 // Returns where a list of parameters ends, or `start` if none begins there.
@@ -113,6 +125,7 @@ fn Parser.after_parameters(self, start: Int) -> Int {
 
 fn Parser.definition(edit self) -> Definition {
   first = @at
+  if @is_at_inline_hint() { _ = @eat(:optional) }
   is_extension = @eat(:extend)
   position = @token().position
   @rule_name = @name()
@@ -261,6 +274,7 @@ fn Parser.eat_prefix(edit self) -> Count? {
 }
 
 fn Parser.eat_suffix(edit self) -> Count? {
+  if @is_at_inline_hint() { return none }
   if @eat(:optional) { return expr.zero_or_one }
   if @eat(:zero_or_more) { return expr.zero_or_more }
   if @eat(:one_or_more) { return expr.one_or_more }

@@ -130,6 +130,7 @@ test lark {
   "a: b~5..2"                                    => "1:6: this count runs backward"
   "a: /b+/"                                      => "1:4: regular expressions aren't read"
   "a: b\n%ignore c"                              => "2:1: `%ignore` isn't read"
+  "a: b\n?c: d\n?\ne: f"                         => "a = b; c = d#0..1; e = f"
   "%declare B\na: B"                             => "a = B"
 }
 
