@@ -7,3 +7,33 @@ test "a name keeps all its hyphens" {
   expect undefined.map(rule => rule.name) == ["b--c"]
   expect reading(:abnf, "a = a-\na- = a") == "a = a-; a- = a"
 }
+
+// Every name of up to five characters that's an `a`, and then any of these.
+fn names_from(chars: Str) -> List<Text> {
+  var all: List<Text> = ["a"], longest = all
+  for _ in 0..4 {
+    longest = longest.flat_map(name => chars.char_list().map(char => "{name}{char}"))
+    all.extend(longest)
+  }
+
+  all
+}
+
+test "names that a style tells apart are each read as they're written" {
+  (style, head, chars) = each(
+    (Style.bnf, "<top> ::=", "bB1_-'."),
+    (Style.ebnf, "<top> ::=", "bB1_-'."),
+    (Style.abnf, "top =", "b1-"),
+    (Style.iso, "top =", "bB1"),
+    (Style.wirth, "top =", "bB1_"),
+    (Style.w3c, "top ::=", "bB1_-"),
+    (Style.python, "top ::=", "bB1_"),
+    (Style.lark, "top:", "b1_"),
+  )
+
+  // In the W3C's style, a hyphen at the end is a minus.
+  names = names_from(chars).filter(name => style is not :w3c or not name.ends_with("-"))
+  uses = names.map(name => if style is :bnf | :ebnf { "<{name}>" } else { name })
+  body = if style is :iso { uses.join(", ") + ";" } else { uses.join(" ") }
+  expect parse("{head} {body}", style).undefined_rules().map(rule => rule.name) == names
+}
