@@ -10,7 +10,7 @@ internal type Names =
   | lower_case
   // The same, with hyphens between words.
   | hyphenated
-  // The same, but a letter's case doesn't tell one name from another.
+  // The same, with hyphens at the end too, and a letter's case doesn't tell one name from another.
   | caseless
   // Words with spaces between them. The spaces don't tell one name from another.
   | spaced
@@ -35,11 +35,11 @@ internal fn Names.eat(self, edit input: Scanner) -> Text? {
   var name: Text = input.eat_chars_while(is_word_char)
   match self {
     :plain | :lower_case | :angled => {}
-    :hyphenated | :caseless => while eat_joined_word(edit input, char => char == '-')
-        is some(word) {
-      name.add("-{word}")
+    :caseless => name.add(input.eat_chars_while(char => is_word_char(char) or char == '-'))
+    :hyphenated => while eat_joined_word(edit input, char => char == '-') is some((hyphens, word)) {
+      name.add("{hyphens}{word}")
     }
-    :spaced => while eat_joined_word(edit input, char => char.is_space()) is some(word) {
+    :spaced => while eat_joined_word(edit input, char => char.is_space()) is some((_, word)) {
       name.add(" {word}")
     }
   }
@@ -109,12 +109,12 @@ fn eat_angled(edit input: Scanner) -> Text? {
   name
 }
 
-// Consumes a word that follows a run of separators.
-fn eat_joined_word(edit input: Scanner, is_separator: fn(Char) -> Bool) -> Text? {
+// Consumes a run of separators and the word after it, and returns both.
+fn eat_joined_word(edit input: Scanner, is_separator: fn(Char) -> Bool) -> (Text, Text)? {
   var ahead = input
-  if ahead.eat_chars_while(is_separator).is_empty() { return none }
+  separators: Text = ahead.eat_chars_while(is_separator)
   word: Text = ahead.eat_chars_while(is_word_char)
-  if word.is_empty() { return none }
+  if separators.is_empty() or word.is_empty() { return none }
   input = ahead
-  word
+  (separators, word)
 }

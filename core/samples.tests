@@ -10,7 +10,7 @@ pub data Sample { rules: List<Rule>, window: Window }
 
 // These collide with each other once they're respelled, with helper rules, or with ABNF's own.
 const names: List<Text> = [
-  "a", "A", "a b", "ab", "a-b", "a_b", "a_1", "digit", "SP", "é", "_", "9'",
+  "a", "A", "a b", "ab", "a-b", "a--b", "a-", "a_b", "a_1", "digit", "SP", "é", "_", "9'",
 ]
 
 const plain_chars = "abfAF0"
