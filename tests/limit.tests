@@ -93,3 +93,15 @@ test message {
   "a ::= #xA b ::= c - d"   => "this can't be expressed: `b` has an exception; `a` has the character U+000A"
   "a ::= {"(".repeat(200)}" => "1:207: brackets are nested 200 deep"
 }
+
+// A grammar that needs a hundred copies of `f`, each with an argument of its own.
+fn copied(body: Str, more_in_argument: Str) -> grammars.Grammar {
+  uses = List.filled_by(100, n => "f\{b{n} {more_in_argument}}").join(" ")
+  grammars.parse("a: {uses}\nf\{x}: {body}\ng\{y}: y y", :lark)
+}
+
+test "the counts in each copy of a rule with parameters count toward the limit" {
+  grammar = copied("x~{Int.max_value()}", "")
+  expect grammars.lower(grammar, max_growth: 1000) fails TooLarge { rule: "a", .. }
+  expect grammars.lower(grammar, max_growth: 20_000) succeeds
+}
