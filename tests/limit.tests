@@ -1,6 +1,7 @@
 // What a user is told when a grammar reaches max_growth.
 
 import grammars { Gap, Inexpressible, Style, TooLarge }
+import random
 
 const xml_char = "Char ::= #x9 | #xA | #xD | [#x20-#xD7FF] | [#xE000-#xFFFD] | [#x10000-#x10FFFF]"
 
@@ -104,4 +105,43 @@ test "the counts in each copy of a rule with parameters count toward the limit" 
   grammar = copied("x~{Int.max_value()}", "")
   expect grammars.lower(grammar, max_growth: 1000) fails TooLarge { rule: "a", .. }
   expect grammars.lower(grammar, max_growth: 20_000) succeeds
+}
+
+// An expression in Lark's style, of the kinds that get larger when they're rewritten.
+fn any_item(edit rng: random.Rng, leaf: Str, depth: Int) -> Text {
+  if depth == 0 {
+    return if rng.chance(0.8) { leaf } else { `"if"i` }
+  }
+
+  (first, second) = (any_item(edit rng, leaf, depth - 1), any_item(edit rng, leaf, depth - 1))
+  count = [2, 8, 9, 1000, Int.max_value()][rng.below(5)]
+  match rng.below(7) {
+    0 => "({first} | {second})+"
+    1 => "{first} ".repeat(8)
+    2 => "g\{{first}}"
+    3 => "({first})~{count}"
+    4 => "({first} {second})~0..{count}"
+    5 => "({first})~{count / 2}..{count}"
+    else => first
+  }
+}
+
+test "an answer is never many times the size of the limit that allowed it" (seed: Int) {
+  var rng = random.new(seed)
+  body = any_item(edit rng, "x", rng.between(1, 3))
+  more = ["", "c c c c c c c c c c", "c~8", "(c c c)~1000000"][rng.below(4)]
+  grammar = copied(body, more)
+
+  // What the arguments turn into is in proportion to the text, so it's free.
+  free = grammars.lower(copied("x", more)).sum(production => production.symbols.size)
+  var max_growth = 100
+  loop {
+    productions = grammars.lower(grammar, max_growth) catch TooLarge(_) {
+      max_growth *= 2
+      continue
+    }
+
+    expect productions.sum(production => production.symbols.size) <= free + 4 * max_growth
+    return
+  }
 }
