@@ -42,6 +42,7 @@ Lowering and printing:
 - A gap names every rule that has the construct. But a character in an argument is judged where the argument is used, so its gap may name the rule with parameters, and not the one that passed it.
 - A side of an exception counts as a set only by how it's written: sets, single characters, choices and exceptions of those, and defined rules that are such sets and don't lead back to themselves.
 - Besides what's added, `max_growth` counts each use of a set of more than 12 ranges in working out an exception, and the parameters that a very deep rule passes to its helpers, if it has more than 12.
+- A copy of a rule with parameters counts toward `max_growth` as if its arguments and counts were written out, even in a style that has counts.
 - `TooLarge` names the first rule for which the limit left no room.
 - Whatever is repeated zero times is dropped first, so nothing in it is refused.
 - Lark's style is printed with lower-case names. In ABNF, an undefined name that matches a core rule is renamed.

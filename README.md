@@ -34,7 +34,7 @@ demo/main.stet is a longer example.
 | `lower(grammar)` | Productions, each a name and a list of symbols | `Inexpressible`, with each rule and construct at fault |
 | `print(grammar, style)` | The `text`, what was `rewritten` for lack of a notation, and what was `renamed` | `Inexpressible` |
 
-Reading fails with `NestedTooDeeply` at 200 levels of brackets. Lowering and printing fail with `TooLarge` if they'd add more than about a million symbols, which their last argument, `max_growth`, changes.
+Reading fails with `NestedTooDeeply` at 200 levels of brackets. Lowering and printing fail with `TooLarge` if they'd add more than about a million symbols, which their last argument, `max_growth`, changes. Rewrites that stay in proportion to the text aren't counted, and those can add a few hundred symbols for each huge count.
 
 The limit doesn't hide what can't be expressed. Such a grammar fails with `Inexpressible` and the same gaps whatever `max_growth` is, so `TooLarge` means that a higher limit would succeed. There's one allowance: if the limit is reached while rules with parameters are being copied, or exceptions worked out, the rest of the grammar isn't looked at. You then get the gaps found so far, or `TooLarge` if there are none, and a higher limit may show more.
 

@@ -90,3 +90,20 @@ fn Rewriter.follow(edit self, plan: Plan, unit: Expr) -> Expr {
     }
   }
 }
+
+// Roughly what writing out a count adds, for an item of this weight.
+fn cost_of_count(count: Count, weight: Int) -> Int {
+  if Counts.absent.includes(count) { return 0 }
+  unit = min(weight, max_copied_weight)
+  extra = (count.max else count.min) - count.min
+  cost_of_plan(count_plan.exactly(count.min), unit) + cost_of_plan(count_plan.at_most(extra), unit)
+}
+
+fn cost_of_plan(plan: Plan, unit: Int) -> Int {
+  match plan {
+    :done => 0
+    :one(rest) | :maybe_one(rest) => unit + cost_of_plan(rest, unit)
+    :optional(rest) => 1 + cost_of_plan(rest, unit)
+    :in_pairs(rest) => 2 * unit + cost_of_plan(rest, 1)
+  }
+}

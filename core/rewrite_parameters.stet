@@ -81,11 +81,37 @@ fn Rewriter.instance_name(
   if expansion.names.get(key) is some(name) { return name }
 
   template = expansion.templates.get(template_name) else panic("the caller found it")
-  @grow_or_stop(template.body.weight() + arguments.sum(argument => argument.weight()))
+  @grow_or_stop(cost_of_instance(template, arguments))
   name = @fresh_name(template_name)
   expansion.names[key] = name
   expansion.waiting.push_back(Instance { name, template, arguments })
   name
+}
+
+// Later passes don't charge for what's in proportion to the rules that they're given, so a copy
+// has to pay now for all that it will turn into.
+fn cost_of_instance(template: Rule, arguments: [Expr]) -> Int {
+  var weights = Map<Text, Int>()
+  for at, parameter in template.parameters {
+    weights[parameter] = final_weight(arguments[at], Map())
+  }
+
+  final_weight(template.body, weights) + arguments.sum(argument => argument.weight())
+}
+
+// Roughly what an expression will weigh once its parameters and counts are written out.
+fn final_weight(item: Expr, weights: Map<Text, Int>) -> Int {
+  match item {
+    :parameter(name) => weights.get(name) else panic("a parameter is in its rule")
+    :rule(_, parts) | :sequence(parts) | :choice(parts) =>
+      1 + parts.sum(part => final_weight(part, weights))
+    :except(left, right) => 1 + final_weight(left, weights) + final_weight(right, weights)
+    :repeat(inner, count) => {
+      weight = final_weight(inner, weights)
+      1 + weight + cost_of_count(count, weight)
+    }
+    :text(_) | :caseless(_) | :chars(_) | :prose(_) => item.weight()
+  }
 }
 
 // A parameter's value is passed on to another parameter, either as it is or inside something more.

@@ -70,6 +70,10 @@ fn main() {
   deep = "{"[".repeat(197)}{joined(" ", n => "p{n}")}{"]".repeat(197)}"
   stop("many parameters, deep down", "f\{{joined(", ", n => "p{n}")}}: {deep}", :lark, :lark)
 
+  calls = List.filled_by(1000, n => "f\{b{n}}").join(" ")
+  counts = List.filled_by(200, n => "(x c{n})~{Int.max_value()}").join(" ")
+  stop("many copies of many counts", "a: {calls}\nf\{x}: {counts}", :lark, :w3c)
+
   refuse("huge sets", "[#x10000-#xFFFFF]", 0)
   refuse("huge sets that end badly", "[#x10000-#x10FFFF]", size)
   refuse("gaps after huge sets", "[#x10000-#xFFFFF] #x9", size)
