@@ -1,8 +1,13 @@
 # Notes
 
 ## Open questions
-- **Should a rule's name have a longest length?** We set none, since no style does. But each use and each helper rule holds a copy of its rule's name, so a 40 KB text that's half one name takes 400 MB, and a larger one could use up the memory, against rule 6. A limit would refuse valid text, and sharing the name would change the public type `Use`.
+- **Should a rule's name have a longest length?** We set none, since no style does. But each use and each helper rule holds a copy of its rule's name, and each copy of a rule with parameters holds the names in it. So an 80 KB text that's half one name takes 2.3 GB to read, and one of 300 KB would take about 30 GB, against rule 6. A limit of a few hundred characters would mend it, but would refuse valid text. Sharing names would change the public types.
 - **Which styles?** SPEC.md names none. We take BNF, BNF with brackets, ABNF, ISO 14977, Wirth's, the W3C's, the Python reference's and Lark's.
+- **How much of Lark's and Go's notation?** We refuse Lark's `!rule`, priorities and `#` comments, and escapes such as `\a` and `\v`. Such a text then doesn't fit its own style, so `detect` may take it for another: `a: "\n" # note` is read as Python's, with a backslash and an n. Reading them would make such a text ambiguous instead.
+- **May ISO's `{ x }-` match the empty text?** We take it for one or more of x, so it does if x can. By ISO's definition it never does. Following that would get such a rule refused as an exception, as well as any whose x is undefined or prose.
+- **Should a W3C production number be looked for anywhere?** We skip one only if it starts a line, begins with a digit, and has just spaces between it and the rule's name on that line. Anywhere else it's a set, so in `[1] a ::= b [2] c ::= d` the rule `a` ends in the character 2. Skipping it there would drop a real set from some texts.
+- **Which rule should a gap in an argument name?** For `a: f{"\t"}` in BNF we name `f`, where the tab would be written, and likewise in `rewritten`. Naming `a` would take a helper rule for every such argument, and would refuse one that `f` never uses.
+- **Should lowering refuse a rule that's only added to?** We give productions for just its additions, and only `undefined_rules` shows that there are more. Printing refuses it.
 - **What is a parameter?** We take it to stand for an expression, as in Lark's `list{item, ","}`. ECMAScript's on/off flags, as in `Expression[+In]`, aren't read.
 - **When does a style fit?** We say that it fits when the whole text is valid in it. No reading is dropped for being unlikely, so `a ::= [b]` is ambiguous even if `b` is a rule.
 
@@ -22,14 +27,15 @@ Reading:
 - Two styles agree if they give equal rules, once nested sequences and choices are flattened. Rules that differ but happen to accept the same strings count as different meanings.
 - A text with no rules is an error. So is a second definition of a rule, except in ISO's style.
 - Additions are merged into their rule, wherever they are. A rule that's only added to is listed as undefined, and each addition is one of its uses.
-- ABNF's names ignore case, and ISO's ignore spaces. A name gets the spelling of its first definition, or else of its first use.
+- ABNF's names ignore case, and ISO's ignore spaces. A name gets the spelling of its first definition or addition, or else of its first use.
 - The ABNF core rules that a text uses and doesn't define are added to the end of its grammar.
 - In the BNF, ABNF, Python and Lark styles, a line that continues a rule has to be indented, unless it starts with a bar or other punctuation of the notation. A line that continues prose, or a name in angle brackets, always has to be.
 - In both BNF styles, a quote always starts a quoted terminal, `ε` is the empty text, and a bare `...` is an error. If any terminal is quoted, all those made of signs have to be.
-- In BNF with brackets, `*`, `+` and `?` repeat only what they touch, and braces just before one only group.
+- In BNF with brackets, `*`, `+` and `?` repeat only what they touch, and braces just before one only group. One that follows a bare sign is part of it, so `-?` is one terminal.
 - A backslash is an escape only between the double quotes of Wirth's and Lark's styles. A text that ignores case has to be ASCII.
 - An empty alternative is an error in the ABNF, W3C and Python styles, though Python's allows a bar before the first.
-- In Wirth's and the W3C's styles, a rule whose whole body is a comment is prose.
+- In Wirth's and the W3C's styles, a rule whose whole body is a `/* */` comment is prose. Any other comment is skipped, so in Wirth's an alternative that's only a comment is the empty text.
+- A W3C constraint needs a space after its colon. `[WFC:x]` is a set.
 - A set in the W3C's style can't have `::=` in it, since that's the sign of a missing bracket.
 - A minus binds more tightly than a sequence. ISO's `{ x }-` is one or more of x, even if x can be empty.
 - Lark's `%import`, `%declare`, `?rule` and `-> alias` are skipped, so imported names are undefined. An addition has to repeat its rule's parameter names.

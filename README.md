@@ -48,7 +48,7 @@ The limit doesn't hide what can't be expressed. Such a grammar fails with `Inexp
 | `:wirth` | Go, Oberon | `a = b { "0" … "9" } .` | Optional | Escapes, and the `.` may be left out |
 | `:w3c` | XML | `a ::= b+ [^a-z#x20]` | A set | `a - b`, production numbers, `[WFC: …]` |
 | `:python` | Python's reference | `a ::= b* "0"..."9"` | Optional | `a: b`, `<prose>` |
-| `:lark` | Lark | `list{x}: x ("," x)~0..3` | Optional | Parameters, `%extend`, `"x"i`, `"a".."z"`. No regular expressions or `%ignore` |
+| `:lark` | Lark | `list{x}: x ("," x)~0..3` | Optional | Parameters, `%extend`, `"x"i`, `"a".."z"`. No regular expressions, `%ignore`, `!rule`, priorities or `#` comments |
 
 What a style lacks is put in another way that accepts the same strings, often with a helper rule such as `a_1`. These can't be, and are reported as `Inexpressible`:
 - An exception, unless both its sides are sets of single characters. `:iso` and `:w3c` can print any.
@@ -59,7 +59,7 @@ What a style lacks is put in another way that accepts the same strings, often wi
 ## What's proved, and what's tested
 Proved, for calls that don't panic:
 - **Detecting.** If `detect` gives a grammar, it names just the styles that can read the text, and they all read those rules from it. If it fails as ambiguous, there are at least two different meanings, each with just the styles that give it. It fails with `NoStyleFits` only if no style reads the text, and with `NestedTooDeeply` just when some style does. This is all in terms of what `parse` does, which is only tested.
-- **Reading ends.** `parse` never loops forever, and no index, range or conversion in the lexer or the parser can fail. That doesn't bound time or memory.
+- **Reading ends.** `parse` never loops forever, and no index, range or conversion in the lexer or the parser can fail. That leaves out the code that reads a name or joins the rules into a grammar, which is only proved to end, and it doesn't bound time or memory.
 - **Undefined rules.** Of the uses that reading recorded, `undefined_rules` lists all those that have no definition, and no others. Each name is listed once, with its uses in order. Recording them is only tested.
 - **Sets of characters.** Building one from ranges, taking its complement and subtracting one from another each give exactly the right characters, and so does finding the first that two sets share.
 - **Exceptions.** Working one out gives a set just when both its sides are written as sets, and it has exactly the right characters, given the sets of the rules that it names. A rule that's only added to is never taken for a set. Finding the other rules' sets, and putting the result in place, are only tested.
@@ -71,7 +71,9 @@ Only tested:
 - Lowering and printing keep the strings that each rule accepts. On random grammars, an independent oracle compares all strings of up to three symbols, before and after. The symbols are three characters, each undefined name and each piece of prose. JSON's grammar is also compared with a JSON parser.
 - A grammar is refused for just what can't be expressed, in each rule that has it. On random grammars, the gaps are compared with those of a model that's written from this page. For a character in an argument, it allows the gap to name any rule with parameters. What's listed as `rewritten` is tested by examples.
 - The limit hides no gap, apart from the allowance above. On random grammars, the answers under small limits are compared with the answer under one that's never reached.
+- The limit bounds what copying rules with parameters adds. On random rules, lowering gives at most four times `max_growth` in symbols.
 - Each style is read as its definition says, by examples, and ABNF's core rules are compared with the text of RFC 5234. Where rules end, and the places of uses and errors, are also tested on random grammars. What we print is read back by our own reader, and hasn't been tried on other tools.
+- Outside terminals, the kind of space or line end changes nothing, and nor does wrapping a rule onto an indented line. That's tried at each space of an example in each style, apart from wrapping a line comment, a W3C label or a Lark hint. Leaving out one quote or closing bracket from those examples never loses a rule without an error.
 - No text causes a panic in the rest of the library, or takes very long, by random and damaged texts. test/large.stet runs grammars of 50,000 rules, and one of 1.7 MB is detected in about a second. One known kind of text takes far more memory than its size: a rule with a huge name and very many items (see NOTES.md).
 
 Checked at run time, with a panic that only a bug of ours should reach: the depth of the stack, counters that could overflow, the indexes and ranges outside the lexer and the parser, and that each pass leaves only what the next can handle.
