@@ -35,6 +35,11 @@ test verdict {
   `a = "x" ;`                 => "abnf or iso+wirth"
   "a: | b"                    => "python or lark"
   `a = "\n" | b .`            => "iso or wirth"
+  // A comment hides no style that has comments of its kind.
+  `NL: "\n"`                  => "python or lark"
+  "# note\nNL: \"\\n\""       => "python or lark"
+  "# note\nstart: \"a\" b"    => "python+lark"
+  // No style reads these.
   ""                          => "none"
   "Dear reader,"              => "none"
 }
@@ -49,6 +54,11 @@ test "an ambiguous text gives both meanings, and where they part" {
   }
 
   panic("a style was assumed")
+}
+
+test "a use below a comment has its place" {
+  undefined = detect("# note\nstart: \"a\" b").grammar.undefined_rules()
+  expect undefined.map(rule => "{rule.name} {rule.uses.map(use => use.position)}") == ["b [2:12]"]
 }
 
 test "a text that fits no style gets the error that's furthest in" {

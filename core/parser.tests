@@ -134,6 +134,16 @@ test lark {
   "%declare B\na: B"                             => "a = B"
 }
 
+test "Lark's comments, signs before a name and priorities are skipped" {
+  (text, meaning) = each(
+    ("a: \"#\" B # c\n!?c: \"y\"\nB.2: \"z\"", "a = ('#' B); c = 'y'; B = 'z'"),
+    ("a.-1: b\n?!b: c?\n!f\{x}.2: x", "a = b; b = c#0..1; f(x) = $x"),
+    // A question mark is still a suffix, unless it starts a rule's line.
+    ("a: b ?!c: d\n?\n!e: f !?g: h", "a = b#0..1; c = d#0..1; e = f; g = h"),
+  )
+  expect lark(text) == meaning
+}
+
 test "a parameter isn't an undefined rule, apart from outside its own rule" {
   undefined = parse("f\{x}: g\{x, y}\na: x", :lark).undefined_rules()
   expect undefined.map(rule => "{rule.name} {rule.uses[0].position}")
