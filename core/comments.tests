@@ -1,0 +1,77 @@
+// What only speaks to a reader, or to Lark's own parser, changes nothing that a caller is told.
+
+import random { Rng }
+import ./detection { Ambiguous, detect }
+import ./gaps { Inexpressible }
+import ./outline { outline_rules, reading }
+import ./printing
+import ./samples { sample }
+import ./style { Style }
+
+// Written from the styles' own documents, and not from the table that the code uses.
+fn comments_of(style: Style, words: Str) -> List<Text> {
+  match style {
+    :bnf | :ebnf => []
+    :abnf => [";{words}"]
+    :iso => ["(* {words} *)"]
+    :wirth => ["//{words}", "/* {words} */"]
+    :w3c => ["/* {words} */"]
+    :python => ["#{words}"]
+    :lark => ["//{words}", "#{words}"]
+  }
+}
+
+// Each of these would mean something in some style, if it weren't in a comment.
+const remarks: List<Text> = ["", " note", " it's \"", "x20 | [b]", " c: d", "%ignore //", " \\"]
+
+fn printed_sample(seed: Int, style: Style) -> Text? {
+  printing.print(sample(seed, 0).rules, style, 10_000_000).text catch Inexpressible(_) { none }
+}
+
+// Puts the comment above the text, and at the end of some lines or below them.
+fn commented(text: Str, comment: Str, edit rng: Rng) -> Text {
+  endings: List<Text> = ["", comment, " {comment}", "\n{comment}"]
+  "{comment}\n" + text.lines().map(line => line + endings[rng.below(endings.size)]).join("\n")
+}
+
+// The rules that `detect` says each style reads.
+fn meanings(text: Str) -> Map<Style, Text> {
+  readings = [detect(text)].map(one => one) catch Ambiguous { readings: all } { all }
+  Map.of_pairs(
+    readings.flat_map(one => one.styles.map(style => (style, outline_rules(one.grammar.rules))))
+  )
+}
+
+test "a comment hides no style that has its kind, and changes no meaning" (seed: Int) {
+  var rng = random.new(seed)
+
+  // Python's style and Lark's both read the first two, and differ on what they mean.
+  texts: List<Text> = ["a: \"\\t#\" b\n  | c\nb: \"//\"", "a:\n  | b"]
+  for text in texts + Style.all.filter_map(style => printed_sample(seed, style)) {
+    for style, meaning in meanings(text) {
+      for comment in comments_of(style, remarks[rng.below(remarks.size)]) {
+        with_comments = commented(text, comment, edit rng)
+        expect (meanings(with_comments).get(style), with_comments) == (meaning, with_comments)
+      }
+    }
+  }
+}
+
+const modifiers: List<Text> = ["", "?", "!", "!?", "?!"]
+const priorities: List<Text> = ["", ".2", ".-1", ".+0", " . 10 ", ".99999999999999999999"]
+
+test "no sign before a Lark rule's name, or priority after it, changes any rule" (seed: Int) {
+  var rng = random.new(seed)
+  example = "a: f\{b}?\nf\{x}: x~2\n%extend a: \"0\"..\"9\"\n%extend f\{x}:\nb: a"
+  for text in [example, printed_sample(seed, :lark) else example] {
+    lines = text.lines().map(line => {
+      if line.starts_with(" ") { return "{line}" }
+      (head, body) = line.trim_prefix("%extend ").cut(':')
+      extend = if line.starts_with("%extend ") { "%extend " } else { "" }
+      modifier = modifiers[rng.below(modifiers.size)]
+      "{extend}{modifier}{head}{priorities[rng.below(priorities.size)]}:{body else ""}"
+    })
+
+    expect (reading(:lark, lines.join("\n")), lines) == (reading(:lark, text), lines)
+  }
+}
