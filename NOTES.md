@@ -3,7 +3,7 @@
 ## Open questions
 - **Should a rule's name have a longest length?** We set none, since no style does. But each use and each helper rule holds a copy of its rule's name, and each copy of a rule with parameters holds the names in it. So an 80 KB text that's half one name takes 2.3 GB to read, and one of 300 KB would take about 30 GB, against rule 6. A limit of a few hundred characters would mend it, but would refuse valid text. Sharing names would change the public types.
 - **Which styles?** SPEC.md names none. We take BNF, BNF with brackets, ABNF, ISO 14977, Wirth's, the W3C's, the Python reference's and Lark's.
-- **How much of Lark's and Go's notation?** We refuse Lark's `!rule`, priorities and `#` comments, and escapes such as `\a` and `\v`. Such a text then doesn't fit its own style, so `detect` may take it for another: `a: "\n" # note` is read as Python's, with a backslash and an n. Reading them would make such a text ambiguous instead.
+- **How much of Lark's and Go's notation?** We refuse escapes such as `\a` and `\v`. Such a text then doesn't fit its own style, so `detect` may take it for another. Reading them would make such a text ambiguous instead.
 - **May ISO's `{ x }-` match the empty text?** We take it for one or more of x, so it does if x can. By ISO's definition it never does. Following that would get such a rule refused as an exception, as well as any whose x is undefined or prose.
 - **Should a W3C production number be looked for anywhere?** We skip one only if it starts a line, begins with a digit, and has just spaces between it and the rule's name on that line. Anywhere else it's a set, so in `[1] a ::= b [2] c ::= d` the rule `a` ends in the character 2. Skipping it there would drop a real set from some texts.
 - **Which rule should a gap in an argument name?** For `a: f{"\t"}` in BNF we name `f`, where the tab would be written, and likewise in `rewritten`. Naming `a` would take a helper rule for every such argument, and would refuse one that `f` never uses.
@@ -15,7 +15,7 @@
 1. Lowering my grammar never changes which strings a rule accepts.
 2. Printing my grammar in another style never changes which strings a rule accepts.
 3. If a style can't express something in my grammar, I'm told what and where. Nothing is dropped silently, and a size limit doesn't hide it, apart from the one allowance in README.md.
-4. If two styles read my text differently, I'm given both names, and neither is picked for me.
+4. If two styles read my text differently, I'm given both names, whatever comments it has, and neither is picked for me.
 5. Every rule that I use and don't define is listed, with every place where I use it.
 6. No text crashes my program. Bad text gets an error with its line and column.
 
@@ -38,7 +38,9 @@ Reading:
 - A W3C constraint needs a space after its colon. `[WFC:x]` is a set.
 - A set in the W3C's style can't have `::=` in it, since that's the sign of a missing bracket.
 - A minus binds more tightly than a sequence. ISO's `{ x }-` is one or more of x, even if x can be empty.
-- Lark's `%import`, `%declare`, `?rule` and `-> alias` are skipped, so imported names are undefined. An addition has to repeat its rule's parameter names.
+- Lark's `%import`, `%declare` and `-> alias` are skipped, so imported names are undefined. An addition has to repeat its rule's parameter names.
+- In Lark's style, `#` or `//` outside quotes starts a comment that runs to the end of its line.
+- Lark's `?`, `!`, `!?` or `?!` before a rule's name on its line is skipped, and so is a priority after the name and any parameters, as in `a.-1:`. But a `?` in the middle of a line, just after an item, makes that item optional.
 
 Lowering and printing:
 - Rules keep their order, and each is followed by its helpers. Comments and layout aren't kept.

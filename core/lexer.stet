@@ -136,7 +136,7 @@ fn Lexer.skip_to_token(edit self) -> Text? {
 
     _ = @input.eat_chars_while(is_space)
     @mark_start()
-    if notation.line_comment is some(open) and @input.eat(open) {
+    if notation.line_comments.any(open => @input.eat(open)) {
       _ = @input.eat_until('\n')
     } else if notation.block_comment is some((open, close)) and @input.eat(open) {
       comment = @eat_comment(open, close)
@@ -234,11 +234,19 @@ fn Lexer.eat_token(edit self) -> Kind {
 }
 
 fn Lexer.eat_mark(edit self) -> Mark? {
-  claim result is none or @is_past(old self)
+  claim if succeeds { result is none or @is_past(old self) }
 
   (mark, spelling) = try mark_at_start(@style, @input.rest)
   _ = @input.eat(spelling)
+  if mark is :priority { @skip_priority() }
   mark
+}
+
+// The number after the dot of Lark's `a.-1:` is part of that mark, since nothing needs its value.
+fn Lexer.skip_priority(edit self) {
+  _ = @input.eat_chars_while(is_space)
+  _ = @input.eat("-") or @input.eat("+")
+  if @input.eat_while(digits).is_empty() { fail @error("expected a priority after `.`") }
 }
 
 // Finds the longest mark that a text starts with.

@@ -96,23 +96,37 @@ fn Parser.is_at_rule_end(self) -> Bool {
   match @token().kind {
     :end | :mark(:terminator | :extend) => true
     :name(_) => @is_head_at(@at)
-    else => @is_at_inline_hint()
+    else => @is_at_modifiers()
   }
 }
 
 fn Parser.is_head_at(self, at: Size) -> Bool {
   if @tokens.get(at)?.kind is not some(:name(_)) { return false }
-  after = @after_parameters(at + 1)
+  var after = @after_parameters(at + 1)
+  if @is_mark_at(after, :priority) { after += 1 }
   @is_mark_at(after, :defines) or @is_mark_at(after, :adds)
 }
 
-// The `?` of Lark's `?rule: …` only shapes its parse trees. Any other makes an item optional.
-fn Parser.is_at_inline_hint(self) -> Bool {
-  @style is :lark
-    and @token().starts_line
-    and @is_mark_at(@at, :optional)
-    and not @tokens[@at + 1].starts_line
-    and @is_head_at(@at + 1)
+// The signs of Lark's `?rule: …` and `!rule: …` only shape its parse trees. But a `?` that doesn't
+// start its line makes an item optional.
+fn Parser.is_at_modifiers(self) -> Bool {
+  if @style is not :lark { return false }
+  if not @token().starts_line and not @is_mark_at(@at, :keep_tokens) { return false }
+  name_at = @after_modifiers()
+  name_at > @at
+    and @tokens[name_at].position.line == @token().position.line
+    and @is_head_at(name_at)
+}
+
+// Returns where a `?`, `!`, `?!` or `!?` ends, or the current place if none begins there.
+fn Parser.after_modifiers(self) -> Size {
+  if @is_mark_at(@at, :optional) {
+    if @is_mark_at(@at + 1, :keep_tokens) { @at + 2 } else { @at + 1 }
+  } else if @is_mark_at(@at, :keep_tokens) {
+    if @is_mark_at(@at + 1, :optional) { @at + 2 } else { @at + 1 }
+  } else {
+    @at
+  }
 }
 
 // Returns where a list of parameters ends, or `start` if none begins there.
@@ -125,11 +139,12 @@ fn Parser.after_parameters(self, start: Int) -> Int {
 
 fn Parser.definition(edit self) -> Definition {
   first = @at
-  if @is_at_inline_hint() { _ = @eat(:optional) }
   is_extension = @eat(:extend)
+  if is_extension or @is_at_modifiers() { @at = @after_modifiers() }
   position = @token().position
   @rule_name = @name()
   @read_parameters()
+  _ = @eat(:priority)
   is_addition = @eat(:adds) or is_extension
   if is_extension or not is_addition { @consume(:defines) }
   if is_addition { @note_call(@rule_name, position, @parameters.size) }
@@ -274,7 +289,7 @@ fn Parser.eat_prefix(edit self) -> Count? {
 }
 
 fn Parser.eat_suffix(edit self) -> Count? {
-  if @is_at_inline_hint() { return none }
+  if @is_at_modifiers() { return none }
   if @eat(:optional) { return expr.zero_or_one }
   if @eat(:zero_or_more) { return expr.zero_or_more }
   if @eat(:one_or_more) { return expr.one_or_more }

@@ -131,6 +131,14 @@ test lark {
   "a: /b+/"                                      => "1:4: regular expressions aren't read"
   "a: b\n%ignore c"                              => "2:1: `%ignore` isn't read"
   "a: b\n?c: d\n?\ne: f"                         => "a = b; c = d#0..1; e = f"
+  "a: !b"                                        => "1:4: expected the end of the rule `a`"
+  "a: b !\nc: d"                                 => "1:6: expected the end of the rule `a`"
+  "!!a: b"                                       => "1:1: expected a name"
+  "?!?a: b"                                      => "1:1: expected a name"
+  "a: b.2"                                       => "1:5: expected the end of the rule `a`"
+  "a.1.2: b"                                     => "1:4: expected `:`"
+  "a.-: b"                                       => "1:2: expected a priority after `.`"
+  "f.2\{x}: x"                                   => "1:4: expected `:`"
   "%declare B\na: B"                             => "a = B"
 }
 

@@ -40,7 +40,8 @@ const examples: List<(Style, Text)> = [
   (
     :lark,
     "%import·common.INT\n%declare·B\n?a : ( b B ) ? c ->·alias //·a·note\n"
-      + "?f \{ x , y } : x ~ 2 .. 3 y ?\n%extend a : f \{ INT , \"z\" }\n",
+      + "?f \{ x , y } : x ~ 2 .. 3 y ?\n%extend a : f \{ INT , \"z\" }\n"
+      + "!?g . 2 : a #·a·note\n",
   ),
 ]
 

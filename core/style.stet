@@ -37,6 +37,8 @@ internal table Mark | bnf: Str | ebnf: Str | abnf: Str | iso: Str | wirth: Str |
   one_or_more     | ""    | "+"   | ""   | ""      | ""         | "+"   | "+"     | "+"
   times           | ""    | ""    | ""   | "*"     | ""         | ""    | ""      | "~"
   range           | ""    | ""    | ""   | ""      | "… ... .." | ""    | "..."   | ".."
+  keep_tokens     | ""    | ""    | ""   | ""      | ""         | ""    | ""      | "!"
+  priority        | ""    | ""    | ""   | ""      | ""         | ""    | ""      | "."
 }
 
 internal fn Style.spellings(self, mark: Mark) -> Str {
@@ -76,7 +78,7 @@ internal data Notation {
   quotes: Text,
   // A backslash between double quotes begins an escape.
   has_escapes: Bool = false,
-  line_comment: Text? = none,
+  line_comments: List<Text> = [],
   block_comment: (Text, Text)? = none,
   prose: Prose? = none,
   empty_alternative: EmptyAlternative,
@@ -96,7 +98,7 @@ const bnf = Notation {
 const abnf = Notation {
   names: :caseless,
   quotes: "\"",
-  line_comment: ";",
+  line_comments: [";"],
   prose: :between("<", ">"),
   empty_alternative: :refused,
   must_indent: true,
@@ -115,7 +117,7 @@ const wirth = Notation {
   names: :plain,
   quotes: "\"`'",
   has_escapes: true,
-  line_comment: "//",
+  line_comments: ["//"],
   block_comment: ("/*", "*/"),
   prose: :comment,
   empty_alternative: :empty_text,
@@ -132,7 +134,7 @@ const w3c = Notation {
 const python = Notation {
   names: :plain,
   quotes: "\"'",
-  line_comment: "#",
+  line_comments: ["#"],
   prose: :between("<", ">"),
   empty_alternative: :leading_bar_is_layout,
   must_indent: true,
@@ -142,7 +144,7 @@ const lark = Notation {
   names: :lower_case,
   quotes: "\"",
   has_escapes: true,
-  line_comment: "//",
+  line_comments: ["//", "#"],
   empty_alternative: :empty_text,
   must_indent: true,
 }

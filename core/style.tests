@@ -49,7 +49,7 @@ test styles_that_read {
   `A = "0"..."9"$`, "a = [48-57]"   => "wirth python"
   // Comments and prose.
   "A = B$ // x", "a = b"            => "wirth lark"
-  "A = B$ # x", "a = b"             => "python"
+  "A = B$ # x", "a = b"             => "python lark"
   "A = B$ ; x", "a = b"             => "abnf"
   "A = B$ (* x *)", "a = b"         => "iso"
   "A = B$ /* x /* y */", "a = b"    => "wirth w3c"
