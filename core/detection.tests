@@ -35,6 +35,7 @@ test verdict {
   `a = "x" ;`                 => "abnf or iso+wirth"
   "a: | b"                    => "python or lark"
   `a = "\n" | b .`            => "iso or wirth"
+  `a = "\v" | "\n" .`         => "iso or wirth"
   // A comment hides no style that has comments of its kind.
   `NL: "\n"`                  => "python or lark"
   "# note\nNL: \"\\n\""       => "python or lark"
