@@ -67,6 +67,50 @@ test "each escape is the character that Go and Python take it for" {
   expect codes_in(style, `"\x00\xFF\uFFFF\U0010FFFF"`) == "0 ff ffff 10ffff"
 }
 
+// The character that each escape of one letter or sign is, by Go's specification of a string.
+const go_escapes: List<(Char, Int)> = [
+  ('a', 0x07),
+  ('b', 0x08),
+  ('f', 0x0C),
+  ('n', 0x0A),
+  ('r', 0x0D),
+  ('t', 0x09),
+  ('v', 0x0B),
+  ('\\', 0x5C),
+  ('"', 0x22),
+]
+
+fn code_of_escape(style: Style, escape: Str) -> Int? {
+  codes_in(style, "\"\\{escape}\"").parse_digits(16)
+}
+
+test "Wirth's style has just Go's escapes of one character, and Lark's lacks three" {
+  for byte in 0..128 {
+    char = Char(u8(byte))
+    in_go = go_escapes.first_where(escape => escape.0 == char).map(escape => escape.1)
+    in_lark = if char is 'a' | 'b' | 'v' { none } else { in_go }
+    expect (char, code_of_escape(:wirth, "{char}")) == (char, in_go)
+    expect (char, code_of_escape(:lark, "{char}")) == (char, in_lark)
+  }
+}
+
+test "digits are an escape just if they're three octal ones up to 377, in Wirth's style" {
+  for number in 0..1000 {
+    (high, middle, low) = (number / 100, number / 10 % 10, number % 10)
+    code: Int? = if high < 4 and middle < 8 and low < 8 {
+      64 * high + 8 * middle + low
+    } else {
+      none
+    }
+
+    expect (number, code_of_escape(:wirth, number.zero_pad(3))) == (number, code)
+    expect code_of_escape(:lark, number.zero_pad(3)) is none
+    if number < 100 { expect code_of_escape(:wirth, "{number}") is none }
+  }
+
+  expect codes_in(:wirth, `"\1011"`) == "41 31"
+}
+
 test codes_in {
   // Only Wirth's and Lark's double quotes have escapes.
   :bnf, `"\n"`                => "5c 6e"
