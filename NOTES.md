@@ -3,7 +3,6 @@
 ## Open questions
 - **Should a rule's name have a longest length?** We set none, since no style does. But each use and each helper rule holds a copy of its rule's name, and each copy of a rule with parameters holds the names in it. So an 80 KB text that's half one name takes 2.3 GB to read, and one of 300 KB would take about 30 GB, against rule 6. A limit of a few hundred characters would mend it, but would refuse valid text. Sharing names would change the public types.
 - **Which styles?** SPEC.md names none. We take BNF, BNF with brackets, ABNF, ISO 14977, Wirth's, the W3C's, the Python reference's and Lark's.
-- **How much of Lark's and Go's notation?** We refuse escapes such as `\a` and `\v`. Such a text then doesn't fit its own style, so `detect` may take it for another. Reading them would make such a text ambiguous instead.
 - **May ISO's `{ x }-` match the empty text?** We take it for one or more of x, so it does if x can. By ISO's definition it never does. Following that would get such a rule refused as an exception, as well as any whose x is undefined or prose.
 - **Should a W3C production number be looked for anywhere?** We skip one only if it starts a line, begins with a digit, and has just spaces between it and the rule's name on that line. Anywhere else it's a set, so in `[1] a ::= b [2] c ::= d` the rule `a` ends in the character 2. Skipping it there would drop a real set from some texts.
 - **Which rule should a gap in an argument name?** For `a: f{"\t"}` in BNF we name `f`, where the tab would be written, and likewise in `rewritten`. Naming `a` would take a helper rule for every such argument, and would refuse one that `f` never uses.
@@ -32,7 +31,8 @@ Reading:
 - In the BNF, ABNF, Python and Lark styles, a line that continues a rule has to be indented, unless it starts with a bar or other punctuation of the notation. A line that continues prose, or a name in angle brackets, always has to be.
 - In both BNF styles, a quote always starts a quoted terminal, `ε` is the empty text, and a bare `...` is an error. If any terminal is quoted, all those made of signs have to be.
 - In BNF with brackets, `*`, `+` and `?` repeat only what they touch, and braces just before one only group. One that follows a bare sign is part of it, so `-?` is one terminal.
-- A backslash is an escape only between the double quotes of Wirth's and Lark's styles. A text that ignores case has to be ASCII.
+- A backslash is an escape only between the double quotes of Wirth's and Lark's styles. Both have `\n`, `\r`, `\t`, `\f`, `\"`, `\\`, `\x`, `\u` and `\U`. Wirth's also has `\a`, `\b`, `\v`, and exactly three octal digits up to `\377`, which give a code point. Any other is an error, so that style doesn't fit the text.
+- A text that ignores case has to be ASCII.
 - An empty alternative is an error in the ABNF, W3C and Python styles, though Python's allows a bar before the first.
 - In Wirth's and the W3C's styles, a rule whose whole body is a `/* */` comment is prose. Any other comment is skipped, so in Wirth's an alternative that's only a comment is the empty text.
 - A W3C constraint needs a space after its colon. `[WFC:x]` is a set.

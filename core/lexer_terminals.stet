@@ -50,7 +50,13 @@ fn Lexer.eat_quoted(edit self) -> Text? {
 }
 
 fn Lexer.eat_escape(edit self) -> Char {
+  is_go = @style is :wirth
+  if is_go and @input.peek() is some('0'..='7') { return @eat_octal_escape() }
+
   match @eat_char_before(`"`) {
+    'a' if is_go => '\u{7}'
+    'b' if is_go => '\u{8}'
+    'v' if is_go => '\u{B}'
     'n' => '\n'
     'r' => '\r'
     't' => '\t'
@@ -62,6 +68,16 @@ fn Lexer.eat_escape(edit self) -> Char {
     'U' => @eat_hex_escape(8)
     else => fail @error("this text has an escape that isn't known")
   }
+}
+
+fn Lexer.eat_octal_escape(edit self) -> Char {
+  number: Text = @input.rest.first_chars(3)
+  _ = @input.eat(number)
+  if number.size == 3 and number.parse_digits(8) is some(value) and u8.of(value) is some(byte) {
+    return Char(byte)
+  }
+
+  fail @error("this escape needs 3 octal digits, up to 377")
 }
 
 fn Lexer.eat_hex_escape(edit self, size: Int) -> Char {
