@@ -41,6 +41,24 @@ test "every construct that can't be lowered is reported" {
   expect lower(rules, 1000) fails Inexpressible { gaps }
 }
 
+test "a rule that's only added to is reported, along with any other gaps" {
+  addition = Gap { rule: "b", construct: :addition }
+  expect lower(parse("a = \"(\" b \")\"\nb =/ \"x\"", :abnf).rules, 1000) fails Inexpressible {
+    gaps: [addition],
+  }
+
+  expect lower(parse("a: f\{b}\n%extend b: \"x\"", :lark).rules, 1000) fails Inexpressible {
+    gaps: [addition, Gap { rule: "a", construct: :parameters }],
+  }
+}
+
+test "additions are lowered with their definition, which may be a core rule" {
+  expect lowered(:abnf, "a = \"(\" b \")\"\nb =/ \"x\"\nb = \"y\"")
+    == "a = (('(' b ')')); b = (([88-88 120-120]) | ([89-89 121-121]))"
+  expect lowered(:abnf, "a = DIGIT\nDIGIT =/ \"x\"")
+    == "a = ((DIGIT)); DIGIT = (([48-57]) | ([88-88 120-120]))"
+}
+
 test "huge and nested counts stay small" {
   most = Int.max_value()
   expect lower(parse("a = {most / 2}*{most}b", :abnf).rules, 0).size < 400
