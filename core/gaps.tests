@@ -184,7 +184,7 @@ fn checked_gaps(written: [Rule], target: Style?) -> List<Gap> {
   endless = reported.filter(gap => gap.construct is :endless_arguments).map(gap => gap.rule)
   var model = Model { rules, target, endless }
   for rule in rules {
-    if rule.is_only_added_to and target is not none | some(:abnf | :lark) {
+    if rule.is_only_added_to and target is not some(:abnf | :lark) {
       model.gaps.add(Gap { rule: rule.name, construct: :addition })
     }
 

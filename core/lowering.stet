@@ -18,6 +18,11 @@ pub type Symbol =
 pub data Production { name: Text, symbols: List<Symbol> }
 
 pub fn lower(rules: [Rule], max_growth: Size) -> List<Production> {
+  // Productions have no way to say that a rule has more alternatives in some other document.
+  claim if succeeds {
+    every rule in rules { not rule.is_only_added_to }
+  }
+
   var rewriter = Rewriter.new(rules, max_growth)
   rewriter.drop_zero_repeats()
   rewriter.remove_parameters()

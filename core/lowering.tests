@@ -1,5 +1,5 @@
 import ./gaps { Gap, Inexpressible }
-import ./oracle { accepted }
+import ./oracle { Window, accepted }
 import ./outline { outline_rules }
 import ./parser { parse }
 import ./samples { sample }
@@ -65,27 +65,33 @@ test "huge and nested counts stay small" {
   expect lower(parse("a = {"3*8(".repeat(150)}b{")".repeat(150)}", :abnf).rules, 0).size < 2000
 }
 
+// Returns false if the rules can't be lowered.
+fn compare_lowered(rules: [Rule], window: Window) -> Bool {
+  productions = lower(rules, 100_000) catch Inexpressible { gaps } {
+    for gap in gaps {
+      is_added_to = rules.any(rule => rule.name == gap.rule and rule.is_only_added_to)
+      expect gap.construct is :exception | :endless_arguments | :parameters
+        or gap.construct is :addition and is_added_to
+    }
+
+    return false
+  }
+
+  plain = as_rules(productions)
+  for rule in rules.filter(each => each.parameters.is_empty()) {
+    expect accepted(plain, rule.name, window) == accepted(rules, rule.name, window)
+  }
+
+  true
+}
+
 test "lowering keeps the strings that each rule accepts" (seed: Int) {
   var compared = 0
   for index in 0..20 {
     grammar = sample(seed, index)
-    productions = lower(grammar.rules, 100_000) catch Inexpressible { gaps } {
-      expect gaps.all(gap => gap.construct is :exception | :endless_arguments | :parameters)
-      continue
-    }
-
-    // What another document defines for a rule is left to the caller, before and after.
-    plain = as_rules(productions).map(rule => {
-      is_only_added_to = grammar.rules.any(each => each.name == rule.name and each.is_only_added_to)
-      Rule { ..rule, is_only_added_to }
-    })
-
-    for rule in grammar.rules.filter(each => each.parameters.is_empty()) {
-      expect accepted(plain, rule.name, grammar.window)
-        == accepted(grammar.rules, rule.name, grammar.window)
-    }
-
-    compared += 1
+    as_defined = grammar.rules.map(rule => Rule { ..rule, is_only_added_to: false })
+    if as_defined != grammar.rules { _ = compare_lowered(grammar.rules, grammar.window) }
+    if compare_lowered(as_defined, grammar.window) { compared += 1 }
   }
 
   expect compared >= 8
