@@ -6,7 +6,6 @@
 - **May ISO's `{ x }-` match the empty text?** We take it for one or more of x, so it does if x can. By ISO's definition it never does. Following that would get such a rule refused as an exception, as well as any whose x is undefined or prose.
 - **Should a W3C production number be looked for anywhere?** We skip one only if it starts a line, begins with a digit, and has just spaces between it and the rule's name on that line. Anywhere else it's a set, so in `[1] a ::= b [2] c ::= d` the rule `a` ends in the character 2. Skipping it there would drop a real set from some texts.
 - **Which rule should a gap in an argument name?** For `a: f{"\t"}` in BNF we name `f`, where the tab would be written, and likewise in `rewritten`. Naming `a` would take a helper rule for every such argument, and would refuse one that `f` never uses.
-- **Should lowering refuse a rule that's only added to?** We give productions for just its additions, and only `undefined_rules` shows that there are more. Printing refuses it.
 - **What is a parameter?** We take it to stand for an expression, as in Lark's `list{item, ","}`. ECMAScript's on/off flags, as in `Expression[+In]`, aren't read.
 - **When does a style fit?** We say that it fits when the whole text is valid in it. No reading is dropped for being unlikely, so `a ::= [b]` is ambiguous even if `b` is a rule.
 
@@ -45,7 +44,7 @@ Reading:
 Lowering and printing:
 - Rules keep their order, and each is followed by its helpers. Comments and layout aren't kept.
 - A rule with parameters is replaced by a numbered copy for each list of arguments, so one that's never used disappears. Printing in Lark's style keeps it as it is.
-- Lowering leaves prose and undefined names as symbols. A rule that's only added to gets productions for just its additions.
+- Lowering leaves prose and undefined names as symbols.
 - A set of characters gives at most one gap, for the first character that would have to be written and can't be.
 - A gap names every rule that has the construct. But a character in an argument is judged where the argument is used, so its gap may name the rule with parameters, and not the one that passed it.
 - A side of an exception counts as a set only by how it's written: sets, single characters, choices and exceptions of those, and defined rules that are such sets and don't lead back to themselves.

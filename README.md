@@ -54,7 +54,7 @@ What a style lacks is put in another way that accepts the same strings, often wi
 - An exception, unless both its sides are sets of single characters. `:iso` and `:w3c` can print any.
 - Arguments that grow without end, arguments to an undefined rule, or a grammar whose rules all have parameters. `:lark` can print those.
 - When printing, a character or prose that the style has no way to write, such as a line feed in `:iso`.
-- When printing, additions to a rule that isn't defined, except in `:abnf` and `:lark`.
+- Additions to a rule that isn't defined. `:abnf` and `:lark` can print those. In ABNF, a core rule counts as defined.
 
 ## What's proved, and what's tested
 Proved, for calls that don't panic:
@@ -65,6 +65,7 @@ Proved, for calls that don't panic:
 - **Exceptions.** Working one out gives a set just when both its sides are written as sets, and it has exactly the right characters, given the sets of the rules that it names. A rule that's only added to is never taken for a set. Finding the other rules' sets, and putting the result in place, are only tested.
 - **Counts.** The plans for writing "exactly n" and "at most n" without counts allow just those numbers of items. Turning a plan into rules is only tested.
 - **Names.** Printing chooses a spelling for every name, never the same for two by the style's way of comparing names, and never one that ABNF would take for a core rule if the name is undefined. That the spellings are valid, and read back, is only tested.
+- **Additions.** Lowering never succeeds if a rule is marked as only added to. Marking it, and which gap is given, are only tested.
 - **Gaps aren't lost.** Once a gap is recorded, no later pass removes it, and the last step fails with all that were recorded. Finding them is only tested.
 
 Only tested:

@@ -24,6 +24,7 @@ pub fn lower(rules: [Rule], max_growth: Size) -> List<Production> {
   }
 
   var rewriter = Rewriter.new(rules, max_growth)
+  rewriter.refuse_additions()
   rewriter.drop_zero_repeats()
   rewriter.remove_parameters()
   rewriter.remove_exceptions()

@@ -95,8 +95,12 @@ fn Rewriter.rewrite_bodies<E>(edit self, rewrite: fn(edit Rewriter, Expr) -> Exp
   }
 }
 
-// Printing additions as a definition would say that the rule has no other alternatives.
+// Giving additions as a definition would say that the rule has no other alternatives.
 internal fn Rewriter.refuse_additions(edit self) {
+  claim every rule in old @rules {
+    if rule.is_only_added_to { @refused.has(Gap { rule: rule.name, construct: :addition }) }
+  }
+
   for rule in @rules {
     if rule.is_only_added_to { @refused.add(Gap { rule: rule.name, construct: :addition }) }
   }

@@ -137,7 +137,7 @@ fn outcome(rules: [Rule], style: Style?, max_growth: Size) -> Outcome {
 fn gaps_if_cut_short(rules: [Rule], style: Style?, max_growth: Size) -> List<Gap>? {
   var rewriter = Rewriter.new(rules, max_growth)
   rewriter.drop_zero_repeats()
-  if style is not none | some(:abnf | :lark) { rewriter.refuse_additions() }
+  if style is not some(:abnf | :lark) { rewriter.refuse_additions() }
   {
     if style is not some(:lark) { rewriter.remove_parameters() }
     if style is not some(:iso | :w3c) { rewriter.remove_exceptions() }
