@@ -21,6 +21,22 @@ test w3c {
   "a ::= b [12] c ::= d"               => "a = (b [49-50]); c = d"
 }
 
+const stray_number = "put this number at the start of the rule's line, or this set in parentheses"
+
+test "a production number that's out of place isn't read as a set" {
+  expect w3c(`[1] a ::= b [2] c ::= "d"`) == "1:13: {stray_number}"
+  expect w3c("[1] a ::= b\n[4a]\nc ::= \"d\"") == "2:1: {stray_number}"
+}
+
+test "a set of digits can still end a rule" {
+  text = each(
+    "a ::= b [01]\nc ::= \"d\"",
+    "[1] a ::= b [01]\n[2] c ::= \"d\"",
+    "[1] a ::= b ([01])\nc ::= \"d\"",
+  )
+  expect w3c(text) == "a = (b [48-49]); c = 'd'"
+}
+
 fn python(text: Str) -> Text { reading(:python, text) }
 
 test python {
