@@ -1,0 +1,73 @@
+// In the W3C's style, `[2]` may be a production's number or a set of characters.
+
+import ./outline { reading }
+
+const gaps: List<Text> = [
+  "",
+  " ",
+  "\n",
+  "\r\n\n  ",
+  "\u{A0}",
+  " /* x */ ",
+  "\n/* x */",
+  " [VC: x] ",
+  "\n[VC: x]\n",
+]
+
+// Each way to lay out a bracket between the rule `a` and the head of the rule `c`.
+fn layouts(bracket: Str) -> List<Text> {
+  gaps.flat_map(before => gaps.flat_map(after => gaps.map(in_head => {
+    "a ::= b{before}{bracket}{after}c{in_head}::= d"
+  })))
+}
+
+fn place_of(bracket: Str, text: Str) -> Text {
+  lines = text.cut_text(bracket).0.split('\n').list()
+  "{lines.size}:{lines[lines.size - 1].char_count() + 1}"
+}
+
+test "in a numbered text, a number is skipped or refused at its place, wherever it's put" {
+  number = each("[2]", "[4a]", "[107B]")
+  first = each("[1] ", "/* x */\n  [1a]")
+  for layout in layouts(number) {
+    text = first + layout
+    answer = reading(:w3c, text)
+    is_refused = answer.starts_with("{place_of(number, text)}: put this number")
+    if not is_refused { expect (answer, text) == ("a = b; c = d", text) }
+  }
+}
+
+test "in a numbered text, a set that can't be the next rule's number is kept" {
+  (bracket, meaning) = each(
+    ("([01])", "[48-49]"),
+    ("[01]+", "[48-49]#1.."),
+    ("[01] e", "[48-49] e"),
+    ("[0-1]", "[48-49]"),
+    ("[#x30]", "'0'"),
+    ("[a]", "'a'"),
+    ("[a0]", "[48-48 97-97]"),
+    ("[0ab]", "[48-48 97-98]"),
+    ("[0 1]", "[32-32 48-49]"),
+    ("'[0]'", "'[0]'"),
+  )
+
+  for gap in gaps.filter(gap => not gap.is_empty()) {
+    expect reading(:w3c, "[1] a ::= b {bracket}{gap}c ::= d") == "a = (b {meaning}); c = d"
+  }
+}
+
+test "a set of digits is kept if the next rule has a number, or the first has none" {
+  for gap in gaps {
+    expect reading(:w3c, "[1] a ::= b{gap}[01]\n[2] c ::= d") == "a = (b [48-49]); c = d"
+    expect reading(:w3c, "a ::= b\n[2] c ::= d [01]{gap}e ::= f") == "a = b; c = (d [48-49]); e = f"
+  }
+}
+
+test "a rule's number doesn't stand in for a later one's" {
+  text = "[1] a ::= b\n[2] c ::= d\ne ::= f [4] g ::= h"
+  expect reading(:w3c, text).starts_with("3:9: put this number")
+}
+
+test "a first number that's alone on its line gets the same advice" {
+  expect reading(:w3c, "[1]\na ::= b\n[2]\nc ::= d").starts_with("1:1: put this number")
+}
