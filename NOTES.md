@@ -4,7 +4,6 @@
 - **Should a rule's name have a longest length?** We set none, since no style does. But each use and each helper rule holds a copy of its rule's name, and each copy of a rule with parameters holds the names in it. So an 80 KB text that's half one name takes 2.3 GB to read, and one of 300 KB would take about 30 GB, against rule 6. A limit of a few hundred characters would mend it, but would refuse valid text. Sharing names would change the public types.
 - **Which styles?** SPEC.md names none. We take BNF, BNF with brackets, ABNF, ISO 14977, Wirth's, the W3C's, the Python reference's and Lark's.
 - **May ISO's `{ x }-` match the empty text?** We take it for one or more of x, so it does if x can. By ISO's definition it never does. Following that would get such a rule refused as an exception, as well as any whose x is undefined or prose.
-- **Should a W3C production number be looked for anywhere?** We skip one only if it starts a line, begins with a digit, and has just spaces between it and the rule's name on that line. Anywhere else it's a set, so in `[1] a ::= b [2] c ::= d` the rule `a` ends in the character 2. Skipping it there would drop a real set from some texts.
 - **Which rule should a gap in an argument name?** For `a: f{"\t"}` in BNF we name `f`, where the tab would be written, and likewise in `rewritten`. Naming `a` would take a helper rule for every such argument, and would refuse one that `f` never uses.
 - **What is a parameter?** We take it to stand for an expression, as in Lark's `list{item, ","}`. ECMAScript's on/off flags, as in `Expression[+In]`, aren't read.
 - **When does a style fit?** We say that it fits when the whole text is valid in it. No reading is dropped for being unlikely, so `a ::= [b]` is ambiguous even if `b` is a rule.
@@ -34,6 +33,7 @@ Reading:
 - A text that ignores case has to be ASCII.
 - An empty alternative is an error in the ABNF, W3C and Python styles, though Python's allows a bar before the first.
 - In Wirth's and the W3C's styles, a rule whose whole body is a `/* */` comment is prose. Any other comment is skipped, so in Wirth's an alternative that's only a comment is the empty text.
+- A W3C production number is skipped only if it starts a line, begins with a digit, and has just spaces between it and the rule's name on that line. README.md says when one that's anywhere else is refused. A comment or a constraint between it and the name doesn't prevent that.
 - A W3C constraint needs a space after its colon. `[WFC:x]` is a set.
 - A set in the W3C's style can't have `::=` in it, since that's the sign of a missing bracket.
 - A minus binds more tightly than a sequence. ISO's `{ x }-` is one or more of x, even if x can be empty.

@@ -31,6 +31,10 @@ internal data Token {
   later_indent: Int?,
   // The first block comment between the previous token and this one.
   comment: Text?,
+  // In the W3C's style, whether a production number was skipped just before it, and whether it's
+  // a set that's written as one would be.
+  follows_number: Bool,
+  looks_like_number: Bool,
 }
 
 type Lexer {
@@ -40,6 +44,7 @@ type Lexer {
   start: Size = 0,
   position: Position = Position { line: 1, column: 1 },
   starts_line: Bool = true,
+  follows_number: Bool = false,
   // The character just before that place.
   previous: Char = '\n',
   has_quotes: Bool = false,
@@ -87,12 +92,29 @@ fn Lexer.read_all(edit self, edit tokens: List<Token>) {
     tokens.push(@token(kind, comment))
     if kind is :end { return @check_bare_signs() }
     @starts_line = false
+    @follows_number = false
   }
 }
 
 fn Lexer.token(self, take kind: Kind, take comment: Text?) -> Token {
-  later_indent = later_indent_of(@input.text_since(@start))
-  Token { kind, position: @position, starts_line: @starts_line, later_indent, comment }
+  written = @input.text_since(@start)
+  Token {
+    kind,
+    position: @position,
+    starts_line: @starts_line,
+    later_indent: later_indent_of(written),
+    comment,
+    follows_number: @follows_number,
+    looks_like_number: @style is :w3c and is_bracket_of_digits(written),
+  }
+}
+
+// Such as `[12]` or `[4a]`.
+fn is_bracket_of_digits(token: Str) -> Bool {
+  var input = scan.new(token)
+  if not input.eat("[") or input.eat_while(digits).is_empty() { return false }
+  if input.peek_byte() is some(byte) and byte.is_letter() { _ = input.next() }
+  input.eat("]")
 }
 
 fn later_indent_of(token: Str) -> Int? {
@@ -187,6 +209,7 @@ fn Lexer.skip_w3c_label(edit self) -> Bool {
     and label.get(0) is some('0'..='9')
     and label.bytes.all(byte => byte.is_digit() or byte.is_letter())
     and @has_rule_head(ahead)
+  if is_number { @follows_number = true }
   if is_constraint or is_number { @input = ahead }
   is_constraint or is_number
 }

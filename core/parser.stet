@@ -52,6 +52,7 @@ pub fn parse(text: Str, style: Style) -> Grammar {
 }
 
 fn Parser.definitions(edit self) -> List<Definition> {
+  @check_stray_number()
   var definitions: List<Definition> = [@definition()]
   while @token().kind is not :end { definitions.push(@definition()) }
   definitions
@@ -196,6 +197,13 @@ fn Parser.check_indentation(self, first: Size) {
   }
 }
 
+// In `[1] a ::= b [2] c ::= d`, nothing shows whether `[2]` ends one rule or numbers the next.
+fn Parser.check_stray_number(self) {
+  if @token().looks_like_number and @is_head_at(@at + 1) and not @tokens[@at + 1].follows_number {
+    fail @error("put this number at the start of the rule's line, or this set in parentheses")
+  }
+}
+
 fn Parser.body(edit self) -> Expr {
   if @style.notation().prose is some(:comment) and @is_at_rule_end() {
     if @token().comment is some(words) { return :prose(words) }
@@ -318,6 +326,7 @@ fn Parser.primary(edit self) -> Expr {
 
   match copy @token().kind {
     :terminal(terminal) => {
+      if @tokens[0].follows_number { @check_stray_number() }
       @at += 1
       terminal
     }
