@@ -1,5 +1,7 @@
+import ./oracle { Window, accepted }
 import ./outline { reading }
 import ./parser { parse }
+import ./printing
 import ./style { Style }
 
 test "a name keeps all its hyphens" {
@@ -36,4 +38,27 @@ test "names that a style tells apart are each read as they're written" {
   uses = names.map(name => if style is :bnf | :ebnf { "<{name}>" } else { name })
   body = if style is :iso { uses.join(", ") + ";" } else { uses.join(" ") }
   expect parse("{head} {body}", style).undefined_rules().map(rule => rule.name) == names
+}
+
+const too_long = "this name has more than 256 characters"
+
+test "a name has at most 256 characters" {
+  expect reading(:abnf, "b = {"a".repeat(257)}") == "1:5: {too_long}"
+  expect reading(:abnf, "b = {"a".repeat(256)}") == "b = {"a".repeat(256)}"
+}
+
+test "a huge name is refused before each use in its rule gets a copy" {
+  expect reading(:abnf, "{"a".repeat(40_000)} ={" b".repeat(20_000)}") == "1:1: {too_long}"
+}
+
+test "rules with the longest names keep them when they need helpers" {
+  longest = ["x", "y"].map(last => "a".repeat(255) + last)
+  text = longest.map(name => "{name} = \"0\" *\"1\"").join("\n")
+  printed = printing.print(parse(text, :abnf).rules, :bnf, 1000)
+  again = parse(printed.text, :bnf).rules
+  expect printed.renamed.is_empty()
+  for name in longest {
+    expect accepted(again, name, Window { alphabet: ['0', '1'], max_length: 4 }).keys().sorted()
+      == ["0", "01", "011", "0111"]
+  }
 }
