@@ -2,7 +2,7 @@ import ./gaps { Gap, Inexpressible }
 import ./oracle { Window, accepted }
 import ./outline { outline_rules }
 import ./parser { parse }
-import ./samples { sample }
+import ./samples { has_too_long_name, sample, with_long_names }
 import ./style { Style }
 
 fn as_rules(productions: [Production]) -> List<Rule> {
@@ -78,6 +78,7 @@ fn compare_lowered(rules: [Rule], window: Window) -> Bool {
   }
 
   plain = as_rules(productions)
+  expect not has_too_long_name(plain)
   for rule in rules.filter(each => each.parameters.is_empty()) {
     expect accepted(plain, rule.name, window) == accepted(rules, rule.name, window)
   }
@@ -95,4 +96,9 @@ test "lowering keeps the strings that each rule accepts" (seed: Int) {
   }
 
   expect compared >= 8
+}
+
+test "that also holds if the names leave no room for a helper's number" (seed: Int) {
+  grammar = with_long_names(sample(seed, 0), seed)
+  _ = compare_lowered(grammar.rules, grammar.window)
 }

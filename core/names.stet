@@ -17,6 +17,10 @@ internal type Names =
   // Nearly anything, in angle brackets.
   | angled
 
+// In characters. Each use and each helper rule holds a copy of its rule's name, so with no limit a
+// text could take memory in proportion to the square of its size.
+internal const max_name_length = 256
+
 const not_in_angled = ascii_set("<>|\"")
 
 internal fn is_word_char(char: Char) -> Bool {

@@ -1,3 +1,4 @@
+import ./grammar
 import ./oracle { Window, accepted }
 import ./outline { reading }
 import ./parser { parse }
@@ -60,5 +61,50 @@ test "rules with the longest names keep them when they need helpers" {
   for name in longest {
     expect accepted(again, name, Window { alphabet: ['0', '1'], max_length: 4 }).keys().sorted()
       == ["0", "01", "011", "0111"]
+  }
+}
+
+// Each place where a style has a name, which is written `@`.
+const places: List<(Style, Text)> = [
+  (:bnf, "@ ::= x"),
+  (:bnf, "<b> ::= x @"),
+  (:ebnf, "@ ::= x"),
+  (:ebnf, "<b> ::= [ @ ]"),
+  (:abnf, "@ = b"),
+  (:abnf, "b = c @ =/ b"),
+  (:abnf, "b = 2@"),
+  (:iso, "@ = b;"),
+  (:iso, "b = c - @;"),
+  (:wirth, "b = c . @ = b ."),
+  (:wirth, "b = \{ @ } ."),
+  (:w3c, "[1] @ ::= b"),
+  (:w3c, "b ::= @+"),
+  (:python, "@: b"),
+  (:python, "b ::= [@]"),
+  (:lark, "!@.2: b"),
+  (:lark, "%extend @: b"),
+  (:lark, "b: f\{@}"),
+  (:lark, "f\{x, @}: x"),
+]
+
+test "in every style and place, the limit is on the characters that the grammar would hold" {
+  (style, pattern) = each(places)
+
+  // Each of these is how part of a name is written, and how it's held.
+  var middles: List<(Text, Text)> = [("a", "a"), ("é", "é"), ("𝐚", "𝐚"), ("1", "1")]
+  if style is :bnf | :ebnf | :iso { middles.push(("a \u{A0}\n   a", "a a")) }
+  if style is :abnf | :w3c { middles.push(("a--a", "a--a")) }
+
+  for (written, held) in middles {
+    for length in [255, 256, 257, 1000] {
+      start = "z".repeat(length - 50 * held.char_count())
+      name = start + written.repeat(50)
+      text = pattern.replace("@", if style is :bnf | :ebnf { "<{name} >" } else { name })
+      if length <= 256 {
+        expect grammar.all_names(parse(text, style).rules).has(start + held.repeat(50))
+      } else {
+        expect reading(style, text) == "1:{pattern.cut('@').0.size + 1}: {too_long}"
+      }
+    }
   }
 }

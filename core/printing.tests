@@ -1,7 +1,7 @@
 import ./gaps { Construct, Inexpressible }
 import ./oracle { Window, accepted }
 import ./parser { parse }
-import ./samples { sample }
+import ./samples { Sample, has_too_long_name, sample, with_long_names }
 
 fn convert(text: Str, from: Style, to: Style) -> Printed {
   print(parse(text, from).rules, to, 1000)
@@ -146,26 +146,32 @@ table may_refuse(style: Style, construct: Construct) -> Bool {
 
 fn new_name(printed: Printed, name: Str) -> Text { printed.renamed.get(name) else name }
 
-test "what's printed reads back, and each rule accepts the same strings" (seed: Int) {
+// Returns how many styles can express the grammar.
+fn compare_printed(grammar: Sample) -> Int {
   var compared = 0
-  for index in 0..5 {
-    grammar = sample(seed, index)
-    rules = grammar.rules.filter(rule => rule.parameters.is_empty())
-    before = rules.map(rule => accepted(grammar.rules, rule.name, grammar.window))
-    for style in Style.all {
-      printed = print(grammar.rules, style, 10_000_000) catch Inexpressible { gaps } {
-        expect gaps.all(gap => may_refuse(style, gap.construct))
-        continue
-      }
-
-      again = parse(printed.text, style)
-      undefined = grammar.window.undefined.map(name => new_name(printed, name))
-      window = Window { ..grammar.window, undefined }
-      expect rules.map(rule => accepted(again.rules, new_name(printed, rule.name), window))
-        == before
-      compared += 1
+  rules = grammar.rules.filter(rule => rule.parameters.is_empty())
+  before = rules.map(rule => accepted(grammar.rules, rule.name, grammar.window))
+  for style in Style.all {
+    printed = print(grammar.rules, style, 10_000_000) catch Inexpressible { gaps } {
+      expect gaps.all(gap => may_refuse(style, gap.construct))
+      continue
     }
+
+    again = parse(printed.text, style)
+    expect not has_too_long_name(again.rules)
+    undefined = grammar.window.undefined.map(name => new_name(printed, name))
+    window = Window { ..grammar.window, undefined }
+    expect rules.map(rule => accepted(again.rules, new_name(printed, rule.name), window)) == before
+    compared += 1
   }
 
-  expect compared > 0
+  compared
+}
+
+test "what's printed reads back, and each rule accepts the same strings" (seed: Int) {
+  expect List.filled_by(5, index => compare_printed(sample(seed, index))).sum() > 0
+}
+
+test "that also holds if the names leave no room for a number or a longer spelling" (seed: Int) {
+  _ = compare_printed(with_long_names(sample(seed, 0), seed))
 }

@@ -3,6 +3,7 @@
 import ./core_rules
 import ./expr { new_name }
 import ./grammar { Rule }
+import ./names { max_name_length }
 import ./style { Style }
 
 type Renamer {
@@ -33,6 +34,7 @@ spec fn are_told_apart(new_names: Map<Text, Text>, style: Style) -> Bool {
 internal fn choose_names(rules: [Rule], originals: Set<Text>, style: Style) -> Map<Text, Text> {
   claim every name in originals.union(grammar.all_names(rules)) { result.has(name) }
   claim are_told_apart(result, style)
+  claim every _, spelling in result { spelling.char_count() <= max_name_length }
 
   // ABNF would give a core rule's meaning to a name that has no definition.
   claim every name, spelling in result {

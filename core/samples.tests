@@ -5,6 +5,7 @@ import ./char_set { CharRange, CharSet }
 import ./expr { Count, Expr }
 import ./grammar { Rule }
 import ./oracle { Window }
+import ./renaming
 
 pub data Sample { rules: List<Rule>, window: Window }
 
@@ -63,6 +64,25 @@ pub fn sample(seed: Int, index: Int) -> Sample {
   // letter.
   undefined = chosen.filter(name => grammar.all_names(rules).has(name))
   Sample { rules, window: Window { alphabet, max_length: 3, undefined, prose } }
+}
+
+// Pads each name to about the longest that's allowed, so that they differ only near their ends.
+pub fn with_long_names(short: Sample, seed: Int) -> Sample {
+  var rng = random.new(seed)
+  padding = ["a", "é", "a b", "a-", "A_", "9"][rng.below(6)].repeat(256)
+  var long = Map<Text, Text>()
+  for name in grammar.all_names(short.rules) {
+    length = [252, 254, 255, 256, 256][rng.below(5)]
+    long[name] = "{padding.first_chars(length - name.char_count() - 1)}x{name}"
+  }
+
+  rules = short.rules.map(rule => renaming.rename_rule(rule, long))
+  undefined = short.window.undefined.map(name => expr.new_name(long, name))
+  Sample { rules, window: Window { ..short.window, undefined } }
+}
+
+pub fn has_too_long_name(rules: [Rule]) -> Bool {
+  grammar.all_names(rules).any(name => name.char_count() > 256)
 }
 
 fn Maker.any_expr(edit self, depth: Int) -> Expr {
