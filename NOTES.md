@@ -1,7 +1,6 @@
 # Notes
 
 ## Open questions
-- **Should a rule's name have a longest length?** We set none, since no style does. But each use and each helper rule holds a copy of its rule's name, and each copy of a rule with parameters holds the names in it. So an 80 KB text that's half one name takes 2.3 GB to read, and one of 300 KB would take about 30 GB, against rule 6. A limit of a few hundred characters would mend it, but would refuse valid text. Sharing names would change the public types.
 - **Which styles?** SPEC.md names none. We take BNF, BNF with brackets, ABNF, ISO 14977, Wirth's, the W3C's, the Python reference's and Lark's.
 - **May ISO's `{ x }-` match the empty text?** We take it for one or more of x, so it does if x can. By ISO's definition it never does. Following that would get such a rule refused as an exception, as well as any whose x is undefined or prose.
 - **Which rule should a gap in an argument name?** For `a: f{"\t"}` in BNF we name `f`, where the tab would be written, and likewise in `rewritten`. Naming `a` would take a helper rule for every such argument, and would refuse one that `f` never uses.
@@ -15,6 +14,7 @@
 4. If two styles read my text differently, I'm given both names, whatever comments it has, and neither is picked for me.
 5. Every rule that I use and don't define is listed, with every place where I use it.
 6. No text crashes my program. Bad text gets an error with its line and column.
+7. Whatever is printed reads back, with the same meaning.
 
 ## Other rules
 Reading:
@@ -25,6 +25,7 @@ Reading:
 - A text with no rules is an error. So is a second definition of a rule, except in ISO's style.
 - Additions are merged into their rule, wherever they are. A rule that's only added to is listed as undefined, and each addition is one of its uses.
 - ABNF's names ignore case, and ISO's ignore spaces. A name gets the spelling of its first definition or addition, or else of its first use.
+- Each spelling of a name is held to the limit of 256 characters by itself, so in ISO's style a use can be too long because of spaces that its definition lacks. What's skipped, such as Lark's aliases and imports, has no limit.
 - The ABNF core rules that a text uses and doesn't define are added to the end of its grammar.
 - In the BNF, ABNF, Python and Lark styles, a line that continues a rule has to be indented, unless it starts with a bar or other punctuation of the notation. A line that continues prose, or a name in angle brackets, always has to be.
 - In both BNF styles, a quote always starts a quoted terminal, `ε` is the empty text, and a bare `...` is an error. If any terminal is quoted, all those made of signs have to be.
@@ -52,4 +53,5 @@ Lowering and printing:
 - A copy of a rule with parameters counts toward `max_growth` as if its arguments and counts were written out, even in a style that has counts.
 - `TooLarge` names the first rule for which the limit left no room.
 - Whatever is repeated zero times is dropped first, so nothing in it is refused.
+- A respelled name is cut to 256 characters. A name that has no room for a number, as a helper's needs, is cut to 236 first. That holds for lowering too.
 - Lark's style is printed with lower-case names. In ABNF, an undefined name that matches a core rule is renamed.

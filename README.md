@@ -34,6 +34,8 @@ demo/main.stet is a longer example.
 | `lower(grammar)` | Productions, each a name and a list of symbols | `Inexpressible`, with each rule and construct at fault |
 | `print(grammar, style)` | The `text`, what was `rewritten` for lack of a notation, and what was `renamed` | `Inexpressible` |
 
+A name of a rule or a parameter may have at most 256 characters, counted as the grammar holds it: in code points, without angle brackets, and with one space between words. A longer one is a `SyntaxError` at its start. Helpers' names and respelled ones are cut to keep within that limit.
+
 Reading fails with `NestedTooDeeply` at 200 levels of brackets. Lowering and printing fail with `TooLarge` if they'd add more than about a million symbols, which their last argument, `max_growth`, changes. Rewrites that stay in proportion to the text aren't counted, and those can add a few hundred symbols for each huge count.
 
 The limit doesn't hide what can't be expressed. Such a grammar fails with `Inexpressible` and the same gaps whatever `max_growth` is, so `TooLarge` means that a higher limit would succeed. There's one allowance: if the limit is reached while rules with parameters are being copied, or exceptions worked out, the rest of the grammar isn't looked at. You then get the gaps found so far, or `TooLarge` if there are none, and a higher limit may show more.
@@ -66,7 +68,7 @@ Proved, for calls that don't panic:
 - **Sets of characters.** Building one from ranges, taking its complement and subtracting one from another each give exactly the right characters, and so does finding the first that two sets share.
 - **Exceptions.** Working one out gives a set just when both its sides are written as sets, and it has exactly the right characters, given the sets of the rules that it names. A rule that's only added to is never taken for a set. Finding the other rules' sets, and putting the result in place, are only tested.
 - **Counts.** The plans for writing "exactly n" and "at most n" without counts allow just those numbers of items. Turning a plan into rules is only tested.
-- **Names.** Printing chooses a spelling for every name, never the same for two by the style's way of comparing names, and never one that ABNF would take for a core rule if the name is undefined. That the spellings are valid, and read back, is only tested.
+- **Names.** Printing chooses a spelling for every name, never one of over 256 characters, never the same for two by the style's way of comparing names, and never one that ABNF would take for a core rule if the name is undefined. That the spellings are valid, and read back, is only tested, and so is the limit on the names that reading and lowering give.
 - **Additions.** Lowering never succeeds if a rule is marked as only added to. Marking it, and which gap is given, are only tested.
 - **Gaps aren't lost.** Once a gap is recorded, no later pass removes it, and the last step fails with all that were recorded. Finding them is only tested.
 
@@ -79,6 +81,6 @@ Only tested:
 - Outside terminals, the kind of space or line end changes nothing, and nor does wrapping a rule onto an indented line. That's tried at each space of an example in each style, apart from wrapping a line comment, a W3C label or a Lark hint. Leaving out one quote or closing bracket from those examples never loses a rule without an error.
 - Adding a comment of a kind that a style has never stops `detect` naming that style, or changes what it reads. Nor do Lark's `!rule` and priorities change a rule. That's tried on random grammars.
 - In a W3C text whose first rule has a number, a later one is skipped or refused, with every mix of some spaces, line ends, comments and constraints around it.
-- No text causes a panic in the rest of the library, or takes very long, by random and damaged texts. test/large.stet runs grammars of 50,000 rules, and one of 1.7 MB is detected in about a second. One known kind of text takes far more memory than its size: a rule with a huge name and very many items (see NOTES.md).
+- No text causes a panic in the rest of the library, or takes very long, by random and damaged texts. test/large.stet runs grammars of 50,000 rules, and one of 1.7 MB is detected in about a second. Each use holds a copy of its rule's name, so the longest names make a text take many times more memory than short ones do.
 
 Checked at run time, with a panic that only a bug of ours should reach: the depth of the stack, counters that could overflow, the indexes and ranges outside the lexer and the parser, and that each pass leaves only what the next can handle.

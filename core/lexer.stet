@@ -10,7 +10,7 @@ import unicode
 import ./char_set { CharRange, CharSet, Code }
 import ./expr { Count, Expr }
 import ./grammar { Position }
-import ./names { is_word_char, max_name_length }
+import ./names { is_word_char }
 import ./style { Mark, Style }
 
 pub data SyntaxError { style: Style, position: Position, message: Text }
@@ -243,7 +243,6 @@ fn Lexer.skip_lark_hint(edit self) -> Bool {
 
 fn Lexer.eat_token(edit self) -> Kind {
   claim if succeeds { result is :end or @is_past(old self) }
-  claim if succeeds and result is :name(name) { name.char_count() <= max_name_length }
 
   next = @input.peek() else return :end
   if @eat_terminal() is some(terminal) { return :terminal(terminal) }

@@ -21,6 +21,9 @@ internal type Names =
 // text could take memory in proportion to the square of its size.
 internal const max_name_length = 256
 
+// This leaves room for a separator and the 19 digits of any number.
+const cut_stem_length = max_name_length - 20
+
 const not_in_angled = ascii_set("<>|\"")
 
 internal fn is_word_char(char: Char) -> Bool {
@@ -63,7 +66,9 @@ internal fn Names.key(self, name: Str) -> Text {
 // Returns the name itself if the style's definition allows it, or else one like it that it does.
 // That's stricter than reading is, so that other tools can read what we print.
 internal fn Names.respell(self, name: Str) -> Text {
-  if @allows(name) { return name }
+  claim result.char_count() <= max_name_length
+
+  if name.char_count() <= max_name_length and @allows(name) { return name }
 
   kept = name.char_list().map(char => {
     if is_word_char(char) and char != '_' and (Int(char) < 128 or not @is_ascii()) {
@@ -76,10 +81,25 @@ internal fn Names.respell(self, name: Str) -> Text {
   var words = kept.join("").words().map(word => "{word}")
   if words.first()?.get(0) is none | some('0'..='9') { words.insert(0, "rule") }
   joined = words.join(@separator())
-  if self is :lower_case { joined.lower_ascii() } else { joined }
+  spelled = if self is :lower_case { joined.lower_ascii() } else { joined }
+  spelled.first_chars(max_name_length).trim_suffix(@separator())
 }
 
-internal fn Names.separator(self) -> Str {
+// Returns the stem with its next number, counting from `first`. A stem that leaves no room is cut,
+// and shares its count with all that are cut to the same, so that none tries the others' numbers.
+internal fn Names.numbered(self, stem: Str, first: Int, edit last_numbers: Map<Text, Int>) -> Text {
+  whole = @with_next_number(stem, first, edit last_numbers)
+  if whole.char_count() <= max_name_length { return whole }
+  @with_next_number(stem.first_chars(cut_stem_length), first, edit last_numbers)
+}
+
+fn Names.with_next_number(self, stem: Str, first: Int, edit last_numbers: Map<Text, Int>) -> Text {
+  edit number = last_numbers.get_or_insert(@key(stem), first - 1)
+  number += 1
+  "{stem}{@separator()}{number}"
+}
+
+fn Names.separator(self) -> Str {
   from constants
 
   match self {

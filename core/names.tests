@@ -82,6 +82,8 @@ const places: List<(Style, Text)> = [
   (:python, "@: b"),
   (:python, "b ::= [@]"),
   (:lark, "!@.2: b"),
+  (:lark, "b: c !?@: b"),
+  (:lark, "b: c !f\{@}: b"),
   (:lark, "%extend @: b"),
   (:lark, "b: f\{@}"),
   (:lark, "f\{x, @}: x"),

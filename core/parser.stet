@@ -8,6 +8,7 @@ import ./expr { Count, Expr }
 import ./grammar { Grammar, Position, Use }
 import ./lexer { Kind, Natural, SyntaxError, Token, Tokenized }
 import ./linking { Call, Definition }
+import ./names { max_name_length }
 import ./style { Mark, Style }
 
 // Reading and rewriting are recursive, so this keeps them within the stack.
@@ -81,7 +82,13 @@ fn Parser.consume(edit self, mark: Mark) {
 }
 
 fn Parser.name(edit self) -> Text {
+  claim if succeeds { result.char_count() <= max_name_length }
+
   :name(name) = copy @token().kind else fail @error("expected a name")
+  if name.char_count() > max_name_length {
+    fail @error("this name has more than {max_name_length} characters")
+  }
+
   @at += 1
   name
 }

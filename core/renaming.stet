@@ -15,6 +15,7 @@ type Renamer {
 }
   claim every _, spelling in @new_names { @taken_keys.has(key_of(spelling, @style)) }
   claim are_told_apart(@new_names, @style)
+  claim every _, spelling in @new_names { spelling.char_count() <= max_name_length }
   claim every name, spelling in @new_names {
     @style is not :abnf or core_rules.body_of(spelling) is none or @defined.has(name)
   }
@@ -67,13 +68,13 @@ fn Renamer.rename(edit self, name: Str) {
   stem = names.respell(name)
   var candidate = stem
   while not @try_name(name, candidate) {
-    number = (@last_numbers.get(stem) else 1) + 1
-    @last_numbers[stem] = number
-    candidate = names.respell("{stem}{names.separator()}{number}")
+    candidate = names.respell(names.numbered(stem, 2, edit @last_numbers))
   }
 }
 
 fn Renamer.try_name(edit self, name: Str, candidate: Str) -> Bool {
+  proved require candidate.char_count() <= max_name_length
+
   // ABNF would take an undefined `digit` to be its own DIGIT.
   is_captured =
     @style is :abnf and not @defined.has(name) and core_rules.body_of(candidate) is not none

@@ -14,6 +14,7 @@ import ./count_plan { Plan }
 import ./expr { Count, Expr }
 import ./gaps { Construct, Gap, Inexpressible, TooLarge }
 import ./grammar { Rule }
+import ./names { Names }
 import ./spelling { spell }
 import ./style { Style }
 
@@ -146,9 +147,7 @@ fn Rewriter.fresh_name(edit self, origin: Str) -> Text {
   claim every name in old @taken_names { @taken_names.has(name) }
 
   loop {
-    number = (@last_numbers.get(origin) else 0) + 1
-    @last_numbers[origin] = number
-    name = "{origin}_{number}"
+    name = Names.plain.numbered(origin, 1, edit @last_numbers)
     if not @taken_names.has(name) {
       @taken_names.add(name)
       @origins[name] = origin

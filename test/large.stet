@@ -91,6 +91,14 @@ fn main() {
     size,
   )
 
+  // Each helper's name is cut to the same stem, apart from its letters' cases.
+  longest = List.filled_by(size / 5, n => {
+    cases = n.to_radix(2, 16).replace("0", "a").replace("1", "A")
+    "<{cases}{"a".repeat(235)}{n.zero_pad(5)}> ::= \{ \"{n}\" } \"x\"+"
+  })
+
+  run("the longest names", longest.join("\n"), :ebnf, 0)
+
   wide = joined(" ", n => "u{n}")
   run(
     "deep and wide",
