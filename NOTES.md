@@ -1,11 +1,7 @@
 # Notes
 
 ## Open questions
-- **Which styles?** SPEC.md names none. We take BNF, BNF with brackets, ABNF, ISO 14977, Wirth's, the W3C's, the Python reference's and Lark's.
-- **May ISO's `{ x }-` match the empty text?** We take it for one or more of x, so it does if x can. By ISO's definition it never does. Following that would get such a rule refused as an exception, as well as any whose x is undefined or prose.
-- **Which rule should a gap in an argument name?** For `a: f{"\t"}` in BNF we name `f`, where the tab would be written, and likewise in `rewritten`. Naming `a` would take a helper rule for every such argument, and would refuse one that `f` never uses.
-- **What is a parameter?** We take it to stand for an expression, as in Lark's `list{item, ","}`. ECMAScript's on/off flags, as in `Expression[+In]`, aren't read.
-- **When does a style fit?** We say that it fits when the whole text is valid in it. No reading is dropped for being unlikely, so `a ::= [b]` is ambiguous even if `b` is a rule.
+None.
 
 ## Rules that must always hold
 1. Lowering my grammar never changes which strings a rule accepts.
@@ -18,6 +14,9 @@
 
 ## Other rules
 Reading:
+- There are eight styles: BNF, BNF with brackets, ABNF, ISO 14977, Wirth's, the W3C's, the Python reference's and Lark's.
+- A style fits when the whole text is valid in it. No reading is dropped for being unlikely, so `a ::= [b]` is ambiguous even if `b` is a rule. ISO's names run on over spaces, so it doesn't fit a text in which a row of names makes more than 256 characters.
+- A parameter stands for an expression, as in Lark's `list{item, ","}`. ECMAScript's on/off flags, as in `Expression[+In]`, aren't read.
 - A grammar accepts strings of Unicode code points, and nothing is skipped between terminals. ABNF's numbers are code points, and the W3C's `[^a]` is every other code point.
 - A line ends at a line feed, a carriage return, or the pair of them.
 - Outside terminals, a tab, a no-break space or any other of Unicode's spaces means the same as a plain one.
@@ -47,7 +46,7 @@ Lowering and printing:
 - A rule with parameters is replaced by a numbered copy for each list of arguments, so one that's never used disappears. Printing in Lark's style keeps it as it is.
 - Lowering leaves prose and undefined names as symbols.
 - A set of characters gives at most one gap, for the first character that would have to be written and can't be.
-- A gap names every rule that has the construct. But a character in an argument is judged where the argument is used, so its gap may name the rule with parameters, and not the one that passed it.
+- A gap names every rule that has the construct. But a character in an argument is judged where the argument is used, so its gap may name the rule with parameters, and not the one that passed it. For `a: f{"\t"}` in BNF it names `f`, and likewise in `rewritten`.
 - A side of an exception counts as a set only by how it's written: sets, single characters, choices and exceptions of those, and defined rules that are such sets and don't lead back to themselves.
 - Besides what's added, `max_growth` counts each use of a set of more than 12 ranges in working out an exception, and the parameters that a very deep rule passes to its helpers, if it has more than 12.
 - A copy of a rule with parameters counts toward `max_growth` as if its arguments and counts were written out, even in a style that has counts.
