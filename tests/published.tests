@@ -90,10 +90,11 @@ test "JSON's grammar agrees with a JSON parser, after printing and lowering" {
   }
 }
 
-const heads: List<Text> = ["a ::= ", "a = ", "a: ", "<a> ::= "]
+const heads: List<Text> = ["a ::= ", "a = ", "a: ", "<a> ::= ", "[1] a ::= ", "!a.2: "]
 
 const signs =
   `a b <a> | / , ; . ( ) [ ] { } * + ? - ~ .. ... ^ 0 2 99 " ' "x" "" \ #x %x D800 /* */ < > é i`
+    + ` ! # .2 [2] "\1 377"`
 
 const breaks: List<Text> = [" ", " ", "\n", "\nb = ", "\nb ::= ", "\na =/ ", "\nf\{x}: x", " f\{"]
 
