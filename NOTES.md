@@ -1,7 +1,7 @@
 # Notes
 
 ## Open questions
-None.
+- **Is a name too long if only one of its ISO spellings is?** We hold each spelling to the limit of 256 characters by itself, with one space between its words. So a use can be refused for spaces that its definition lacks, though the grammar would keep the definition's spelling. Allowing it would put off the check until the whole text is read.
 
 ## Rules that must always hold
 1. Lowering my grammar never changes which strings a rule accepts.
@@ -24,7 +24,7 @@ Reading:
 - A text with no rules is an error. So is a second definition of a rule, except in ISO's style.
 - Additions are merged into their rule, wherever they are. A rule that's only added to is listed as undefined, and each addition is one of its uses.
 - ABNF's names ignore case, and ISO's ignore spaces. A name gets the spelling of its first definition or addition, or else of its first use.
-- Each spelling of a name is held to the limit of 256 characters by itself, so in ISO's style a use can be too long because of spaces that its definition lacks. What's skipped, such as Lark's aliases and imports, has no limit.
+- The limit on a name's length doesn't apply to what's skipped, such as Lark's aliases and imports.
 - The ABNF core rules that a text uses and doesn't define are added to the end of its grammar.
 - In the BNF, ABNF, Python and Lark styles, a line that continues a rule has to be indented, unless it starts with a bar or other punctuation of the notation. A line that continues prose, or a name in angle brackets, always has to be.
 - In both BNF styles, a quote always starts a quoted terminal, `ε` is the empty text, and a bare `...` is an error. If any terminal is quoted, all those made of signs have to be.

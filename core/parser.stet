@@ -53,6 +53,7 @@ pub fn parse(text: Str, style: Style) -> Grammar {
 }
 
 fn Parser.definitions(edit self) -> List<Definition> {
+  // A first number that's out of place is an error anyway, but this says how to mend it.
   @check_stray_number()
   var definitions: List<Definition> = [@definition()]
   while @token().kind is not :end { definitions.push(@definition()) }
