@@ -1,7 +1,9 @@
 # Notes
 
 ## Open questions
-- **Is a name too long if only one of its ISO spellings is?** We hold each spelling to the limit of 256 characters by itself, with one space between its words. So a use can be refused for spaces that its definition lacks, though the grammar would keep the definition's spelling. Allowing it would put off the check until the whole text is read.
+- **Which style's way of comparing names does a detected grammar have, if several styles fit?** `a = b` is the same rules in ABNF and in Wirth's style, but in a join only ABNF's `b` matches another document's `B`. We take the first of the reading's styles, whose grammar `detect` has always given. To choose another, use `parse`.
+- **Does an addition from another document have to repeat its rule's parameter names?** We say yes, as within one document, so `%extend f{y}` doesn't fit `f{x}`. We could match them by position instead.
+- **May a link stay within one document?** The ticket says that its target is a rule "that another defines", so we refuse one that doesn't.
 
 ## Rules that must always hold
 1. Lowering my grammar never changes which strings a rule accepts.
@@ -11,6 +13,9 @@
 5. Every rule that I use and don't define is listed, with every place where I use it.
 6. No text crashes my program. Bad text gets an error with its line and column.
 7. Whatever is printed reads back, with the same meaning.
+8. Joining never changes which strings a rule accepts, except through an undefined name, a link or an addition that the rule leads to. The documents' order never changes them.
+9. After a join, every name that no document defines is listed, with every place where it's used.
+10. A joined grammar lowers and prints with the same meaning, and what's printed reads back.
 
 ## Other rules
 Reading:
@@ -25,6 +30,7 @@ Reading:
 - Additions are merged into their rule, wherever they are. A rule that's only added to is listed as undefined, and each addition is one of its uses.
 - ABNF's names ignore case, and ISO's ignore spaces. A name gets the spelling of its first definition or addition, or else of its first use.
 - The limit on a name's length doesn't apply to what's skipped, such as Lark's aliases and imports.
+- Each ISO spelling of a name is held to that limit by itself, so a use can be refused for spaces that its definition lacks.
 - The ABNF core rules that a text uses and doesn't define are added to the end of its grammar.
 - In the BNF, ABNF, Python and Lark styles, a line that continues a rule has to be indented, unless it starts with a bar or other punctuation of the notation. A line that continues prose, or a name in angle brackets, always has to be.
 - In both BNF styles, a quote always starts a quoted terminal, `ε` is the empty text, and a bare `...` is an error. If any terminal is quoted, all those made of signs have to be.
@@ -54,3 +60,14 @@ Lowering and printing:
 - Whatever is repeated zero times is dropped first, so nothing in it is refused.
 - A respelled name is cut to 256 characters. A name that has no room for a number, as a helper's needs, is cut to 236 first. That holds for lowering too.
 - Lark's style is printed with lower-case names. In ABNF, an undefined name that matches a core rule is renamed.
+
+Joining:
+- A core rule that an ABNF document takes counts as defined by it. So it keeps its meaning there whatever the others define, other documents can use it, and a link can go to it but not from it.
+- A core rule that several documents take answers to each of their spellings, so that their order doesn't matter. A clash names it once, as the first has it.
+- Undefined names are one only if they're spelled exactly alike, even in ABNF and ISO's style.
+- A rule that nobody defines has the place and the parameters of its first addition. Its other additions and its uses have to fit those.
+- A linked prose rule is still a rule of its own. It can be part of a clash, and additions to it don't reach its target. The link isn't a use, and its target can't have parameters.
+- A name whose link is at fault, or that has a clash, means nothing, so its uses give no further problems. Two links from one name are refused even if they agree.
+- A renamed rule gets a hyphen and a number, as in `port-2`, and hyphens for its spaces. No document has the new name even in another case or with other spaces.
+- A parameter gets a new name in the same way if its rule comes to use a rule of that name. That isn't listed, since it's no rule.
+- A joined grammar's uses have the joined grammar's names. A problem has the names that its documents have.
