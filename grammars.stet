@@ -2,11 +2,14 @@
 
 pub module
 
+import ./core/catalog
 import ./core/char_set
 import ./core/detection
+import ./core/documents
 import ./core/expr
 import ./core/gaps
 import ./core/grammar
+import ./core/joining
 import ./core/lexer
 import ./core/lowering
 import ./core/parser
@@ -41,6 +44,22 @@ pub type NoStyleFits = detection.NoStyleFits
 // Reads a grammar in whichever style fits it. Several may fit, if they agree on what it means.
 pub fn detect(text: Str) -> Reading fails Ambiguous | NoStyleFits | NestedTooDeeply {
   detection.detect(text)
+}
+
+pub type Document = documents.Document
+pub type LabeledName = documents.LabeledName
+pub type Joined = joining.Joined
+pub type Renaming = catalog.Renaming
+pub type NoDocuments = documents.NoDocuments
+pub type RepeatedLabel = documents.RepeatedLabel
+pub type Unjoinable = documents.Unjoinable
+pub type Problem = documents.Problem
+pub type Fault = documents.Fault
+
+// Joins the grammars of several documents into one. A name means its own document's rule, or else
+// the one rule of another document that it matches.
+pub fn join(sources: [Document]) -> Joined fails NoDocuments | RepeatedLabel | Unjoinable {
+  joining.join(sources)
 }
 
 pub type Production = lowering.Production

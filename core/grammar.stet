@@ -1,6 +1,7 @@
 // The one model that every style is read into.
 
 import ./expr { Expr }
+import ./names { Names }
 
 // Both are counted from 1, and a column is a count of characters.
 pub data Position { line: Int, column: Int }
@@ -31,17 +32,36 @@ internal fn all_names(rules: [Rule]) -> Set<Text> {
   names
 }
 
-// A place where the text names a rule.
-pub data Use { name: Text, in_rule: Text, position: Position }
+// A place where the text names a rule. In a joined grammar, `label` says which document's text.
+pub data Use { name: Text, in_rule: Text, position: Position, label: Text? = none }
 
 pub data UndefinedRule { name: Text, uses: List<Use> }
 
-// Only reading makes one. So the rules have different names, each use of one has the right number
-// of arguments, and both lists are in the order of the text.
-pub type Grammar { pub readonly rules: List<Rule>, pub readonly uses: List<Use> }
+// What a join has to know about a grammar's text, beyond its rules and uses.
+internal data Source {
+  // How its names are compared with those of other documents.
+  names: Names = :plain,
+}
 
-internal fn Grammar.new(take rules: List<Rule>, take uses: List<Use>) -> Grammar {
-  Grammar { rules, uses }
+// Only reading and joining make one. So the rules have different names, each use of one has the
+// right number of arguments, and both lists are in the order of the text.
+pub type Grammar {
+  pub readonly rules: List<Rule>,
+  pub readonly uses: List<Use>,
+  internal source: Source,
+}
+
+// Two styles that read the same rules and uses from a text give equal grammars.
+Grammar is Equal {
+  fn equals(self, other: Self) -> Bool { @rules == other.rules and @uses == other.uses }
+}
+
+internal fn Grammar.new(
+  take rules: List<Rule>,
+  take uses: List<Use>,
+  take source: Source = Source {},
+) -> Grammar {
+  Grammar { rules, uses, source }
 }
 
 pub fn Grammar.rule(self, name: Str) -> read Rule? { @rules.first_where(rule => rule.name == name) }

@@ -2,7 +2,7 @@
 
 import ./core_rules
 import ./expr { Expr, new_name }
-import ./grammar { Grammar, Position, Rule, Use }
+import ./grammar { Grammar, Position, Rule, Source, Use }
 import ./lexer { SyntaxError }
 import ./style { Style }
 
@@ -55,7 +55,7 @@ internal fn link(style: Style, definitions: [Definition], calls: [Call]) -> Gram
     is_only_added_to: draft.defined_at is none,
   })
 
-  Grammar.new(rules, uses)
+  Grammar.new(rules, uses, Source { names: style.notation().names })
 }
 
 fn Draft.conflict_with(self, definition: Definition, style: Style) -> Text? {

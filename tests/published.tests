@@ -151,3 +151,9 @@ test "a rule is found by its name" {
   expect go.rules.all(rule => go.rule(rule.name) == rule)
   expect go.rule("unicode_char") is none
 }
+
+test "grammars are equal if their rules and uses are, whichever styles read them" {
+  expect grammars.parse("a = b", :abnf) == grammars.parse("a = b", :wirth)
+  expect grammars.parse("a = b", :abnf) != grammars.parse("a =  b", :abnf)
+  expect grammars.parse("a = b", :abnf) != grammars.parse("a = b [\"1\"]", :abnf)
+}

@@ -1,0 +1,83 @@
+// Gives each rule that a document defines its name in the joined grammar, and finds it again.
+
+import ./documents { Document, LabeledName }
+import ./grammar
+import ./names { Names }
+
+pub data Renaming { label: Text, old_name: Text, new_name: Text }
+
+internal type Catalog {
+  // Where each rule is from, by its joined name.
+  origins: Map<Text, LabeledName> = Map(),
+  // The ways of comparing names that the documents have, and the rules that each key matches.
+  comparisons: Set<Names>,
+  by_key: Map<(Names, Text), Set<Text>> = Map(),
+  // The loose key of every name that a document has, or that was made up.
+  taken_keys: Set<Text>,
+  last_numbers: Map<Text, Int> = Map(),
+}
+
+// It has no rules until their documents are added.
+internal fn Catalog.new(documents: [Document]) -> Catalog {
+  var taken_keys = Set<Text>()
+  for document in documents {
+    for name in grammar.all_names(document.grammar.rules) { taken_keys.add(loose_key(name)) }
+  }
+
+  comparisons = Set.of(documents.map(document => document.grammar.source.names))
+  Catalog { comparisons, taken_keys }
+}
+
+// No style takes two names for the same unless these are equal.
+fn loose_key(name: Str) -> Text { Names.caseless.key(Names.spaced.key(name)) }
+
+// Returns the joined name of each rule that the document defines.
+internal fn Catalog.add(edit self, document: Document) -> Map<Text, Text> {
+  var joined_names = Map<Text, Text>()
+  for rule in document.grammar.rules {
+    if rule.is_only_added_to { continue }
+    joined_name = @add_rule(LabeledName { label: document.label, name: rule.name })
+    for names in copy @comparisons {
+      @by_key.get_or_insert((names, names.key(rule.name)), Set()).add(joined_name)
+    }
+
+    joined_names[rule.name] = joined_name
+  }
+
+  joined_names
+}
+
+fn Catalog.add_rule(edit self, origin: LabeledName) -> Text {
+  name = if @origins.has(origin.name) { @fresh_name(origin.name) } else { origin.name }
+  @origins[name] = origin
+  name
+}
+
+// Stems with the same loose key share a count, so that none tries the others' numbers.
+fn Catalog.fresh_name(edit self, old_name: Str) -> Text {
+  stem = old_name.replace(" ", "-")
+  loop {
+    name = Names.caseless.numbered(stem, 2, edit @last_numbers)
+    key = loose_key(name)
+    if not @taken_keys.has(key) {
+      @taken_keys.add(key)
+      return name
+    }
+  }
+}
+
+// Returns the joined names of the rules that a name matches, in the documents' order.
+internal fn Catalog.matches(self, name: Str, names: Names) -> List<Text> {
+  @by_key.get((names, names.key(name))).map(found => found.keys()) else []
+}
+
+internal fn Catalog.origin(self, joined_name: Str) -> LabeledName {
+  @origins.get(joined_name) else panic("each joined name came from the catalog")
+}
+
+internal fn Catalog.renamings(self) -> List<Renaming> {
+  @origins.filter_map((name, origin) => {
+    if name == origin.name { return none }
+    Renaming { label: origin.label, old_name: origin.name, new_name: name }
+  })
+}

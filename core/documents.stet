@@ -1,0 +1,55 @@
+// What a join is given, and why it may fail.
+
+import ./grammar { Grammar, Use }
+
+pub data Document { label: Text, grammar: Grammar }
+
+// A name in the document that has this label.
+pub data LabeledName { label: Text, name: Text }
+
+pub data NoDocuments {}
+
+pub data RepeatedLabel { label: Text }
+
+pub type Fault =
+  // The name matches several rules of other documents. These are its uses, and those rules.
+  | clash(List<Use>, List<LabeledName>)
+
+// The names in a problem are spelled as their own documents have them.
+pub data Problem { label: Text, name: Text, fault: Fault }
+
+pub data Unjoinable { problems: List<Problem> }
+
+// A use from an earlier join keeps its label, since its position is in that document's text.
+internal fn Document.labeled(self, use: Use) -> Use { Use { ..use, label: use.label else @label } }
+
+LabeledName is Shown {
+  fn text(self) -> Text { "{@label}'s `{@name}`" }
+}
+
+NoDocuments is Shown {
+  fn text(self) -> Text { "there are no documents to join" }
+}
+
+RepeatedLabel is Shown {
+  fn text(self) -> Text { "several documents have the label `{@label}`" }
+}
+
+Problem is Shown {
+  fn text(self) -> Text {
+    fault: Text = match @fault {
+      :clash(uses, rules) =>
+        "at {uses.map(place).join(", ")} could be {rules.map(rule => "{rule}").join(" or ")}"
+    }
+
+    "{LabeledName { label: @label, name: @name }} {fault}"
+  }
+}
+
+fn place(use: Use) -> Text { "{use.label.map(label => "{label} ") else ""}{use.position}" }
+
+Unjoinable is Shown {
+  fn text(self) -> Text {
+    "these can't be joined: {@problems.map(problem => "{problem}").join("; ")}"
+  }
+}

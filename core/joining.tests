@@ -1,0 +1,131 @@
+import ./documents { LabeledName }
+import ./oracle { Window, accepted }
+import ./outline { outline_rules }
+import ./parser { parse }
+import ./style { Style }
+
+fn document(label: Str, style: Style, text: Str) -> Document {
+  Document { label, grammar: parse(text, style) }
+}
+
+// The strings of up to three of these characters that a rule accepts.
+fn strings(joined: Joined, name: Str, alphabet: Str) -> Text {
+  window = Window { alphabet: alphabet.char_list(), max_length: 3 }
+  accepted(joined.grammar.rules, name, window).keys().sorted().join(" ")
+}
+
+fn rules(joined: Joined) -> Text { outline_rules(joined.grammar.rules) }
+
+fn renamings(joined: Joined) -> List<Text> {
+  joined.renamed.map(each => "{each.label} {each.old_name} {each.new_name}")
+}
+
+fn undefined(joined: Joined) -> List<Text> {
+  joined.grammar.undefined_rules().map(rule => {
+    places = rule.uses.map(use => "{use.label else "none"} {use.position} in {use.in_rule}")
+    "{rule.name}: {places.join(", ")}"
+  })
+}
+
+fn problems(documents: [Document]) -> List<Text> {
+  _ = join(documents) catch Unjoinable(error) { return error.problems.map(problem => "{problem}") }
+
+  []
+}
+
+test "there has to be a document, and each needs a label of its own" {
+  expect join([]) fails NoDocuments {}
+
+  // That's found before the clash.
+  (a, b) = (document("a", :w3c, "n ::= '1'"), document("b", :w3c, "s ::= n"))
+  expect join([a, b, a]) fails RepeatedLabel { label: "a" }
+}
+
+fn two_with_t() -> List<Document> {
+  [document("a", :w3c, "s ::= t u\nt ::= \"1\""), document("b", :iso, "u = t, t ;\nt = \"2\" ;")]
+}
+
+test "a name means its own document's rule, and the later of two is renamed" {
+  joined = join(two_with_t())
+  expect strings(joined, "s", "12") == "122" and renamings(joined) == ["b t t-2"]
+  expect rules(joined) == "s = (t u); t = '1'; u = (t-2 t-2); t-2 = '2'"
+
+  reversed = join(two_with_t().reversed())
+  expect strings(reversed, "s", "12") == "122" and renamings(reversed) == ["a t t-2"]
+}
+
+test "no document has a new name, as a rule or undefined, in any case or spacing" {
+  joined = join([
+    document("a", :bnf, "<a b> ::= 1"),
+    document("b", :bnf, "<a b> ::= <a-b-2>"),
+    document("c", :abnf, "A-B-3 = a-b-4"),
+    document("d", :bnf, "<a b> ::= <a - b-6>"),
+  ])
+  expect renamings(joined) == ["b a b a-b-5", "d a b a-b-7"]
+}
+
+test "a new name keeps within the limit" {
+  long = "a".repeat(256)
+  joined = join(["a", "b"].map(label => document(label, :w3c, "{long} ::= '1'")))
+  expect joined.renamed.map(each => each.new_name) == ["{"a".repeat(236)}-2"]
+}
+
+fn two_with_n(style: Style, text: Str) -> List<Document> {
+  [document("a", style, text), document("b", :w3c, `n ::= "1"`), document("c", :w3c, `N ::= "2"`)]
+}
+
+test "a name is compared as its user's style does, and may then clash" {
+  expect strings(join(two_with_n(:w3c, "s ::= n")), "s", "12") == "1"
+
+  use = Use {
+    name: "n",
+    in_rule: "s",
+    position: grammar.Position { line: 1, column: 5 },
+    label: "a",
+  }
+
+  both: List<LabeledName> = [
+    LabeledName { label: "b", name: "n" },
+    LabeledName { label: "c", name: "N" },
+  ]
+  clash = Problem { label: "a", name: "n", fault: :clash([use], both) }
+  expect join(two_with_n(:abnf, "s = n")) fails Unjoinable { problems: [clash] }
+}
+
+test "ISO's names find rules with other spaces, but not the other way round" {
+  joined = join([document("a", :iso, `s = b c; d e = "1";`), document("b", :w3c, "bc ::= de")])
+  expect rules(joined) == "s = bc; d e = '1'; bc = de"
+}
+
+test "rules clash even if they're equal or in one document, and each clash is given" {
+  expect problems([
+    document("a", :abnf, "s = m n m"),
+    document("b", :w3c, "m ::= '1' n ::= '1' N ::= '1'"),
+    document("c", :w3c, "m ::= '1'"),
+  ])
+    == [
+      "a's `m` at a 1:5, a 1:9 could be b's `m` or c's `m`",
+      "a's `n` at a 1:7 could be b's `n` or b's `N`",
+    ]
+}
+
+test "each use of an undefined name has its document's label, and keeps it in a later join" {
+  (a, b) = (document("a", :abnf, "s = t z"), document("b", :python, "t ::= \"1\"\n  | z"))
+  expect a.grammar.uses.all(use => use.label is none)
+
+  ab = join([a, b])
+  expect undefined(ab) == ["z: a 1:7 in s, b 2:5 in t"]
+
+  abc = join([Document { label: "ab", grammar: ab.grammar }, document("c", :w3c, "v ::= z")])
+  expect undefined(abc) == ["z: a 1:7 in s, b 2:5 in t, c 1:7 in v"]
+}
+
+test "undefined names are one only if they're spelled alike" {
+  joined = join([document("a", :abnf, "s = z"), document("b", :abnf, "s = Z")])
+  expect undefined(joined) == ["z: a 1:5 in s", "Z: b 1:5 in s-2"]
+}
+
+test "a joined grammar compares names exactly" {
+  once = Document { label: "once", grammar: join([document("a", :abnf, "s = n")]).grammar }
+  expect undefined(join([once, document("b", :abnf, `N = "1"`)])) == ["n: a 1:5 in s"]
+}
