@@ -9,6 +9,8 @@ pub data Renaming { label: Text, old_name: Text, new_name: Text }
 internal type Catalog {
   // Where each rule is from, by its joined name.
   origins: Map<Text, LabeledName> = Map(),
+  // The joined name of each core rule that documents take as it is, by its name in lower case.
+  core_rules: Map<Text, Text> = Map(),
   // The ways of comparing names that the documents have, and the rules that each key matches.
   comparisons: Set<Names>,
   by_key: Map<(Names, Text), Set<Text>> = Map(),
@@ -36,7 +38,11 @@ internal fn Catalog.add(edit self, document: Document) -> Map<Text, Text> {
   var joined_names = Map<Text, Text>()
   for rule in document.grammar.rules {
     if rule.is_only_added_to { continue }
-    joined_name = @add_rule(LabeledName { label: document.label, name: rule.name })
+    origin = LabeledName { label: document.label, name: rule.name }
+    is_core = document.grammar.source.core_rules.has(rule.name)
+    joined_name = if is_core { @add_core_rule(origin) } else { @add_rule(origin) }
+
+    // A core rule answers to each document's spelling, or their order would decide who finds it.
     for names in copy @comparisons {
       @by_key.get_or_insert((names, names.key(rule.name)), Set()).add(joined_name)
     }
@@ -45,6 +51,14 @@ internal fn Catalog.add(edit self, document: Document) -> Map<Text, Text> {
   }
 
   joined_names
+}
+
+fn Catalog.add_core_rule(edit self, origin: LabeledName) -> Text {
+  key = Names.caseless.key(origin.name)
+  if @core_rules.get(key) is some(name) { return name }
+  name = @add_rule(origin)
+  @core_rules[key] = name
+  name
 }
 
 fn Catalog.add_rule(edit self, origin: LabeledName) -> Text {

@@ -41,6 +41,8 @@ pub data UndefinedRule { name: Text, uses: List<Use> }
 internal data Source {
   // How its names are compared with those of other documents.
   names: Names = :plain,
+  // The ABNF core rules that it uses, and neither defines nor adds to.
+  core_rules: Set<Text> = Set(),
 }
 
 // Only reading and joining make one. So the rules have different names, each use of one has the

@@ -61,15 +61,17 @@ fn with_borrowed(
 }
 
 fn joined_rules(documents: [Document], meanings: [Meanings]) -> List<Rule> {
-  var rules = List<Rule>()
+  var rules = Map<Text, Rule>()
   for at, document in documents {
     for rule in document.grammar.rules {
-      body = with_joined_names(rule.body, meanings[at])
-      rules.push(Rule { ..rule, name: new_name(meanings[at], rule.name), body })
+      // Documents that share a core rule each have a copy.
+      name = new_name(meanings[at], rule.name)
+      if rules.has(name) { continue }
+      rules[name] = Rule { ..rule, name, body: with_joined_names(rule.body, meanings[at]) }
     }
   }
 
-  rules
+  rules.values()
 }
 
 // Unlike `Expr.renamed`, this leaves alone a parameter that's spelled like a rule.

@@ -129,3 +129,38 @@ test "a joined grammar compares names exactly" {
   once = Document { label: "once", grammar: join([document("a", :abnf, "s = n")]).grammar }
   expect undefined(join([once, document("b", :abnf, `N = "1"`)])) == ["n: a 1:5 in s"]
 }
+
+fn two_with_digit(style: Style, text: Str) -> List<Document> {
+  [document("a", :abnf, "p = DIGIT"), document("b", :abnf, "q = digit"), document("c", style, text)]
+}
+
+test "a core rule that several documents take is one rule" {
+  joined = join(two_with_digit(:w3c, "r ::= DIGIT"))
+  expect rules(joined) == "p = DIGIT; DIGIT = [48-57]; q = DIGIT; r = DIGIT"
+  expect joined.renamed.is_empty() and strings(joined, each("p", "q", "r"), "09x") == "0 9"
+}
+
+test "it has the first document's spelling, but answers to the others' too" {
+  joined = join(two_with_digit(:w3c, "r ::= DIGIT Digit").reversed())
+  expect rules(joined) == "r = (digit Digit); q = digit; digit = [48-57]; p = digit"
+}
+
+test "a core rule that a document adds to or defines is its own" {
+  joined = join(two_with_digit(:abnf, "r = DIGIT\nDIGIT =/ \"x\""))
+  expect ["p", "q", "r"].map(name => strings(joined, name, "0x")) == ["0", "0", "0 x"]
+  expect renamings(joined) == ["c DIGIT DIGIT-2"]
+
+  later = join(two_with_digit(:abnf, "DIGIT = %x30-39").reversed()[..2])
+  expect rules(later) == "DIGIT = [48-57]; q = digit; digit = [48-57]"
+}
+
+test "a shared core rule is renamed once, and is one side of a clash" {
+  documents = [document("own", :w3c, "DIGIT ::= 'x'")] + two_with_digit(:w3c, "r ::= DIGIT")
+  expect renamings(join(documents[..3])) == ["a DIGIT DIGIT-2"]
+  expect problems(documents) == ["c's `DIGIT` at c 1:7 could be own's `DIGIT` or a's `DIGIT`"]
+}
+
+test "a joined grammar defines its core rules itself" {
+  once = Document { label: "once", grammar: join([document("a", :abnf, "p = DIGIT")]).grammar }
+  expect renamings(join([once, document("b", :abnf, "q = DIGIT")])) == ["b DIGIT DIGIT-2"]
+}

@@ -39,7 +39,8 @@ internal fn link(style: Style, definitions: [Definition], calls: [Call]) -> Gram
     if not definition.is_addition { draft.defined_at = draft.defined_at else definition.position }
   }
 
-  if style is :abnf { add_core_rules(edit drafts, uses) }
+  var source = Source { names: style.notation().names }
+  if style is :abnf { source.core_rules = add_core_rules(edit drafts, uses) }
   for at, use in uses {
     draft = drafts.get(use.name) else continue
     if calls[at].argument_count != draft.parameters.size {
@@ -55,7 +56,7 @@ internal fn link(style: Style, definitions: [Definition], calls: [Call]) -> Gram
     is_only_added_to: draft.defined_at is none,
   })
 
-  Grammar.new(rules, uses, Source { names: style.notation().names })
+  Grammar.new(rules, uses, source)
 }
 
 fn Draft.conflict_with(self, definition: Definition, style: Style) -> Text? {
@@ -67,15 +68,19 @@ fn Draft.conflict_with(self, definition: Definition, style: Style) -> Text? {
 }
 
 // ABNF's core rules need no definition. Those that are used become ordinary rules, so that they
-// mean the same in any style.
-fn add_core_rules(edit drafts: Map<Text, Draft>, uses: [Use]) {
+// mean the same in any style. Returns the names of those that the text doesn't add to.
+fn add_core_rules(edit drafts: Map<Text, Draft>, uses: [Use]) -> Set<Text> {
+  var unchanged = Set<Text>()
   for use in uses {
     if drafts.get(use.name)?.defined_at is not none { continue }
     body = core_rules.body_of(use.name) else continue
+    if not drafts.has(use.name) { unchanged.add(use.name) }
     edit draft = drafts.get_or_insert(use.name, Draft {})
     draft.bodies.insert(0, body)
     draft.defined_at = use.position
   }
+
+  unchanged
 }
 
 // A style may let one name be spelled in several ways. This maps each spelling to the one in the
