@@ -85,6 +85,8 @@ internal fn Catalog.matches(self, name: Str, names: Names) -> List<Text> {
   @by_key.get((names, names.key(name))).map(found => found.keys()) else []
 }
 
+internal fn Catalog.defines(self, joined_name: Str) -> Bool { @origins.has(joined_name) }
+
 internal fn Catalog.origin(self, joined_name: Str) -> LabeledName {
   @origins.get(joined_name) else panic("each joined name came from the catalog")
 }

@@ -11,6 +11,8 @@ pub data Joined { grammar: Grammar, renamed: List<Renaming> }
 // out, so that it leads to no others.
 type Meanings = Map<Text, Text>
 
+type Draft { parameters: List<Text>, definition: Expr? = none, additions: List<Expr> = [] }
+
 pub fn join(documents: [Document]) -> Joined {
   check_labels(documents)
 
@@ -20,9 +22,12 @@ pub fn join(documents: [Document]) -> Joined {
     with_borrowed(own[at], documents[at], catalog, edit problems)
   })
 
+  var drafts = drafts_of(documents, meanings, catalog)
   if not problems.is_empty() { fail Unjoinable { problems } }
 
-  grammar = Grammar.new(joined_rules(documents, meanings), joined_uses(documents, meanings))
+  for at, document in documents { add_bodies(edit drafts, document, meanings[at]) }
+  rules = drafts.map((name, draft) => draft.to_rule(name))
+  grammar = Grammar.new(rules, joined_uses(documents, meanings))
   Joined { grammar, renamed: catalog.renamings() }
 }
 
@@ -60,18 +65,40 @@ fn with_borrowed(
   meanings
 }
 
-fn joined_rules(documents: [Document], meanings: [Meanings]) -> List<Rule> {
-  var rules = Map<Text, Rule>()
+// Returns the joined rules in their order, with no bodies yet. A rule has the place of its
+// definition, or else of its first addition.
+fn drafts_of(documents: [Document], meanings: [Meanings], catalog: Catalog) -> Map<Text, Draft> {
+  var drafts = Map<Text, Draft>()
   for at, document in documents {
     for rule in document.grammar.rules {
-      // Documents that share a core rule each have a copy.
-      name = new_name(meanings[at], rule.name)
-      if rules.has(name) { continue }
-      rules[name] = Rule { ..rule, name, body: with_joined_names(rule.body, meanings[at]) }
+      name = meanings[at].get(rule.name) else continue
+      if drafts.has(name) or (rule.is_only_added_to and catalog.defines(name)) { continue }
+      drafts[name] = Draft { parameters: rule.parameters }
     }
   }
 
-  rules.values()
+  drafts
+}
+
+fn add_bodies(edit drafts: Map<Text, Draft>, document: Document, meanings: Meanings) {
+  for rule in document.grammar.rules {
+    edit draft = drafts.get(new_name(meanings, rule.name)) else panic("every rule has a draft")
+    body = with_joined_names(rule.body, meanings)
+
+    // Only a shared core rule is defined again, and its body is always the same.
+    if rule.is_only_added_to { draft.additions.push(body) } else { draft.definition = body }
+  }
+}
+
+fn Draft.to_rule(self, name: Str) -> Rule {
+  var bodies = copy @additions
+  if @definition is some(body) { bodies.insert(0, body) }
+  Rule {
+    name,
+    parameters: @parameters,
+    body: expr.choice(bodies),
+    is_only_added_to: @definition is none,
+  }
 }
 
 // Unlike `Expr.renamed`, this leaves alone a parameter that's spelled like a rule.

@@ -1,4 +1,6 @@
 import ./documents { LabeledName }
+import ./gaps { Gap, Inexpressible }
+import ./lowering { lower }
 import ./oracle { Window, accepted }
 import ./outline { outline_rules }
 import ./parser { parse }
@@ -163,4 +165,45 @@ test "a shared core rule is renamed once, and is one side of a clash" {
 test "a joined grammar defines its core rules itself" {
   once = Document { label: "once", grammar: join([document("a", :abnf, "p = DIGIT")]).grammar }
   expect renamings(join([once, document("b", :abnf, "q = DIGIT")])) == ["b DIGIT DIGIT-2"]
+}
+
+fn extensions() -> List<Document> {
+  [
+    document("base", :abnf, "cmd = \"1\" / ext\next = \"2\""),
+    document("x", :abnf, `CMD =/ "3"`),
+    document("y", :lark, `%extend cmd: "4"`),
+  ]
+}
+
+test "additions go to the rule that their name means" {
+  joined = join(extensions())
+  expect rules(joined) == "cmd = ('1' | ext | '3' | '4'); ext = '2'"
+  expect undefined(joined).is_empty() and joined.renamed.is_empty()
+  expect lower(joined.grammar.rules, 0).count(production => production.name == "cmd") == 4
+  expect strings(joined, "cmd", "12345") == "1 2 3 4"
+}
+
+test "additions from earlier documents also come after a rule's own alternatives" {
+  joined = join([document("first", :abnf, "EXT =/ cmd\nCmd =/ \"5\"")] + extensions().reversed())
+  expect rules(joined) == "cmd = ('1' | ext | '5' | '4' | '3'); ext = ('2' | cmd)"
+  expect joined.grammar.uses[..2].map(use => "{use.name} in {use.in_rule}")
+    == ["ext in ext", "cmd in ext"]
+}
+
+test "a rule that nobody defines is still only added to" {
+  joined = join([extensions()[2], document("z", :abnf, `cmd =/ "5"`)])
+  expect rules(joined) == "cmd += ('4' | '5')"
+  expect undefined(joined) == ["cmd: y 1:9 in cmd, z 1:1 in cmd"]
+  expect lower(joined.grammar.rules, 0) fails Inexpressible {
+    gaps: [Gap { rule: "cmd", construct: :addition }],
+  }
+}
+
+test "all who share a core rule see another document's addition to it" {
+  joined = join(two_with_digit(:lark, `%extend digit: "x"`))
+  expect strings(joined, each("p", "q"), "0x") == "0 x"
+}
+
+test "an addition can clash" {
+  expect problems(two_with_n(:abnf, `n =/ "3"`)) == ["a's `n` at a 1:1 could be b's `n` or c's `N`"]
 }
