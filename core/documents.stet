@@ -14,6 +14,8 @@ pub data RepeatedLabel { label: Text }
 pub type Fault =
   // The name matches several rules of other documents. These are its uses, and those rules.
   | clash(List<Use>, List<LabeledName>)
+  // This use or addition doesn't fit its rule, which has these parameters.
+  | misfit(Use, List<Text>)
 
 // The names in a problem are spelled as their own documents have them.
 pub data Problem { label: Text, name: Text, fault: Fault }
@@ -40,6 +42,9 @@ Problem is Shown {
     fault: Text = match @fault {
       :clash(uses, rules) =>
         "at {uses.map(place).join(", ")} could be {rules.map(rule => "{rule}").join(" or ")}"
+      :misfit(use, []) => "at {place(use)} doesn't fit a rule with no parameters"
+      :misfit(use, parameters) =>
+        "at {place(use)} doesn't fit the parameters {parameters.join(", ")}"
     }
 
     "{LabeledName { label: @label, name: @name }} {fault}"

@@ -37,12 +37,17 @@ pub data Use { name: Text, in_rule: Text, position: Position, label: Text? = non
 
 pub data UndefinedRule { name: Text, uses: List<Use> }
 
+// What a use does with its rule: adds to it, or calls it with so many arguments.
+internal type Role = addition | call(Size)
+
 // What a join has to know about a grammar's text, beyond its rules and uses.
 internal data Source {
   // How its names are compared with those of other documents.
   names: Names = :plain,
   // The ABNF core rules that it uses, and neither defines nor adds to.
   core_rules: Set<Text> = Set(),
+  // One for each use. Those of an undefined name can't be checked until a join finds its rule.
+  roles: List<Role> = [],
 }
 
 // Only reading and joining make one. So the rules have different names, each use of one has the

@@ -1,9 +1,9 @@
 // Joins the grammars of several documents into one.
 
 import ./catalog { Catalog, Renaming }
-import ./documents { Document, NoDocuments, Problem, RepeatedLabel, Unjoinable }
+import ./documents { Document, Fault, NoDocuments, Problem, RepeatedLabel, Unjoinable }
 import ./expr { Expr, new_name }
-import ./grammar { Grammar, Rule, Use }
+import ./grammar { Grammar, Rule, Source, Use }
 
 pub data Joined { grammar: Grammar, renamed: List<Renaming> }
 
@@ -23,11 +23,13 @@ pub fn join(documents: [Document]) -> Joined {
   })
 
   var drafts = drafts_of(documents, meanings, catalog)
+  for at, document in documents { problems.append(misfits(document, meanings[at], drafts)) }
   if not problems.is_empty() { fail Unjoinable { problems } }
 
   for at, document in documents { add_bodies(edit drafts, document, meanings[at]) }
   rules = drafts.map((name, draft) => draft.to_rule(name))
-  grammar = Grammar.new(rules, joined_uses(documents, meanings))
+  source = Source { roles: documents.flat_map(document => document.grammar.source.roles) }
+  grammar = Grammar.new(rules, joined_uses(documents, meanings), source)
   Joined { grammar, renamed: catalog.renamings() }
 }
 
@@ -78,6 +80,27 @@ fn drafts_of(documents: [Document], meanings: [Meanings], catalog: Catalog) -> M
   }
 
   drafts
+}
+
+// As within one document, an addition has to repeat its rule's parameter names.
+fn misfits(document: Document, meanings: Meanings, drafts: Map<Text, Draft>) -> List<Problem> {
+  written = Map.of(document.grammar.rules, rule => (rule.name, rule.parameters))
+  var problems = List<Problem>()
+  for at, use in document.grammar.uses {
+    name = meanings.get(use.name) else continue
+    parameters = drafts.get(name)?.parameters else continue
+    fits = match document.grammar.source.roles[at] {
+      :addition => written.get(use.name) == parameters
+      :call(argument_count) => argument_count == parameters.size
+    }
+
+    if not fits {
+      fault = Fault.misfit(document.labeled(use), parameters)
+      problems.push(Problem { label: document.label, name: use.name, fault })
+    }
+  }
+
+  problems
 }
 
 fn add_bodies(edit drafts: Map<Text, Draft>, document: Document, meanings: Meanings) {

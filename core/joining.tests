@@ -1,6 +1,6 @@
 import ./documents { LabeledName }
 import ./gaps { Gap, Inexpressible }
-import ./lowering { lower }
+import ./lowering { as_rules, lower }
 import ./oracle { Window, accepted }
 import ./outline { outline_rules }
 import ./parser { parse }
@@ -206,4 +206,44 @@ test "all who share a core rule see another document's addition to it" {
 
 test "an addition can clash" {
   expect problems(two_with_n(:abnf, `n =/ "3"`)) == ["a's `n` at a 1:1 could be b's `n` or c's `N`"]
+}
+
+fn with_pair(style: Style, text: Str) -> List<Document> {
+  [document("a", style, text), document("b", :lark, `pair{x}: x x`)]
+}
+
+test "a rule with parameters can be used and added to from another document" {
+  plain = as_rules(lower(join(with_pair(:lark, `s: pair{"1"}`)).grammar.rules, 100))
+  expect accepted(plain, "s", Window { alphabet: ['1'], max_length: 4 }).keys() == ["11"]
+  expect strings(join(with_pair(:lark, `s: pair{"1"} %extend pair{x}: x`)), "s", "1") == "1 11"
+}
+
+fn misfits_of(style: Style, text: Str) -> Text { problems(with_pair(style, text)).join("; ") }
+
+test misfits_of {
+  :lark, "s: pair"                  => "a's `pair` at a 1:4 doesn't fit the parameters x"
+  :lark, `s: pair{pair{s, s}}`      => "a's `pair` at a 1:9 doesn't fit the parameters x"
+  :abnf, "s = Pair"                 => "a's `Pair` at a 1:5 doesn't fit the parameters x"
+  :abnf, `pair =/ "1"`              => "a's `pair` at a 1:1 doesn't fit the parameters x"
+  :lark, `%extend pair{y}: pair{y}` => "a's `pair` at a 1:9 doesn't fit the parameters x"
+  // An undefined name may have any arguments.
+  :lark, `s: other other{s}`        => ""
+}
+
+test "a rule that's only added to has the parameters of its first addition" {
+  expect problems([
+    document("a", :lark, `s: f{s} f`),
+    document("b", :lark, `%extend f: "1"`),
+    document("c", :lark, `%extend f{x}: x`),
+  ])
+    == [
+      "a's `f` at a 1:4 doesn't fit a rule with no parameters",
+      "c's `f` at c 1:9 doesn't fit a rule with no parameters",
+    ]
+}
+
+test "a use from an earlier join is checked once its rule is found" {
+  once = join([document("z", :w3c, "t ::= t"), document("a", :lark, `s: pair{s} pair`)]).grammar
+  expect problems([Document { label: "once", grammar: once }, with_pair(:lark, "s: s")[1]])
+    == ["once's `pair` at a 1:12 doesn't fit the parameters x"]
 }

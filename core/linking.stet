@@ -2,7 +2,7 @@
 
 import ./core_rules
 import ./expr { Expr, new_name }
-import ./grammar { Grammar, Position, Rule, Source, Use }
+import ./grammar { Grammar, Position, Role, Rule, Source, Use }
 import ./lexer { SyntaxError }
 import ./style { Style }
 
@@ -14,7 +14,7 @@ internal data Definition {
   body: Expr,
 }
 
-internal data Call { use: Use, argument_count: Size }
+internal data Call { use: Use, role: Role }
 
 // The definitions of one rule, and where the first is that isn't an addition.
 type Draft { parameters: List<Text> = [], defined_at: Position? = none, bodies: List<Expr> = [] }
@@ -39,11 +39,11 @@ internal fn link(style: Style, definitions: [Definition], calls: [Call]) -> Gram
     if not definition.is_addition { draft.defined_at = draft.defined_at else definition.position }
   }
 
-  var source = Source { names: style.notation().names }
+  var source = Source { names: style.notation().names, roles: calls.map(call => call.role) }
   if style is :abnf { source.core_rules = add_core_rules(edit drafts, uses) }
   for at, use in uses {
     draft = drafts.get(use.name) else continue
-    if calls[at].argument_count != draft.parameters.size {
+    if calls[at].role is :call(argument_count) and argument_count != draft.parameters.size {
       message = "`{use.name}` takes {draft.parameters.size.with_noun("argument", "arguments")}"
       fail SyntaxError { style, position: use.position, message }
     }

@@ -5,7 +5,7 @@ import ./parser { parse }
 import ./samples { has_too_long_name, sample, with_long_names }
 import ./style { Style }
 
-fn as_rules(productions: [Production]) -> List<Rule> {
+pub fn as_rules(productions: [Production]) -> List<Rule> {
   var alternatives = Map<Text, List<Expr>>()
   for production in productions {
     items = production.symbols.map(symbol => match symbol {

@@ -5,7 +5,7 @@ must only panic explicitly
 
 import ./char_set { CharSet, Code }
 import ./expr { Count, Expr }
-import ./grammar { Grammar, Position, Use }
+import ./grammar { Grammar, Position, Role, Use }
 import ./lexer { Kind, Natural, SyntaxError, Token, Tokenized }
 import ./linking { Call, Definition }
 import ./names { max_name_length }
@@ -156,7 +156,7 @@ fn Parser.definition(edit self) -> Definition {
   _ = @eat(:priority)
   is_addition = @eat(:adds) or is_extension
   if is_extension or not is_addition { @consume(:defines) }
-  if is_addition { @note_call(@rule_name, position, @parameters.size) }
+  if is_addition { @note_call(@rule_name, position, :addition) }
   body = @body()
   if not @is_at_rule_end() { fail @error("expected the end of the rule `{@rule_name}`") }
 
@@ -182,8 +182,8 @@ fn Parser.read_parameters(edit self) {
   @consume(:close_arguments)
 }
 
-fn Parser.note_call(edit self, name: Str, position: Position, argument_count: Size) {
-  @calls.push(Call { use: Use { name, in_rule: @rule_name, position }, argument_count })
+fn Parser.note_call(edit self, name: Str, position: Position, role: Role) {
+  @calls.push(Call { use: Use { name, in_rule: @rule_name, position }, role })
 }
 
 // Without this check, a page heading or a sentence below a rule would be read as part of it.
@@ -377,7 +377,7 @@ fn Parser.reference(edit self) -> Expr {
 
   // The call is noted before those in its arguments, to keep them in the order of the text.
   call = @calls.size
-  @note_call(name, position, 0)
+  @note_call(name, position, :call(0))
   var arguments = List<Expr>()
   if @eat(:open_arguments) {
     arguments.push(@choice())
@@ -385,6 +385,6 @@ fn Parser.reference(edit self) -> Expr {
     @consume(:close_arguments)
   }
 
-  @calls[call].argument_count = arguments.size
+  @calls[call].role = :call(arguments.size)
   :rule(name, arguments)
 }
