@@ -48,6 +48,7 @@ pub fn detect(text: Str) -> Reading fails Ambiguous | NoStyleFits | NestedTooDee
 
 pub type Document = documents.Document
 pub type LabeledName = documents.LabeledName
+pub type Link = documents.Link
 pub type Joined = joining.Joined
 pub type Renaming = catalog.Renaming
 pub type NoDocuments = documents.NoDocuments
@@ -57,9 +58,10 @@ pub type Problem = documents.Problem
 pub type Fault = documents.Fault
 
 // Joins the grammars of several documents into one. A name means its own document's rule, or else
-// the one rule of another document that it matches.
-pub fn join(sources: [Document]) -> Joined fails NoDocuments | RepeatedLabel | Unjoinable {
-  joining.join(sources)
+// the one rule of another document that it matches, unless a link says which.
+pub fn join(sources: [Document], links: [Link] = []) -> Joined
+    fails NoDocuments | RepeatedLabel | Unjoinable {
+  joining.join(sources, links)
 }
 
 pub type Production = lowering.Production

@@ -1,6 +1,7 @@
 // Gives each rule that a document defines its name in the joined grammar, and finds it again.
 
 import ./documents { Document, LabeledName }
+import ./expr { new_name }
 import ./grammar
 import ./names { Names }
 
@@ -9,6 +10,8 @@ pub data Renaming { label: Text, old_name: Text, new_name: Text }
 internal type Catalog {
   // Where each rule is from, by its joined name.
   origins: Map<Text, LabeledName> = Map(),
+  // The joined name of each rule, by its document's label and its name there.
+  joined_names: Map<Text, Map<Text, Text>> = Map(),
   // The joined name of each core rule that documents take as it is, by its name in lower case.
   core_rules: Map<Text, Text> = Map(),
   // The ways of comparing names that the documents have, and the rules that each key matches.
@@ -19,7 +22,6 @@ internal type Catalog {
   last_numbers: Map<Text, Int> = Map(),
 }
 
-// It has no rules until their documents are added.
 internal fn Catalog.new(documents: [Document]) -> Catalog {
   var taken_keys = Set<Text>()
   for document in documents {
@@ -27,14 +29,15 @@ internal fn Catalog.new(documents: [Document]) -> Catalog {
   }
 
   comparisons = Set.of(documents.map(document => document.grammar.source.names))
-  Catalog { comparisons, taken_keys }
+  var catalog = Catalog { comparisons, taken_keys }
+  for document in documents { catalog.add(document) }
+  catalog
 }
 
 // No style takes two names for the same unless these are equal.
 fn loose_key(name: Str) -> Text { Names.caseless.key(Names.spaced.key(name)) }
 
-// Returns the joined name of each rule that the document defines.
-internal fn Catalog.add(edit self, document: Document) -> Map<Text, Text> {
+fn Catalog.add(edit self, document: Document) {
   var joined_names = Map<Text, Text>()
   for rule in document.grammar.rules {
     if rule.is_only_added_to { continue }
@@ -50,7 +53,7 @@ internal fn Catalog.add(edit self, document: Document) -> Map<Text, Text> {
     joined_names[rule.name] = joined_name
   }
 
-  joined_names
+  @joined_names[document.label] = joined_names
 }
 
 fn Catalog.add_core_rule(edit self, origin: LabeledName) -> Text {
@@ -83,6 +86,15 @@ fn Catalog.fresh_name(edit self, old_name: Str) -> Text {
 // Returns the joined names of the rules that a name matches, in the documents' order.
 internal fn Catalog.matches(self, name: Str, names: Names) -> List<Text> {
   @by_key.get((names, names.key(name))).map(found => found.keys()) else []
+}
+
+// The joined name of each rule that this document defines.
+internal fn Catalog.rules_of(self, label: Str) -> read Map<Text, Text> {
+  @joined_names.get(label) else panic("every document was added")
+}
+
+internal fn Catalog.joined_name(self, rule: LabeledName) -> Text {
+  new_name(@rules_of(rule.label), rule.name)
 }
 
 internal fn Catalog.defines(self, joined_name: Str) -> Bool { @origins.has(joined_name) }

@@ -7,6 +7,9 @@ pub data Document { label: Text, grammar: Grammar }
 // A name in the document that has this label.
 pub data LabeledName { label: Text, name: Text }
 
+// Says that a name, which is undefined or a rule that's all prose, means another document's rule.
+pub data Link { from: LabeledName, to: LabeledName }
+
 pub data NoDocuments {}
 
 pub data RepeatedLabel { label: Text }
@@ -16,6 +19,14 @@ pub type Fault =
   | clash(List<Use>, List<LabeledName>)
   // This use or addition doesn't fit its rule, which has these parameters.
   | misfit(Use, List<Text>)
+  // The rest are about a link from the name. Here it's neither undefined nor a rule of prose.
+  | not_linkable
+  | missing_target(LabeledName)
+  | target_in_same_document(LabeledName)
+  // A rule of prose has no arguments to give it.
+  | target_has_parameters(LabeledName)
+  | repeated_link
+  | circular_link
 
 // The names in a problem are spelled as their own documents have them.
 pub data Problem { label: Text, name: Text, fault: Fault }
@@ -45,6 +56,12 @@ Problem is Shown {
       :misfit(use, []) => "at {place(use)} doesn't fit a rule with no parameters"
       :misfit(use, parameters) =>
         "at {place(use)} doesn't fit the parameters {parameters.join(", ")}"
+      :not_linkable => "has a link, but is neither an undefined name nor a rule of prose"
+      :missing_target(target) => "is linked to {target}, which isn't defined"
+      :target_in_same_document(target) => "is linked to {target}, in the same document"
+      :target_has_parameters(target) => "is prose, and is linked to {target}, which has parameters"
+      :repeated_link => "has more than one link"
+      :circular_link => "has a link that leads back to it"
     }
 
     "{LabeledName { label: @label, name: @name }} {fault}"

@@ -1,9 +1,12 @@
 // Joins the grammars of several documents into one.
 
 import ./catalog { Catalog, Renaming }
-import ./documents { Document, Fault, NoDocuments, Problem, RepeatedLabel, Unjoinable }
+import ./documents {
+  Document, Fault, LabeledName, Link, NoDocuments, Problem, RepeatedLabel, Unjoinable,
+}
 import ./expr { Expr, new_name }
 import ./grammar { Grammar, Rule, Source, Use }
+import ./join_links { Links }
 
 pub data Joined { grammar: Grammar, renamed: List<Renaming> }
 
@@ -13,20 +16,19 @@ type Meanings = Map<Text, Text>
 
 type Draft { parameters: List<Text>, definition: Expr? = none, additions: List<Expr> = [] }
 
-pub fn join(documents: [Document]) -> Joined {
+pub fn join(documents: [Document], given_links: [Link] = []) -> Joined {
   check_labels(documents)
 
-  var catalog = Catalog.new(documents), problems = List<Problem>()
-  own = documents.map(document => catalog.add(document))
-  meanings = List.filled_by(documents.size, at => {
-    with_borrowed(own[at], documents[at], catalog, edit problems)
-  })
-
+  catalog = Catalog.new(documents)
+  links = join_links.check(documents, given_links)
+  var problems = copy links.problems
+  meanings = documents.map(document => meanings_of(document, catalog, links, edit problems))
   var drafts = drafts_of(documents, meanings, catalog)
   for at, document in documents { problems.append(misfits(document, meanings[at], drafts)) }
   if not problems.is_empty() { fail Unjoinable { problems } }
 
   for at, document in documents { add_bodies(edit drafts, document, meanings[at]) }
+  replace_linked_prose(edit drafts, catalog, links)
   rules = drafts.map((name, draft) => draft.to_rule(name))
   source = Source { roles: documents.flat_map(document => document.grammar.source.roles) }
   grammar = Grammar.new(rules, joined_uses(documents, meanings), source)
@@ -43,16 +45,21 @@ fn check_labels(documents: [Document]) {
   }
 }
 
-// Adds the meaning of each name that the document doesn't define.
-fn with_borrowed(
-  own: Meanings,
+fn meanings_of(
   document: Document,
   catalog: Catalog,
+  links: Links,
   edit problems: List<Problem>,
 ) -> Meanings {
-  var meanings = copy own
+  var meanings = copy catalog.rules_of(document.label)
   for undefined in document.grammar.undefined_rules() {
     name = undefined.name
+    here = LabeledName { label: document.label, name }
+    if links.sources.has(here) {
+      if links.targets.get(here) is some(target) { meanings[name] = catalog.joined_name(target) }
+      continue
+    }
+
     match catalog.matches(name, document.grammar.source.names) {
       [] => meanings[name] = name
       [only] => meanings[name] = only
@@ -110,6 +117,15 @@ fn add_bodies(edit drafts: Map<Text, Draft>, document: Document, meanings: Meani
 
     // Only a shared core rule is defined again, and its body is always the same.
     if rule.is_only_added_to { draft.additions.push(body) } else { draft.definition = body }
+  }
+}
+
+// The only rules that a link may be from are those that are all prose.
+fn replace_linked_prose(edit drafts: Map<Text, Draft>, catalog: Catalog, links: Links) {
+  for from, target in links.targets {
+    name = catalog.rules_of(from.label).get(from.name) else continue
+    edit draft = drafts.get(name) else panic("every rule has a draft")
+    draft.definition = :rule(catalog.joined_name(target), [])
   }
 }
 

@@ -1,9 +1,9 @@
-import ./documents { LabeledName }
 import ./gaps { Gap, Inexpressible }
 import ./lowering { as_rules, lower }
 import ./oracle { Window, accepted }
 import ./outline { outline_rules }
 import ./parser { parse }
+import ./printing { print }
 import ./style { Style }
 
 fn document(label: Str, style: Style, text: Str) -> Document {
@@ -29,8 +29,10 @@ fn undefined(joined: Joined) -> List<Text> {
   })
 }
 
-fn problems(documents: [Document]) -> List<Text> {
-  _ = join(documents) catch Unjoinable(error) { return error.problems.map(problem => "{problem}") }
+fn problems(documents: [Document], links: [Link] = []) -> List<Text> {
+  _ = join(documents, links) catch Unjoinable(error) {
+    return error.problems.map(problem => "{problem}")
+  }
 
   []
 }
@@ -246,4 +248,109 @@ test "a use from an earlier join is checked once its rule is found" {
   once = join([document("z", :w3c, "t ::= t"), document("a", :lark, `s: pair{s} pair`)]).grammar
   expect problems([Document { label: "once", grammar: once }, with_pair(:lark, "s: s")[1]])
     == ["once's `pair` at a 1:12 doesn't fit the parameters x"]
+}
+
+// Each is written as in `a.n b.m`.
+fn links(written: [Str]) -> List<Link> {
+  written.map(line => {
+    [from, to] = line.split(' ').map(end => {
+      (label, name) = end.cut('.')
+      LabeledName { label, name: name else panic("no name") }
+    }) else panic("a link has two ends")
+
+    Link { from, to }
+  })
+}
+
+fn http_and_uri() -> List<Document> {
+  http = "Host = uri-host [\":\" port]\nuri-host = <host, see [URI]>\nport = <port, see [URI]>"
+  [document("http", :abnf, http), document("uri", :abnf, "host = 1*ALPHA\nport = *DIGIT")]
+}
+
+test "a linked rule of prose accepts what its target does" {
+  joined = join(http_and_uri(), links(["http.uri-host uri.host", "http.port uri.port"]))
+  expect renamings(joined) == ["uri port port-2"]
+  expect outline_rules(joined.grammar.rules[1..3]) == "uri-host = host; port = port-2"
+
+  window = Window { alphabet: "ab:80".char_list(), max_length: 5 }
+  hosts = accepted(joined.grammar.rules, "Host", window)
+  expect ["a", "a:", "ab:80"].all(host => hosts.has(host)) and not hosts.has(":80")
+
+  again = parse(print(joined.grammar.rules, :abnf, 0).text, :abnf)
+  expect accepted(again.rules, "Host", window) == hosts
+}
+
+test "prose is never replaced without a link" {
+  expect outline_rules(join(http_and_uri()).grammar.rules[1..3])
+    == "uri-host = <host, see [URI]>; port = <port, see [URI]>"
+}
+
+test "a link settles a clash, for uses and for additions" {
+  expect strings(join(two_with_n(:abnf, "s = n"), links(["a.n c.N"])), "s", "12") == "2"
+  expect rules(join(two_with_n(:abnf, `n =/ "3"`), links(["a.n c.N"])))
+    == "n = '1'; N = ('2' | '3')"
+}
+
+test "each end of a link is compared as its own document's style does" {
+  documents: List<Document> = [document("a", :abnf, "s = n"), document("b", :iso, `m n = "1";`)]
+  expect rules(join(documents, links(["a.N b.mn"]))) == "s = m n; m n = '1'"
+  expect problems(documents, links(["a.n b.MN"]))
+    == ["a's `n` is linked to b's `MN`, which isn't defined"]
+}
+
+test "a linked rule of prose is still a rule of its own" {
+  documents = http_and_uri() + [document("c", :abnf, `uri-host =/ "1"`)]
+  joined = join(documents, links(["http.uri-host uri.host"]))
+  expect outline_rules(joined.grammar.rules).contains("uri-host = (host | '1'); ")
+  expect problems(http_and_uri() + [document("c", :abnf, "s = port")], links([
+    "http.port uri.port",
+  ])) == ["c's `port` at c 1:5 could be http's `port` or uri's `port`"]
+}
+
+test "every link's problem is given" {
+  expect join(two_with_t(), links(["a.t b.t", "a.u b.v"])) fails Unjoinable {
+    problems: [
+      Problem { label: "a", name: "t", fault: :not_linkable },
+      Problem {
+        label: "a",
+        name: "u",
+        fault: :missing_target(LabeledName { label: "b", name: "v" }),
+      },
+    ],
+  }
+}
+
+fn link_problems(written: Str) -> Text {
+  documents: List<Document> = [
+    document("a", :abnf, "s = n BIT\np = <p>\nq = <q>\nq =/ s\nadded =/ <r>"),
+    document("b", :abnf, "n = DIGIT u\np = <p>\nadded =/ p"),
+    document("c", :lark, `f{x}: x n: "1"`),
+  ]
+
+  // Without its link, a's `n` is a clash.
+  all = written.split(',').list() + if written.contains("a.n") { [] } else { ["a.n b.n"] }
+  problems(documents, links(all)).join("; ")
+}
+
+const not_linkable = "has a link, but is neither an undefined name nor a rule of prose"
+const circular = "has a link that leads back to it"
+
+test link_problems {
+  "a.n b.digit,a.added c.n" => ""
+  "b.u a.p,a.p b.p,b.p c.n" => ""
+  "a.q b.n"                 => "a's `q` {not_linkable}"
+  "a.bit b.n"               => "a's `BIT` {not_linkable}"
+  "a.unused b.n"            => "a's `unused` {not_linkable}"
+  "c.x b.n"                 => "c's `x` {not_linkable}"
+  "d.n b.n"                 => "d's `n` {not_linkable}"
+  "a.n d.n"                 => "a's `n` is linked to d's `n`, which isn't defined"
+  "a.n b.u,b.u c.n"         => "a's `n` is linked to b's `u`, which isn't defined"
+  "a.n b.added"             => "a's `n` is linked to b's `added`, which isn't defined"
+  "a.n b.ALPHA"             => "a's `n` is linked to b's `ALPHA`, which isn't defined"
+  "a.n a.s"                 => "a's `n` is linked to a's `s`, in the same document"
+  "a.p c.f"                 => "a's `p` is prose, and is linked to c's `f`, which has parameters"
+  "a.n c.f"                 => "a's `n` at a 1:5 doesn't fit the parameters x"
+  "a.n c.f,a.N b.n"         => "a's `n` has more than one link"
+  "a.n b.n,a.n b.n,a.n b.n" => "a's `n` has more than one link"
+  "a.n b.p,a.p b.P,b.p a.p" => "a's `p` {circular}; b's `p` {circular}"
 }
