@@ -69,5 +69,5 @@ Joining:
 - A linked prose rule is still a rule of its own. It can be part of a clash, and additions to it don't reach its target. The link isn't a use, and its target can't have parameters.
 - A name whose link is at fault, or that has a clash, means nothing, so its uses give no further problems. Two links from one name are refused even if they agree.
 - A renamed rule gets a hyphen and a number, as in `port-2`, and hyphens for its spaces. No document has the new name even in another case or with other spaces.
-- A parameter gets a new name in the same way if its rule comes to use a rule of that name. That isn't listed, since it's no rule.
+- A parameter gets a number too, as in `x_2`, if its rule comes to use a rule of that name. That isn't listed, since it's no rule.
 - A joined grammar's uses have the joined grammar's names. A problem has the names that its documents have.

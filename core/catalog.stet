@@ -65,16 +65,17 @@ fn Catalog.add_core_rule(edit self, origin: LabeledName) -> Text {
 }
 
 fn Catalog.add_rule(edit self, origin: LabeledName) -> Text {
-  name = if @origins.has(origin.name) { @fresh_name(origin.name) } else { origin.name }
+  // Names that differ only in case share a count, so that none tries the others' numbers.
+  name = if @origins.has(origin.name) { @fresh_name(origin.name, :caseless) } else { origin.name }
   @origins[name] = origin
   name
 }
 
-// Stems with the same loose key share a count, so that none tries the others' numbers.
-fn Catalog.fresh_name(edit self, old_name: Str) -> Text {
+// Numbers a name in the way that `names` does, to make one that no document has.
+internal fn Catalog.fresh_name(edit self, old_name: Str, names: Names) -> Text {
   stem = old_name.replace(" ", "-")
   loop {
-    name = Names.caseless.numbered(stem, 2, edit @last_numbers)
+    name = names.numbered(stem, 2, edit @last_numbers)
     key = loose_key(name)
     if not @taken_keys.has(key) {
       @taken_keys.add(key)

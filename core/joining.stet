@@ -19,7 +19,7 @@ type Draft { parameters: List<Text>, definition: Expr? = none, additions: List<E
 pub fn join(documents: [Document], given_links: [Link] = []) -> Joined {
   check_labels(documents)
 
-  catalog = Catalog.new(documents)
+  var catalog = Catalog.new(documents)
   links = join_links.check(documents, given_links)
   var problems = copy links.problems
   meanings = documents.map(document => meanings_of(document, catalog, links, edit problems))
@@ -29,7 +29,7 @@ pub fn join(documents: [Document], given_links: [Link] = []) -> Joined {
 
   for at, document in documents { add_bodies(edit drafts, document, meanings[at]) }
   replace_linked_prose(edit drafts, catalog, links)
-  rules = drafts.map((name, draft) => draft.to_rule(name))
+  rules = drafts.map((name, draft) => with_distinct_parameters(draft.to_rule(name), edit catalog))
   source = Source { roles: documents.flat_map(document => document.grammar.source.roles) }
   grammar = Grammar.new(rules, joined_uses(documents, meanings), source)
   Joined { grammar, renamed: catalog.renamings() }
@@ -146,6 +146,25 @@ fn with_joined_names(item: Expr, meanings: Meanings) -> Expr {
     :rule(name, arguments) => :rule(new_name(meanings, name), arguments)
     other => other
   }
+}
+
+// A link or a shared core rule can make a rule use another that's spelled like its own parameter.
+// Once that was printed, it would be read back as the parameter.
+fn with_distinct_parameters(take rule: Rule, edit catalog: Catalog) -> Rule {
+  if rule.parameters.is_empty() { return rule }
+
+  var used = Set<Text>()
+  rule.body.walk(part => if part is :rule(name, _) { used.add(name) })
+  new_names = Map.of(rule.parameters, name => {
+    (name, if used.has(name) { catalog.fresh_name(name, :lower_case) } else { name })
+  })
+
+  Rule { ..rule, parameters: new_names.values(), body: with_parameters(rule.body, new_names) }
+}
+
+fn with_parameters(item: Expr, new_names: Map<Text, Text>) -> Expr {
+  if item is :parameter(name) { return :parameter(new_name(new_names, name)) }
+  item.map_parts(part => with_parameters(part, new_names))
 }
 
 fn joined_uses(documents: [Document], meanings: [Meanings]) -> List<Use> {

@@ -354,3 +354,11 @@ test link_problems {
   "a.n b.n,a.n b.n,a.n b.n" => "a's `n` has more than one link"
   "a.n b.p,a.p b.P,b.p a.p" => "a's `p` {circular}; b's `p` {circular}"
 }
+
+test "a parameter is kept apart from a rule that's spelled like it" {
+  a = document("a", :lark, `s: f{"1", "1"} y f{x, y}: x y z`)
+  joined = join([a, document("b", :w3c, "x ::= '2' w ::= ''")], links(["a.y b.w", "a.z b.x"]))
+  expect rules(joined) == "s = (f('1', '1') w); f(x_2, y) = ($x_2 $y x); x = '2'; w = ''"
+  expect joined.renamed.is_empty() and strings(joined, "s", "12") == "112"
+  expect parse(print(joined.grammar.rules, :lark, 0).text, :lark).rules == joined.grammar.rules
+}
