@@ -66,7 +66,7 @@ test "huge and nested counts stay small" {
 }
 
 // Returns false if the rules can't be lowered.
-fn compare_lowered(rules: [Rule], window: Window) -> Bool {
+pub fn compare_lowered(rules: [Rule], window: Window) -> Bool {
   productions = lower(rules, 100_000) catch Inexpressible { gaps } {
     for gap in gaps {
       is_added_to = rules.any(rule => rule.name == gap.rule and rule.is_only_added_to)

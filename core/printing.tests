@@ -147,7 +147,7 @@ table may_refuse(style: Style, construct: Construct) -> Bool {
 fn new_name(printed: Printed, name: Str) -> Text { printed.renamed.get(name) else name }
 
 // Returns how many styles can express the grammar.
-fn compare_printed(grammar: Sample) -> Int {
+pub fn compare_printed(grammar: Sample) -> Int {
   var compared = 0
   rules = grammar.rules.filter(rule => rule.parameters.is_empty())
   before = rules.map(rule => accepted(grammar.rules, rule.name, grammar.window))
