@@ -28,7 +28,7 @@ internal fn check(documents: [Document], links: [Link]) -> Links {
     if labels.has(document.label) { scopes[document.label] = scope_of(document.grammar) }
   }
 
-  ends = links.map(link => (find(link.from, scopes), find(link.to, scopes)))
+  ends = links.map(link => (find(link.from, edit scopes), find(link.to, edit scopes)))
   groups = groups_of(ends.map(((from, to)) => (from.at, to.at)))
   var sources = Set<LabeledName>(), targets = Map<LabeledName, LabeledName>()
   var problems = Set<Problem>()
@@ -61,13 +61,12 @@ fn kind_of(rule: Rule) -> Kind {
   if rule.body is :prose(_) { :prose } else { :plain_rule }
 }
 
-fn find(given: LabeledName, scopes: Map<Text, Scope>) -> End {
-  if scopes.get(given.label) is some(scope)
-      and scope.by_key.get(scope.names.key(given.name)) is some((name, kind)) {
-    return End { at: LabeledName { label: given.label, name }, kind }
-  }
-
-  End { at: given, kind: :absent }
+// A name that its document doesn't have keeps the spelling of the first link that gives it.
+fn find(given: LabeledName, edit scopes: Map<Text, Scope>) -> End {
+  edit scope = scopes.get(given.label) else return End { at: given, kind: :absent }
+  key = scope.names.key(given.name)
+  (name, kind) = scope.by_key.get_or_insert(key, (given.name, :absent))
+  End { at: LabeledName { label: given.label, name }, kind }
 }
 
 // What's wrong with one link, whatever the others are.

@@ -16,7 +16,8 @@ pub data JoinSample { written: List<Written>, links: List<Link> }
 
 pub fn JoinSample.documents(self) -> List<Document> { @written.map(each => each.document) }
 
-// `x` is also a parameter, BIT is a core rule, and `n-2` is what a second `n` would be called.
+// `n` and `x` are also parameters, BIT is a core rule, and `n-2` is what a second `n` would be
+// called.
 const names: List<Text> = ["n", "n", "N", "m n", "mn", "x", "y", "BIT", "bit", "n-2"]
 
 pub fn window_for(grammar: Grammar) -> Window {
@@ -69,7 +70,8 @@ fn any_document(edit rng: Rng, label: Str) -> Written {
     name => (style is :iso or not name.has(' ')) and (style is :abnf | :w3c or not name.has('-'))
   )
   loop {
-    heads = List.filled_by(rng.between(1, 3), _ => any_of(edit rng, allowed))
+    var heads = List.filled_by(rng.between(1, 3), _ => any_of(edit rng, allowed))
+    if style is :lark and rng.chance(0.4) { heads[0] = "y" }
     text = heads.map(head => any_rule(edit rng, head, allowed, style)).join("\n")
     grammar = parse(text, style) catch SyntaxError(_) { continue }
     return Written { document: Document { label, grammar }, style, heads }
@@ -98,11 +100,7 @@ fn any_rule(edit rng: Rng, name: Str, allowed: [Text], style: Style) -> Text {
       "{name} {if is_addition { "=/" } else { "=" }} {if is_prose { "<words>" } else { body }}"
     :iso => "{name} = {if is_prose { "? words ?" } else { body }};"
     :lark => {
-      parameters = if name == "y" {
-        any_of(edit rng, ["", `{x}`, `{x}`, `{x}`, `{bit}`])
-      } else {
-        ""
-      }
+      parameters = if name == "y" { any_of(edit rng, ["", `{n}`, `{n}`, `{n}`, `{x}`]) } else { "" }
 
       "{if is_addition { "%extend " } else { "" }}{name}{parameters}: {body}"
     }

@@ -352,6 +352,7 @@ test link_problems {
   "a.n c.f"                 => "a's `n` at a 1:5 doesn't fit the parameters x"
   "a.n c.f,a.N b.n"         => "a's `n` has more than one link"
   "a.n b.n,a.n b.n,a.n b.n" => "a's `n` has more than one link"
+  "a.z b.n,a.Z b.n"         => "a's `z` {not_linkable}; a's `z` has more than one link"
   "a.n b.p,a.p b.P,b.p a.p" => "a's `p` {circular}; b's `p` {circular}"
 }
 
