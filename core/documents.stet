@@ -17,8 +17,8 @@ pub data RepeatedLabel { label: Text }
 pub type Fault =
   // The name matches several rules of other documents. These are its uses, and those rules.
   | clash(List<Use>, List<LabeledName>)
-  // This use or addition doesn't fit its rule, which has these parameters.
-  | misfit(Use, List<Text>)
+  // This use or addition doesn't fit the parameters of this rule.
+  | misfit(Use, LabeledName)
   // The rest are about a link from the name. Here it's neither undefined nor a rule of prose.
   | not_linkable
   | missing_target(LabeledName)
@@ -53,9 +53,7 @@ Problem is Shown {
     fault: Text = match @fault {
       :clash(uses, rules) =>
         "at {uses.map(place).join(", ")} could be {rules.map(rule => "{rule}").join(" or ")}"
-      :misfit(use, []) => "at {place(use)} doesn't fit a rule with no parameters"
-      :misfit(use, parameters) =>
-        "at {place(use)} doesn't fit the parameters {parameters.join(", ")}"
+      :misfit(use, rule) => "at {place(use)} doesn't fit the parameters of {rule}"
       :not_linkable => "has a link, but is neither an undefined name nor a rule of prose"
       :missing_target(target) => "is linked to {target}, which isn't defined"
       :target_in_same_document(target) => "is linked to {target}, in the same document"

@@ -150,8 +150,10 @@ fn expected_problems(sample: JoinSample) -> List<Text> {
       }
 
       [id] = ids else continue
-      parameters = all_heads.first_where(head => head.id == id)?.rule.parameters else continue
-      misfit = "misfit {label} {name} {parameters}"
+      head = all_heads.first_where(each => each.id == id) else continue
+      parameters = head.rule.parameters
+      misfit =
+        "misfit {label} {name} {Id { label: head.within.document.label, name: head.rule.name }}"
       calls = grammar.rules.flat_map(rule => argument_counts(rule.body, name))
       for count in calls {
         if count != parameters.size { found.push(misfit) }
@@ -173,7 +175,7 @@ fn summary(problems: [Problem]) -> List<Text> {
     match fault {
       :clash(uses, rules) =>
         others.push("clash {label} {name} {uses.map(use => use.position)} {rules}")
-      :misfit(_, parameters) => others.push("misfit {label} {name} {parameters}")
+      :misfit(_, rule) => others.push("misfit {label} {name} {rule}")
       else => of_links.add("link {label} {loose(name)} {"{fault}".cut('(').0}")
     }
   }

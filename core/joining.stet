@@ -14,7 +14,12 @@ pub data Joined { grammar: Grammar, renamed: List<Renaming> }
 // out, so that it leads to no others.
 type Meanings = Map<Text, Text>
 
-type Draft { parameters: List<Text>, definition: Expr? = none, additions: List<Expr> = [] }
+type Draft {
+  origin: LabeledName,
+  parameters: List<Text>,
+  definition: Expr? = none,
+  additions: List<Expr> = [],
+}
 
 pub fn join(documents: [Document], given_links: [Link] = []) -> Joined {
   check_labels(documents)
@@ -82,7 +87,8 @@ fn drafts_of(documents: [Document], meanings: [Meanings], catalog: Catalog) -> M
     for rule in document.grammar.rules {
       name = meanings[at].get(rule.name) else continue
       if drafts.has(name) or (rule.is_only_added_to and catalog.defines(name)) { continue }
-      drafts[name] = Draft { parameters: rule.parameters }
+      origin = LabeledName { label: document.label, name: rule.name }
+      drafts[name] = Draft { origin, parameters: rule.parameters }
     }
   }
 
@@ -95,14 +101,14 @@ fn misfits(document: Document, meanings: Meanings, drafts: Map<Text, Draft>) -> 
   var problems = List<Problem>()
   for at, use in document.grammar.uses {
     name = meanings.get(use.name) else continue
-    parameters = drafts.get(name)?.parameters else continue
+    draft = drafts.get(name) else continue
     fits = match document.grammar.source.roles[at] {
-      :addition => written.get(use.name) == parameters
-      :call(argument_count) => argument_count == parameters.size
+      :addition => written.get(use.name) == draft.parameters
+      :call(argument_count) => argument_count == draft.parameters.size
     }
 
     if not fits {
-      fault = Fault.misfit(document.labeled(use), parameters)
+      fault = Fault.misfit(document.labeled(use), draft.origin)
       problems.push(Problem { label: document.label, name: use.name, fault })
     }
   }

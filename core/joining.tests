@@ -223,11 +223,11 @@ test "a rule with parameters can be used and added to from another document" {
 fn misfits_of(style: Style, text: Str) -> Text { problems(with_pair(style, text)).join("; ") }
 
 test misfits_of {
-  :lark, "s: pair"                  => "a's `pair` at a 1:4 doesn't fit the parameters x"
-  :lark, `s: pair{pair{s, s}}`      => "a's `pair` at a 1:9 doesn't fit the parameters x"
-  :abnf, "s = Pair"                 => "a's `Pair` at a 1:5 doesn't fit the parameters x"
-  :abnf, `pair =/ "1"`              => "a's `pair` at a 1:1 doesn't fit the parameters x"
-  :lark, `%extend pair{y}: pair{y}` => "a's `pair` at a 1:9 doesn't fit the parameters x"
+  :lark, "s: pair"                  => "a's `pair` at a 1:4 doesn't fit the parameters of b's `pair`"
+  :lark, `s: pair{pair{s, s}}`      => "a's `pair` at a 1:9 doesn't fit the parameters of b's `pair`"
+  :abnf, "s = Pair"                 => "a's `Pair` at a 1:5 doesn't fit the parameters of b's `pair`"
+  :abnf, `pair =/ "1"`              => "a's `pair` at a 1:1 doesn't fit the parameters of b's `pair`"
+  :lark, `%extend pair{y}: pair{y}` => "a's `pair` at a 1:9 doesn't fit the parameters of b's `pair`"
   // An undefined name may have any arguments.
   :lark, `s: other other{s}`        => ""
 }
@@ -239,15 +239,15 @@ test "a rule that's only added to has the parameters of its first addition" {
     document("c", :lark, `%extend f{x}: x`),
   ])
     == [
-      "a's `f` at a 1:4 doesn't fit a rule with no parameters",
-      "c's `f` at c 1:9 doesn't fit a rule with no parameters",
+      "a's `f` at a 1:4 doesn't fit the parameters of b's `f`",
+      "c's `f` at c 1:9 doesn't fit the parameters of b's `f`",
     ]
 }
 
 test "a use from an earlier join is checked once its rule is found" {
   once = join([document("z", :w3c, "t ::= t"), document("a", :lark, `s: pair{s} pair`)]).grammar
   expect problems([Document { label: "once", grammar: once }, with_pair(:lark, "s: s")[1]])
-    == ["once's `pair` at a 1:12 doesn't fit the parameters x"]
+    == ["once's `pair` at a 1:12 doesn't fit the parameters of b's `pair`"]
 }
 
 // Each is written as in `a.n b.m`.
@@ -349,7 +349,7 @@ test link_problems {
   "a.n b.ALPHA"             => "a's `n` is linked to b's `ALPHA`, which isn't defined"
   "a.n a.s"                 => "a's `n` is linked to a's `s`, in the same document"
   "a.p c.f"                 => "a's `p` is prose, and is linked to c's `f`, which has parameters"
-  "a.n c.f"                 => "a's `n` at a 1:5 doesn't fit the parameters x"
+  "a.n c.f"                 => "a's `n` at a 1:5 doesn't fit the parameters of c's `f`"
   "a.n c.f,a.N b.n"         => "a's `n` has more than one link"
   "a.n b.n,a.n b.n,a.n b.n" => "a's `n` has more than one link"
   "a.z b.n,a.Z b.n"         => "a's `z` {not_linkable}; a's `z` has more than one link"
