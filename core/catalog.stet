@@ -21,8 +21,17 @@ internal type Catalog {
   taken_keys: Set<Text>,
   last_numbers: Map<Text, Int> = Map(),
 }
+  claim every method {
+    every key in old @taken_keys { @taken_keys.has(key) }
+  }
 
 internal fn Catalog.new(documents: [Document]) -> Catalog {
+  claim every document in documents {
+    every name in grammar.all_names(document.grammar.rules) {
+      result.taken_keys.has(loose_key(name))
+    }
+  }
+
   var taken_keys = Set<Text>()
   for document in documents {
     for name in grammar.all_names(document.grammar.rules) { taken_keys.add(loose_key(name)) }
@@ -73,6 +82,8 @@ fn Catalog.add_rule(edit self, origin: LabeledName) -> Text {
 
 // Numbers a name in the way that `names` does, to make one that no document has.
 internal fn Catalog.fresh_name(edit self, old_name: Str, names: Names) -> Text {
+  claim not (old @taken_keys).has(loose_key(result)) and @taken_keys.has(loose_key(result))
+
   stem = old_name.replace(" ", "-")
   loop {
     name = names.numbered(stem, 2, edit @last_numbers)

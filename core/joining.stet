@@ -5,7 +5,7 @@ import ./documents {
   Document, Fault, LabeledName, Link, NoDocuments, Problem, RepeatedLabel, Unjoinable,
 }
 import ./expr { Expr, new_name }
-import ./grammar { Grammar, Rule, Source, Use }
+import ./grammar { Grammar, Position, Rule, Source, Use }
 import ./join_links { Links }
 
 pub data Joined { grammar: Grammar, renamed: List<Renaming> }
@@ -21,7 +21,33 @@ type Draft {
   additions: List<Expr> = [],
 }
 
+spec fn has_repeated_label(documents: [Document]) -> Bool {
+  any j in 0..documents.size {
+    any i in 0..j { documents[i].label == documents[j].label }
+  }
+}
+
+spec fn places_of(documents: [Document]) -> [(Text?, Position)] {
+  documents.flat_map(document => {
+    document.grammar.uses.map(use => (some(use.label else document.label), use.position))
+  })
+}
+
 pub fn join(documents: [Document], given_links: [Link] = []) -> Joined {
+  claim (fails NoDocuments) == documents.is_empty()
+  claim (fails RepeatedLabel) == has_repeated_label(documents)
+
+  // No use is lost, made up, moved or given another document's label.
+  claim if succeeds {
+    result.grammar.uses.map(use => (use.label, use.position)) == places_of(documents)
+  }
+
+  claim if succeeds {
+    every j in 0..result.grammar.rules.size {
+      every i in 0..j { result.grammar.rules[i].name != result.grammar.rules[j].name }
+    }
+  }
+
   check_labels(documents)
 
   var catalog = Catalog.new(documents)
@@ -34,17 +60,28 @@ pub fn join(documents: [Document], given_links: [Link] = []) -> Joined {
 
   for at, document in documents { add_bodies(edit drafts, document, meanings[at]) }
   replace_linked_prose(edit drafts, catalog, links)
-  rules = drafts.map((name, draft) => with_distinct_parameters(draft.to_rule(name), edit catalog))
+  rules = finished_rules(drafts, edit catalog)
   source = Source { roles: documents.flat_map(document => document.grammar.source.roles) }
   grammar = Grammar.new(rules, joined_uses(documents, meanings), source)
   Joined { grammar, renamed: catalog.renamings() }
 }
 
 fn check_labels(documents: [Document]) {
+  claim (fails NoDocuments) == documents.is_empty()
+  claim (fails RepeatedLabel) == has_repeated_label(documents)
+
   if documents.is_empty() { fail NoDocuments {} }
 
   var labels = Set<Text>()
-  for document in documents {
+  for at, document in documents {
+    invariant every label: Text {
+      labels.has(label) == any i in 0..at { documents[i].label == label }
+    }
+
+    invariant every j in 0..at {
+      every i in 0..j { documents[i].label != documents[j].label }
+    }
+
     if labels.has(document.label) { fail RepeatedLabel { label: document.label } }
     labels.add(document.label)
   }
@@ -56,6 +93,12 @@ fn meanings_of(
   links: Links,
   edit problems: List<Problem>,
 ) -> Meanings {
+  // Neither a link nor another document can change what a document's own rule is called.
+  claim every rule in document.grammar.rules {
+    rule.is_only_added_to
+      or result.get(rule.name) == catalog.rules_of(document.label).get(rule.name)
+  }
+
   var meanings = copy catalog.rules_of(document.label)
   for undefined in document.grammar.undefined_rules() {
     name = undefined.name
@@ -135,6 +178,22 @@ fn replace_linked_prose(edit drafts: Map<Text, Draft>, catalog: Catalog, links: 
   }
 }
 
+fn finished_rules(drafts: Map<Text, Draft>, edit catalog: Catalog) -> List<Rule> {
+  claim every j in 0..result.size {
+    every i in 0..j { result[i].name != result[j].name }
+  }
+
+  entries = drafts.entry_list()
+  var rules = List<Rule>()
+  for at, entry in entries {
+    invariant rules.size == at and every i in 0..at { rules[i].name == entries[i].key }
+
+    rules.push(with_distinct_parameters(entry.value.to_rule(entry.key), edit catalog))
+  }
+
+  rules
+}
+
 fn Draft.to_rule(self, name: Str) -> Rule {
   var bodies = copy @additions
   if @definition is some(body) { bodies.insert(0, body) }
@@ -157,6 +216,8 @@ fn with_joined_names(item: Expr, meanings: Meanings) -> Expr {
 // A link or a shared core rule can make a rule use another that's spelled like its own parameter.
 // Once that was printed, it would be read back as the parameter.
 fn with_distinct_parameters(take rule: Rule, edit catalog: Catalog) -> Rule {
+  claim result.name == (old rule).name
+
   if rule.parameters.is_empty() { return rule }
 
   var used = Set<Text>()
@@ -174,6 +235,8 @@ fn with_parameters(item: Expr, new_names: Map<Text, Text>) -> Expr {
 }
 
 fn joined_uses(documents: [Document], meanings: [Meanings]) -> List<Use> {
+  claim result.map(use => (use.label, use.position)) == places_of(documents)
+
   var uses = List<Use>()
   for at, document in documents {
     for use in document.grammar.uses {
