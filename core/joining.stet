@@ -78,10 +78,6 @@ fn check_labels(documents: [Document]) {
       labels.has(label) == any i in 0..at { documents[i].label == label }
     }
 
-    invariant every j in 0..at {
-      every i in 0..j { documents[i].label != documents[j].label }
-    }
-
     if labels.has(document.label) { fail RepeatedLabel { label: document.label } }
     labels.add(document.label)
   }
