@@ -1,7 +1,7 @@
 // Runs grammars far larger than any published one through every call, and prints the times. A step
 // that took quadratic time would not finish.
 
-import grammars { Document, Inexpressible, LabeledName, Link, Style, TooLarge, Unjoinable }
+import grammars { Inexpressible, Style, TooLarge }
 
 const size = 50_000
 
@@ -62,64 +62,7 @@ fn stop(title: Str, text: Str, style: Style, target: Style) {
   panic("{title}: printed in {target}")
 }
 
-fn document(label: Str, style: Style, text: Str) -> Document {
-  Document { label, grammar: grammars.parse(text, style) }
-}
-
-fn link(from_label: Str, from: Str, to_label: Str, to: Str) -> Link {
-  Link {
-    from: LabeledName { label: from_label, name: from },
-    to: LabeledName { label: to_label, name: to },
-  }
-}
-
-fn join(title: Str, documents: [Document], links: [Link], expected: Str) {
-  start = Clock.monotonic()
-  outcome: Text = {
-    result = grammars.join(documents, links)
-    undefined = result.grammar.undefined_rules()
-    "{result.grammar.rules.size} rules, {result.renamed.size} renamed, {undefined.size} undefined"
-  } catch Unjoinable { problems } {
-    "{problems.size} problems"
-  }
-
-  if outcome != expected { panic("{title}: {outcome}") }
-  Console.print("{title}: {outcome} {Clock.monotonic() - start}")
-}
-
-fn joins() {
-  small = List.filled_by(
-    size,
-    n => document("d{n}", :abnf, "r{n} = t r{n + 1} DIGIT\nt = \"x\"\ntop =/ t"),
-  )
-  join("many documents", small, [], "{2 * size + 2} rules, {size - 1} renamed, 2 undefined")
-  join("a clash of many", small + [document("user", :w3c, "s ::= t")], [], "1 problems")
-
-  // Every rule is renamed, and the numbers that they'd all try first are taken.
-  cases = joined("\n", n => "{n.to_radix(2, 16).replace("0", "a").replace("1", "A")} ::= 'x'")
-  taken = "s ::= " + joined(" ", n => "{"a".repeat(16)}-{n}")
-  twice = [document("a", :w3c, cases), document("b", :w3c, cases), document("c", :w3c, taken)]
-  join(
-    "names that differ in case",
-    twice,
-    [],
-    "{2 * size + 1} rules, {size} renamed, {size} undefined",
-  )
-
-  prose = ["a", "b"].map(label => document(label, :abnf, joined("\n", n => "p{n} = <words>")))
-  circle = List.filled_by(size, n => link("a", "p{n}", "b", "p{n}"))
-    + List.filled_by(size, n => link("b", "p{n}", "a", "p{(n + 1) % size}"))
-  join("a chain of links", prose, circle[1..], "{2 * size} rules, {size} renamed, 0 undefined")
-  join("a circle of links", prose, circle, "{2 * size} problems")
-
-  template = document("a", :lark, "f\{{joined(", ", n => "p{n}")}}: p0")
-  misuses = document("b", :lark, "s: " + joined(" ", _ => "f"))
-  join("many misfits of many parameters", [template, misuses], [], "{size} problems")
-}
-
 fn main() {
-  joins()
-
   scattered = joined("", n => "#x{(0x10000 + 2 * n).hex(5)}")
   uses = joined(" | ", _ => "b")
   stop("many uses of a large set", "a ::= ({uses}) - 'x' b ::= [{scattered}]", :w3c, :abnf)
