@@ -1,5 +1,5 @@
 # grammars
-Reads grammars in the rival Backus-Naur styles that specifications use into one model. You can then list a grammar's undefined rules, lower it to plain productions, or print it in another style.
+Reads grammars in the rival Backus-Naur styles that specifications use into one model. You can then list a grammar's undefined rules, lower it to plain productions, print it in another style, or join it with the grammars of other documents.
 
 Add it to a Stet project with `stet add PATH-TO-THIS-FOLDER local/grammars`.
 
@@ -31,6 +31,7 @@ demo/main.stet is a longer example.
 | `parse(text, style)` | A `Grammar`, whose `rules` each have a name, parameters and an `Expr` | `SyntaxError`, with a line and a column |
 | `detect(text)` | The grammar, and every style that reads it so | `Ambiguous`, with each meaning and its styles, or `NoStyleFits`, with each style's error |
 | `grammar.undefined_rules()` | Each name that isn't defined, with all its uses | |
+| `join(documents, links)` | One `grammar`, and the rules that were `renamed` | `NoDocuments`, `RepeatedLabel`, or `Unjoinable`, with every problem |
 | `lower(grammar)` | Productions, each a name and a list of symbols | `Inexpressible`, with each rule and construct at fault |
 | `print(grammar, style)` | The `text`, what was `rewritten` for lack of a notation, and what was `renamed` | `Inexpressible` |
 
@@ -39,6 +40,60 @@ A name of a rule or a parameter may have at most 256 characters, counted as the 
 Reading fails with `NestedTooDeeply` at 200 levels of brackets. Lowering and printing fail with `TooLarge` if they'd add more than about a million symbols, which their last argument, `max_growth`, changes. Rewrites that stay in proportion to the text aren't counted, and those can add a few hundred symbols for each huge count.
 
 The limit doesn't hide what can't be expressed. Such a grammar fails with `Inexpressible` and the same gaps whatever `max_growth` is, so `TooLarge` means that a higher limit would succeed. There's one allowance: if the limit is reached while rules with parameters are being copied, or exceptions worked out, the rest of the grammar isn't looked at. You then get the gaps found so far, or `TooLarge` if there are none, and a higher limit may show more.
+
+## Joining
+```stet
+import local/grammars { Document, LabeledName, Link }
+
+fn main() {
+  http = grammars.parse("Host = uri-host [\":\" port]\nport = <port, see [URI]>", :abnf)
+  uri = grammars.parse("reg-name ::= [a-z]+\nport ::= [0-9]*", :w3c)
+  link = Link {
+    from: LabeledName { label: "http", name: "port" },
+    to: LabeledName { label: "uri", name: "port" },
+  }
+
+  joined = grammars.join(
+    [Document { label: "http", grammar: http }, Document { label: "uri", grammar: uri }],
+    [link],
+  )
+
+  // Host ::= uri-host (":" port)?
+  // port ::= port-2
+  // reg-name ::= [a-z]+
+  // port-2 ::= [0-9]*
+  Console.print(grammars.print(joined.grammar, :w3c).text)
+
+  for rule in joined.renamed {
+    Console.print("{rule.label}: {rule.old_name} is now {rule.new_name}")  // uri: port is now port-2
+  }
+}
+```
+
+What a name means:
+1. If its own document defines it, it means that rule, whatever the others define.
+2. Otherwise it means the rule of that name that another document defines. Names are compared as the using document's style compares them: ABNF ignores case, and ISO spaces. If several rules match, that's a clash, even if their bodies are equal.
+3. An ABNF core rule that several documents take, without defining it or adding to it, counts as one rule. It appears once, as the first of them has it.
+4. A name that matches nothing stays undefined. Such names are one if they're spelled alike.
+5. Additions to a rule that their document doesn't define go to the rule that the name means, after its own alternatives, in the documents' order. All its users see them. If nobody defines it, it's still only added to.
+6. A link says that a name in one document means a certain rule that another defines, in place of point 2. Each end is compared as its own document's style compares names. You may link an undefined name, or a rule whose whole body is prose. That rule keeps its place, and accepts what its target does. Prose is never replaced without a link.
+
+Rules and uses follow the documents' order. Where two rules are spelled exactly alike, the later gets a new name that no document has. Each use has its document's `label` and its position in that document's text. A use in a grammar that was never joined has no label.
+
+A joined grammar may be a document of a later join. There it compares names exactly and defines its core rules itself, and its uses keep their labels. A detected grammar compares names as the first of its reading's styles does. `==` on grammars looks only at their rules and uses, so two that are equal may still join differently.
+
+Each problem of `Unjoinable` has a label, a name and a `fault`:
+
+| Fault | The name |
+|-|-|
+| `:clash(uses, rules)` | Matches several rules |
+| `:misfit(use, rule)` | Has a use or an addition that doesn't fit its rule's parameters. An addition has to repeat their names |
+| `:not_linkable` | Has a link, but is neither undefined nor a rule of prose |
+| `:missing_target(target)` | Is linked to something that the named document doesn't define |
+| `:target_in_same_document(target)` | Is linked within its own document |
+| `:target_has_parameters(target)` | Is a rule of prose, and is linked to a rule with parameters |
+| `:repeated_link` | Has more than one link |
+| `:circular_link` | Has a link that leads back to it |
 
 ## Styles
 | Style | As in | A rule | `[ ]` | Also |
@@ -71,8 +126,10 @@ Proved, for calls that don't panic:
 - **Names.** Printing chooses a spelling for every name, never one of over 256 characters, never the same for two by the style's way of comparing names, and never one that ABNF would take for a core rule if the name is undefined. That the spellings are valid, and read back, is only tested, and so is the limit on the names that reading and lowering give.
 - **Additions.** Lowering never succeeds if a rule is marked as only added to. Marking it, and which gap is given, are only tested.
 - **Gaps aren't lost.** Once a gap is recorded, no later pass removes it, and the last step fails with all that were recorded. Finding them is only tested.
+- **Joining.** It fails with `NoDocuments` just when there are none, and with `RepeatedLabel` just when a label is repeated. If it succeeds, no two rules have the same name, and the uses are at exactly the documents' places, in order and with the right labels. A name that it makes up is never one of those that it collected from the documents. Collecting them, which rules are renamed, which rule each name means, the rules' bodies and the other problems are only tested.
 
 Only tested:
+- Joining gives the rules, uses, renamings and problems that this page says. On random documents and links, they're compared with those of a slow model. On the same documents, the oracle checks strings of up to two symbols: the documents' order changes nothing, nor does joining change a rule that leads to no undefined name, link or addition, and the result lowers, prints and reads back with the same meaning. test/large_joins.stet joins 50,000 documents, and 100,000 links, in under a second each. A clash lists every matching rule for each document that uses the name, so that list can grow with the square of the number of documents.
 - Lowering and printing keep the strings that each rule accepts. On random grammars, an independent oracle compares all strings of up to three symbols, before and after. The symbols are three characters, each undefined name and each piece of prose. JSON's grammar is also compared with a JSON parser.
 - A grammar is refused for just what can't be expressed, in each rule that has it. On random grammars, the gaps are compared with those of a model that's written from this page. For a character in an argument, it allows the gap to name any rule with parameters. What's listed as `rewritten` is tested by examples.
 - The limit hides no gap, apart from the allowance above. On random grammars, the answers under small limits are compared with the answer under one that's never reached.

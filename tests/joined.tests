@@ -1,0 +1,48 @@
+// README.md's join, through the calls that a user has.
+
+import grammars { Document, LabeledName, Link, Unjoinable }
+
+fn documents() -> List<Document> {
+  http = grammars.parse("Host = uri-host [\":\" port]\nport = <port, see [URI]>", :abnf)
+  uri = grammars.parse("reg-name ::= [a-z]+\nport ::= [0-9]*", :w3c)
+  [Document { label: "http", grammar: http }, Document { label: "uri", grammar: uri }]
+}
+
+fn to_uri(from: Str, to: Str) -> Link {
+  Link {
+    from: LabeledName { label: "http", name: from },
+    to: LabeledName { label: "uri", name: to },
+  }
+}
+
+test "a join with a link can be listed and printed like any other grammar" {
+  joined = grammars.join(documents(), [to_uri("port", "port")])
+  expect joined.renamed
+    == [grammars.Renaming { label: "uri", old_name: "port", new_name: "port-2" }]
+  expect joined.grammar.undefined_rules().flat_map(rule => rule.uses) == [
+    grammars.Use {
+      name: "uri-host",
+      in_rule: "Host",
+      position: grammars.Position { line: 1, column: 8 },
+      label: "http",
+    },
+  ]
+
+  expect grammars.print(joined.grammar, :w3c).text == """
+    Host ::= uri-host (":" port)?
+    port ::= port-2
+    reg-name ::= [a-z]+
+    port-2 ::= [0-9]*
+
+    """
+}
+
+test "a failed join says what's wrong" {
+  _ = grammars.join(documents(), [to_uri("uri-host", "host")]) catch Unjoinable(error) {
+    expect "{error}"
+      == "these can't be joined: http's `uri-host` is linked to uri's `host`, which isn't defined"
+    return
+  }
+
+  panic("the link was accepted")
+}
