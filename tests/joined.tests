@@ -46,3 +46,10 @@ test "a failed join says what's wrong" {
 
   panic("the link was accepted")
 }
+
+test "a detected grammar compares names as the first of its styles does" {
+  reading = grammars.detect("s = PORT")
+  expect reading.styles == [grammars.Style.abnf, grammars.Style.wirth]
+  joined = grammars.join([Document { label: "detected", grammar: reading.grammar }, documents()[1]])
+  expect joined.grammar.undefined_rules().is_empty()
+}
