@@ -1,9 +1,7 @@
 # Notes
 
 ## Open questions
-- **Which style's way of comparing names does a detected grammar have, if several styles fit?** `a = b` is the same rules in ABNF and in Wirth's style, but in a join only ABNF's `b` matches another document's `B`. We take the first of the reading's styles, whose grammar `detect` has always given. To choose another, use `parse`.
-- **Does an addition from another document have to repeat its rule's parameter names?** We say yes, as within one document, so `%extend f{y}` doesn't fit `f{x}`. We could match them by position instead.
-- **May a link stay within one document?** The ticket says that its target is a rule "that another defines", so we refuse one that doesn't.
+- **What is a renamed rule called if its label and name make one that's taken, or too long?** The ticket doesn't say. Taking a name that a document has would change what its rules accept, so we add a number, as in `uri-port-2`. That number can still shift when a document is added. We could refuse the join instead.
 
 ## Rules that must always hold
 1. Lowering my grammar never changes which strings a rule accepts.
@@ -16,6 +14,7 @@
 8. Joining never changes which strings a rule accepts, except through an undefined name, a link or an addition that the rule leads to. The documents' order never changes them.
 9. After a join, every name that no document defines is listed, with every place where it's used.
 10. A joined grammar lowers and prints with the same meaning, and what's printed reads back.
+11. Each renaming gives the name that the rule really has in the joined grammar.
 
 ## Other rules
 Reading:
@@ -68,6 +67,9 @@ Joining:
 - A rule that nobody defines has the place and the parameters of its first addition. Its other additions and its uses have to fit those.
 - A linked prose rule is still a rule of its own. It can be part of a clash, and additions to it don't reach its target. The link isn't a use, and its target can't have parameters.
 - A name whose link is at fault, or that has a clash, means nothing, so its uses give no further problems. Two links from one name are refused even if they agree.
-- A renamed rule gets a hyphen and a number, as in `port-2`, and hyphens for its spaces. No document has the new name even in another case or with other spaces.
-- A parameter gets a number too, as in `x_2`, if its rule comes to use a rule of that name. That isn't listed, since it's no rule.
+- A renamed rule is named after the label that its renaming lists, as in `uri-port`. A shared core rule has the label of the first document that takes it.
+- A new name is taken if a document has it, as a rule, a parameter or an undefined name, or if an earlier renaming gave it, even in another case or with other spaces. So `t` and `T` from `b` become `b-t` and `b-T-2`.
+- A new name of over 256 characters is cut to 236 and numbered, so a very long label may leave nothing of the old name.
+- A label that starts with a digit gives a name that does, as in `3986-port`. Printing respells it in a style that doesn't allow that.
+- A parameter gets a number, as in `x_2`, if its rule comes to use a rule of that name. That isn't listed, since it's no rule.
 - A joined grammar's uses have the joined grammar's names. A problem has the names that its documents have.
