@@ -59,13 +59,13 @@ fn main() {
   )
 
   // Host ::= uri-host (":" port)?
-  // port ::= port-2
+  // port ::= uri-port
   // reg-name ::= [a-z]+
-  // port-2 ::= [0-9]*
+  // uri-port ::= [0-9]*
   Console.print(grammars.print(joined.grammar, :w3c).text)
 
   for rule in joined.renamed {
-    Console.print("{rule.label}: {rule.old_name} is now {rule.new_name}")  // uri: port is now port-2
+    Console.print("{rule.label}: {rule.old_name} is now {rule.new_name}")  // uri: port is now uri-port
   }
 }
 ```
@@ -78,7 +78,9 @@ What a name means:
 5. Additions to a rule that their document doesn't define go to the rule that the name means, after its own alternatives, in the documents' order. All its users see them. If nobody defines it, it's still only added to.
 6. A link says that a name in one document means a certain rule that another defines, in place of point 2. Each end is compared as its own document's style compares names. You may link an undefined name, or a rule whose whole body is prose. That rule keeps its place, and accepts what its target does. Prose is never replaced without a link.
 
-Rules and uses follow the documents' order. Where two rules are spelled exactly alike, the later gets a new name that no document has. Each use has its document's `label` and its position in that document's text. A use in a grammar that was never joined has no label.
+Rules and uses follow the documents' order. Where two rules are spelled exactly alike, the later is renamed. Each use has its document's `label` and its position in that document's text. A use in a grammar that was never joined has no label.
+
+A renamed rule's new name is its document's label, a hyphen, and its old name with hyphens for spaces. In the label, each run of characters other than ASCII letters and digits becomes one hyphen, or is dropped if it's at either end, so `RFC 3986 (URI)` gives `RFC-3986-URI-port`. Renamings and uses still give the label as you wrote it. If nothing is left of the label, the rule gets a number, as in `port-2`. A new name is never one that a document has, so one that's taken gets a number too, as in `uri-port-2`. One that's too long is cut and numbered.
 
 A joined grammar may be a document of a later join. There it compares names exactly and defines its core rules itself, and its uses keep their labels. A detected grammar compares names as the first of its reading's styles does. `==` on grammars looks only at their rules and uses, so two that are equal may still join differently.
 

@@ -3,7 +3,7 @@
 import ./documents { Document, LabeledName }
 import ./expr { new_name }
 import ./grammar
-import ./names { Names }
+import ./names { Names, max_name_length }
 
 pub data Renaming { label: Text, old_name: Text, new_name: Text }
 
@@ -74,25 +74,55 @@ fn Catalog.add_core_rule(edit self, origin: LabeledName) -> Text {
 }
 
 fn Catalog.add_rule(edit self, origin: LabeledName) -> Text {
-  // Names that differ only in case share a count, so that none tries the others' numbers.
-  name = if @origins.has(origin.name) { @fresh_name(origin.name, :caseless) } else { origin.name }
+  name = if @origins.has(origin.name) { @name_after_label(origin) } else { origin.name }
   @origins[name] = origin
   name
 }
 
-// Numbers a name in the way that `names` does, to make one that no document has.
-internal fn Catalog.fresh_name(edit self, old_name: Str, names: Names) -> Text {
+// Makes a name such as `uri-port`. It gets a number if it's taken or too long, or if the label has
+// nothing to give it.
+fn Catalog.name_after_label(edit self, origin: LabeledName) -> Text {
   claim not (old @taken_keys).has(loose_key(result)) and @taken_keys.has(loose_key(result))
 
-  stem = old_name.replace(" ", "-")
-  loop {
-    name = names.numbered(stem, 2, edit @last_numbers)
-    key = loose_key(name)
-    if not @taken_keys.has(key) {
-      @taken_keys.add(key)
-      return name
+  prefix = label_prefix(origin.label)
+  name = prefix + origin.name.replace(" ", "-")
+  if not prefix.is_empty() and name.char_count() <= max_name_length and @try_take(name) {
+    return name
+  }
+
+  // Names that differ only in case share a count, so that none tries the others' numbers.
+  @fresh_name(name, :caseless)
+}
+
+// Each run of ASCII letters and digits in a label, with a hyphen after it.
+fn label_prefix(label: Str) -> Text {
+  var prefix = ""
+  for char in "{label} ".chars {
+    if char is 'a'..='z' | 'A'..='Z' | '0'..='9' {
+      prefix.push_char(char)
+    } else if not prefix.is_empty() and not prefix.ends_with("-") {
+      prefix.push('-')
     }
   }
+
+  prefix
+}
+
+// Numbers a name in the way that `names` does, to make one that no document has.
+internal fn Catalog.fresh_name(edit self, stem: Str, names: Names) -> Text {
+  claim not (old @taken_keys).has(loose_key(result)) and @taken_keys.has(loose_key(result))
+
+  loop {
+    name = names.numbered(stem, 2, edit @last_numbers)
+    if @try_take(name) { return name }
+  }
+}
+
+fn Catalog.try_take(edit self, name: Str) -> Bool {
+  key = loose_key(name)
+  if @taken_keys.has(key) { return false }
+  @taken_keys.add(key)
+  true
 }
 
 // Returns the joined names of the rules that a name matches, in the documents' order.

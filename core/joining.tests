@@ -51,27 +51,125 @@ fn two_with_t() -> List<Document> {
 
 test "a name means its own document's rule, and the later of two is renamed" {
   joined = join(two_with_t())
-  expect strings(joined, "s", "12") == "122" and renamings(joined) == ["b t t-2"]
-  expect rules(joined) == "s = (t u); t = '1'; u = (t-2 t-2); t-2 = '2'"
+  expect strings(joined, "s", "12") == "122" and renamings(joined) == ["b t b-t"]
+  expect rules(joined) == "s = (t u); t = '1'; u = (b-t b-t); b-t = '2'"
 
   reversed = join(two_with_t().reversed())
-  expect strings(reversed, "s", "12") == "122" and renamings(reversed) == ["a t t-2"]
+  expect strings(reversed, "s", "12") == "122" and renamings(reversed) == ["a t a-t"]
+}
+
+// Joins documents that each define just this name.
+fn join_all_with(name: Str, labels: [Str]) -> Joined {
+  join(labels.map(label => document(label, :w3c, "{name} ::= '1'")))
+}
+
+fn rule_names(joined: Joined) -> List<Text> { joined.grammar.rules.map(rule => rule.name) }
+
+test "a renamed rule is named after its document, wherever that comes" {
+  documents =
+    [("a", 1), ("b", 2), ("c", 3)].map(((label, n)) => { document(label, :w3c, "t ::= \"{n}\"") })
+
+  expect rules(join(documents)) == "t = '1'; b-t = '2'; c-t = '3'"
+  expect rules(join(documents.reversed())) == "t = '3'; b-t = '2'; a-t = '1'"
+}
+
+fn second_port(label: Str) -> Text {
+  joined = join([document("a", :w3c, `port ::= "1"`), document(label, :w3c, `port ::= "2" z`)])
+  name = joined.grammar.rules[1].name
+  expect joined.renamed == [Renaming { label, old_name: "port", new_name: name }]
+  expect joined.grammar.uses.map(use => use.label else "none") == ["{label}"]
+  name
+}
+
+test second_port {
+  "RFC 3986 (URI)" => "RFC-3986-URI-port"
+  "rfc_3986.txt"   => "rfc-3986-txt-port"
+  "**"             => "port-2"
+  ""               => "port-2"
+  "--x - \n-y--"   => "x-y-port"
+  "Größe ٣"        => "Gr-e-port"
+  "文法"           => "port-2"
+  "3986"           => "3986-port"
+  "/09:@AZ[`az\{"  => "09-AZ-az-port"
+}
+
+test "only the spaces of the old name change" {
+  algol = document("algol", :bnf, `<digit string> ::= "1"`)
+  pascal = document("pascal", :iso, `digit string = "2" ;`)
+  expect rule_names(join([algol, pascal])) == ["digit string", "pascal-digit-string"]
+  expect rule_names(join_all_with("_é--x_", ["a", "b"])) == ["_é--x_", "b-_é--x_"]
+}
+
+test "a joined grammar's rule is named after its label in the later join" {
+  ab = join([document("a", :w3c, `t ::= "1"`), document("b", :w3c, `u ::= "2"`)]).grammar
+  joined = join([document("c", :w3c, `u ::= "3"`), Document { label: "ab", grammar: ab }])
+  expect rule_names(joined) == ["u", "t", "ab-u"] and renamings(joined) == ["ab u ab-u"]
+}
+
+test "a use in a renamed rule has the rule's new name" {
+  joined = join([document("a", :w3c, `t ::= "1"`), document("b", :w3c, `t ::= "2" z`)])
+  expect undefined(joined) == ["z: b 1:11 in b-t"]
 }
 
 test "no document has a new name, as a rule or undefined, in any case or spacing" {
   joined = join([
     document("a", :bnf, "<a b> ::= 1"),
-    document("b", :bnf, "<a b> ::= <a-b-2>"),
-    document("c", :abnf, "A-B-3 = a-b-4"),
-    document("d", :bnf, "<a b> ::= <a - b-6>"),
+    document("b", :bnf, "<a b> ::= <b-a-b> <b-a-b-2>"),
+    document("c", :abnf, "B-A-B-3 = b-a-b-4"),
+    document("d", :bnf, "<a b> ::= <d - a-b>"),
   ])
-  expect renamings(joined) == ["b a b a-b-5", "d a b a-b-7"]
+  expect renamings(joined) == ["b a b b-a-b-5", "d a b d-a-b-2"]
+}
+
+test "nor does any have a name that's only numbered" {
+  joined = join([
+    document("a", :bnf, "<a b> ::= 1"),
+    document("*", :bnf, "<a b> ::= <a-b-2>"),
+    document("c", :abnf, "A-B-3 = a-b-4"),
+    document("**", :bnf, "<a b> ::= <a - b-6>"),
+  ])
+  expect renamings(joined) == ["* a b a-b-5", "** a b a-b-7"]
+}
+
+test "a later document's rule keeps a name that a renamed rule would have had" {
+  joined = join(two_with_t() + [document("c", :w3c, "b-t ::= '3'")])
+  expect rules(joined) == "s = (t u); t = '1'; u = (b-t-2 b-t-2); b-t-2 = '2'; b-t = '3'"
+}
+
+test "two rules never get the same new name, in any case" {
+  expect rule_names(join_all_with("t", ["a", "x y", "x_y", "X.Y"]))
+    == ["t", "x-y-t", "x-y-t-2", "X-Y-t-3"]
+
+  joined = join([
+    document("a", :w3c, "y-t ::= '1' t ::= '2' T ::= '3'"),
+    document("x", :w3c, "y-t ::= '4'"),
+    document("x-y", :w3c, "t ::= '5' T ::= '6'"),
+  ])
+  expect renamings(joined) == ["x y-t x-y-t", "x-y t x-y-t-2", "x-y T x-y-T-3"]
 }
 
 test "a new name keeps within the limit" {
-  long = "a".repeat(256)
-  joined = join(["a", "b"].map(label => document(label, :w3c, "{long} ::= '1'")))
-  expect joined.renamed.map(each => each.new_name) == ["{"a".repeat(236)}-2"]
+  letter = each("a", "é")
+  cut = "b-{letter.repeat(234)}"
+  expect rule_names(join_all_with(letter.repeat(254), ["a", "b", "b!"]))[1..]
+    == ["b-{letter.repeat(254)}", "{cut}-2"]
+  expect rule_names(join_all_with(letter.repeat(each(255, 256)), ["a", "b"]))[1] == "{cut}-2"
+  expect rule_names(join_all_with(letter.repeat(256), ["a", "*"]))[1] == "{letter.repeat(236)}-2"
+}
+
+test "so does one from a long label" {
+  long = "b".repeat(1000)
+  expect rule_names(join_all_with("t", ["a", long, "{long}c", "c{"*".repeat(1000)}"]))
+    == ["t", "{"b".repeat(236)}-2", "{"b".repeat(236)}-3", "c-t"]
+}
+
+test "a new name that starts with a digit is respelled in printing" {
+  joined = join([document("a", :abnf, `t = "1"`), document("2", :abnf, "s = t\nt = \"2\"")])
+  expect print(joined.grammar.rules, :abnf, 0).renamed == Map.of_pairs([("2-t", "rule-2-t")])
+
+  style = each(Style.all)
+  again = parse(print(joined.grammar.rules, style, 0).text, style)
+  expect accepted(again.rules, "s", Window { alphabet: ['1', '2'], max_length: 3 }).keys() == ["2"]
 }
 
 fn two_with_n(style: Style, text: Str) -> List<Document> {
@@ -126,7 +224,7 @@ test "each use of an undefined name has its document's label, and keeps it in a 
 
 test "undefined names are one only if they're spelled alike" {
   joined = join([document("a", :abnf, "s = z"), document("b", :abnf, "s = Z")])
-  expect undefined(joined) == ["z: a 1:5 in s", "Z: b 1:5 in s-2"]
+  expect undefined(joined) == ["z: a 1:5 in s", "Z: b 1:5 in b-s"]
 }
 
 test "a joined grammar compares names exactly" {
@@ -152,7 +250,7 @@ test "it has the first document's spelling, but answers to the others' too" {
 test "a core rule that a document adds to or defines is its own" {
   joined = join(two_with_digit(:abnf, "r = DIGIT\nDIGIT =/ \"x\""))
   expect ["p", "q", "r"].map(name => strings(joined, name, "0x")) == ["0", "0", "0 x"]
-  expect renamings(joined) == ["c DIGIT DIGIT-2"]
+  expect renamings(joined) == ["c DIGIT c-DIGIT"]
 
   later = join(two_with_digit(:abnf, "DIGIT = %x30-39").reversed()[..2])
   expect rules(later) == "DIGIT = [48-57]; q = digit; digit = [48-57]"
@@ -160,13 +258,23 @@ test "a core rule that a document adds to or defines is its own" {
 
 test "a shared core rule is renamed once, and is one side of a clash" {
   documents = [document("own", :w3c, "DIGIT ::= 'x'")] + two_with_digit(:w3c, "r ::= DIGIT")
-  expect renamings(join(documents[..3])) == ["a DIGIT DIGIT-2"]
+  expect renamings(join(documents[..3])) == ["a DIGIT a-DIGIT"]
   expect problems(documents) == ["c's `DIGIT` at c 1:7 could be own's `DIGIT` or a's `DIGIT`"]
+}
+
+test "a shared core rule is named after the first document that takes it" {
+  joined = join([
+    document("a", :w3c, `DIGIT ::= "x"`),
+    document("b", :abnf, "p = DIGIT"),
+    document("c", :abnf, "q = DIGIT"),
+  ])
+  expect rules(joined) == "DIGIT = 'x'; p = b-DIGIT; b-DIGIT = [48-57]; q = b-DIGIT"
+  expect renamings(joined) == ["b DIGIT b-DIGIT"]
 }
 
 test "a joined grammar defines its core rules itself" {
   once = Document { label: "once", grammar: join([document("a", :abnf, "p = DIGIT")]).grammar }
-  expect renamings(join([once, document("b", :abnf, "q = DIGIT")])) == ["b DIGIT DIGIT-2"]
+  expect renamings(join([once, document("b", :abnf, "q = DIGIT")])) == ["b DIGIT b-DIGIT"]
 }
 
 fn extensions() -> List<Document> {
@@ -269,8 +377,8 @@ fn http_and_uri() -> List<Document> {
 
 test "a linked rule of prose accepts what its target does" {
   joined = join(http_and_uri(), links(["http.uri-host uri.host", "http.port uri.port"]))
-  expect renamings(joined) == ["uri port port-2"]
-  expect outline_rules(joined.grammar.rules[1..3]) == "uri-host = host; port = port-2"
+  expect renamings(joined) == ["uri port uri-port"]
+  expect outline_rules(joined.grammar.rules[1..3]) == "uri-host = host; port = uri-port"
 
   window = Window { alphabet: "ab:80".char_list(), max_length: 5 }
   hosts = accepted(joined.grammar.rules, "Host", window)
@@ -278,6 +386,17 @@ test "a linked rule of prose accepts what its target does" {
 
   again = parse(print(joined.grammar.rules, :abnf, 0).text, :abnf)
   expect accepted(again.rules, "Host", window) == hosts
+}
+
+test "a linked rule prints with its target's new name" {
+  http = "Host = name [\":\" port]\nname = 1*ALPHA\nport = <port, see [URI]>"
+  documents = [document("http", :abnf, http), document("uri", :abnf, "port = *DIGIT")]
+  joined = join(documents, links(["http.port uri.port"]))
+  expect renamings(joined) == ["uri port uri-port"]
+
+  printed = print(joined.grammar.rules, :abnf, 0)
+  expect printed.text.lines().has("port = uri-port")
+  expect printed.text.lines().has("uri-port = *DIGIT")
 }
 
 test "prose is never replaced without a link" {

@@ -18,7 +18,7 @@ fn to_uri(from: Str, to: Str) -> Link {
 test "a join with a link can be listed and printed like any other grammar" {
   joined = grammars.join(documents(), [to_uri("port", "port")])
   expect joined.renamed
-    == [grammars.Renaming { label: "uri", old_name: "port", new_name: "port-2" }]
+    == [grammars.Renaming { label: "uri", old_name: "port", new_name: "uri-port" }]
   expect joined.grammar.undefined_rules().flat_map(rule => rule.uses) == [
     grammars.Use {
       name: "uri-host",
@@ -30,9 +30,9 @@ test "a join with a link can be listed and printed like any other grammar" {
 
   expect grammars.print(joined.grammar, :w3c).text == """
     Host ::= uri-host (":" port)?
-    port ::= port-2
+    port ::= uri-port
     reg-name ::= [a-z]+
-    port-2 ::= [0-9]*
+    uri-port ::= [0-9]*
 
     """
 }
