@@ -183,6 +183,23 @@ fn summary(problems: [Problem]) -> List<Text> {
   (of_links.keys() + others).sorted()
 }
 
+// `taken` has the documents' names, and those of earlier renamings.
+fn check_new_name(id: Id, name: Str, taken: [Text]) {
+  expect name.char_count() <= 256 and not taken.map(loose).has(loose(name))
+
+  runs = id.label.bytes.split_where(byte => not byte.is_letter() and not byte.is_digit())
+  words = runs.filter(run => not run.is_empty()).map(run => run.utf8_lossy())
+  wanted = (words + [id.name.replace(" ", "-")]).join("-")
+  if words.size > 0 and wanted.char_count() <= 256 and not taken.map(loose).has(loose(wanted)) {
+    expect name == wanted
+    return
+  }
+
+  (stem, digits) = name.cut_last('-')
+  expect digits?.to_int() is some(number) and number >= 2
+  expect stem == if wanted.char_count() > 254 { wanted.first_chars(236) } else { wanted[..] }
+}
+
 // Checks the rules' order and the renamings, and returns each rule's joined name.
 fn checked_names(sample: JoinSample, joined: Joined, ids: [Id]) -> Map<Id, Text> {
   expect joined.grammar.rules.size == ids.size
@@ -192,7 +209,7 @@ fn checked_names(sample: JoinSample, joined: Joined, ids: [Id]) -> Map<Id, Text>
     name = joined.grammar.rules[at].name
     expect not names.values().has(name)
     if ids[..at].any(earlier => earlier.name == id.name) {
-      expect not had.map(loose).has(loose(name))
+      check_new_name(id, name, had + renamed.map(each => each.2))
       renamed.push((id.label, id.name, name))
     } else {
       expect name == id.name

@@ -16,9 +16,12 @@ pub data JoinSample { written: List<Written>, links: List<Link> }
 
 pub fn JoinSample.documents(self) -> List<Document> { @written.map(each => each.document) }
 
-// `n` and `x` are also parameters, BIT is a core rule, and `n-2` is what a second `n` would be
-// called.
-const names: List<Text> = ["n", "n", "N", "m n", "mn", "x", "y", "BIT", "bit", "n-2"]
+// `n` and `x` are also parameters, BIT is a core rule, and a second `n` might be called `n-2` or
+// `d-n`.
+const names: List<Text> = ["n", "n", "N", "m n", "mn", "x", "y", "BIT", "bit", "n-2", "d-n"]
+
+// Several of these give a renamed rule the same name, and some give it nothing.
+const labels: List<Text> = ["d", "D", "(d)", "d m", "dé_m", "e", "7", "**", "é", "w".repeat(254)]
 
 pub fn window_for(grammar: Grammar) -> Window {
   undefined = grammar.undefined_rules().map(rule => rule.name).sorted()
@@ -27,7 +30,9 @@ pub fn window_for(grammar: Grammar) -> Window {
 
 pub fn join_sample(seed: Int, index: Int) -> JoinSample {
   var rng = random.stream(seed, index)
-  written = List.filled_by(rng.between(1, 4), at => any_document(edit rng, "d{at}"))
+  var shuffled = labels
+  rng.shuffle(edit shuffled)
+  written = List.filled_by(rng.between(1, 4), at => any_document(edit rng, shuffled[at]))
   links = List.filled_by([0, 0, 1, 2, 3][rng.below(5)], _ => {
     from = any_end(edit rng, written, true)
     Link { from, to: any_end(edit rng, written, false) }

@@ -42,16 +42,30 @@ fn main() {
   join("many documents", small, [], "{2 * size + 2} rules, {size - 1} renamed, 2 undefined")
   join("a clash of many", small + [document("user", :w3c, "s ::= t")], [], "1 problems")
 
-  // Every rule is renamed, and the numbers that they'd all try first are taken.
+  // Every label gives the same name.
+  alike = List.filled_by(size, n => {
+    document("d" + n.to_radix(2, 16).replace("0", "*").replace("1", "!"), :w3c, "t ::= 'x'")
+  })
+
+  join("labels that differ in signs", alike, [], "{size} rules, {size - 1} renamed, 0 undefined")
+
+  // Every rule is renamed, and the numbers that they'd all try first are taken. The long label
+  // leaves the same of every name once it's cut.
   cases = joined("\n", n => "{n.to_radix(2, 16).replace("0", "a").replace("1", "A")} ::= 'x'")
-  taken = "s ::= " + joined(" ", n => "{"a".repeat(16)}-{n}")
-  twice = [document("a", :w3c, cases), document("b", :w3c, cases), document("c", :w3c, taken)]
-  join(
-    "names that differ in case",
-    twice,
-    [],
-    "{2 * size + 1} rules, {size} renamed, {size} undefined",
-  )
+  for (title, label, stem) in [
+    ("a label", "b", "b-" + "a".repeat(16)),
+    ("no label", "**", "a".repeat(16)),
+    ("a long label", "b".repeat(1000), "b".repeat(236)),
+  ] {
+    taken = "s ::= " + joined(" ", n => "{stem}-{n}")
+    twice = [document("a", :w3c, cases), document(label, :w3c, cases), document("c", :w3c, taken)]
+    join(
+      "names that differ in case, with {title}",
+      twice,
+      [],
+      "{2 * size + 1} rules, {size} renamed, {size} undefined",
+    )
+  }
 
   prose = ["a", "b"].map(label => document(label, :abnf, joined("\n", n => "p{n} = <words>")))
   circle = List.filled_by(size, n => link("a", "p{n}", "b", "p{n}"))
