@@ -128,10 +128,10 @@ Proved, for calls that don't panic:
 - **Names.** Printing chooses a spelling for every name, never one of over 256 characters, never the same for two by the style's way of comparing names, and never one that ABNF would take for a core rule if the name is undefined. That the spellings are valid, and read back, is only tested, and so is the limit on the names that reading and lowering give.
 - **Additions.** Lowering never succeeds if a rule is marked as only added to. Marking it, and which gap is given, are only tested.
 - **Gaps aren't lost.** Once a gap is recorded, no later pass removes it, and the last step fails with all that were recorded. Finding them is only tested.
-- **Joining.** It fails with `NoDocuments` just when there are none, and with `RepeatedLabel` just when a label is repeated. If it succeeds, no two rules have the same name, and the uses are at exactly the documents' places, in order and with the right labels. A name that it makes up is never one of those that it collected from the documents. Collecting them, which rules are renamed, which rule each name means, the rules' bodies and the other problems are only tested.
+- **Joining.** It fails with `NoDocuments` just when there are none, and with `RepeatedLabel` just when a label is repeated. If it succeeds, no two rules have the same name, and the uses are at exactly the documents' places, in order and with the right labels. A name that it makes up is never one of those that it collected from the documents. A renamed rule gets no number unless its label leaves nothing, or the name is taken or too long. Collecting the names, what a label leaves, the limit on a new name's length, which rules are renamed, which rule each name means, the rules' bodies and the other problems are only tested.
 
 Only tested:
-- Joining gives the rules, uses, renamings and problems that this page says. On random documents and links, they're compared with those of a slow model. On the same documents, the oracle checks strings of up to two symbols: the documents' order changes nothing, nor does joining change a rule that leads to no undefined name, link or addition, and the result lowers, prints and reads back with the same meaning. test/large_joins.stet joins 50,000 documents, and 100,000 links, in under a second each. A clash lists every matching rule for each document that uses the name, so that list can grow with the square of the number of documents.
+- Joining gives the rules, uses, renamings and problems that this page says. On random documents, labels and links, they're compared with those of a slow model. On the same documents, the oracle checks strings of up to two symbols: the documents' order changes nothing, nor does joining change a rule that leads to no undefined name, link or addition, and the result lowers, prints and reads back with the same meaning. test/large_joins.stet joins 50,000 documents, and 100,000 links, in under a second each, even if every new name needs a number. A clash lists every matching rule for each document that uses the name, so that list can grow with the square of the number of documents.
 - Lowering and printing keep the strings that each rule accepts. On random grammars, an independent oracle compares all strings of up to three symbols, before and after. The symbols are three characters, each undefined name and each piece of prose. JSON's grammar is also compared with a JSON parser.
 - A grammar is refused for just what can't be expressed, in each rule that has it. On random grammars, the gaps are compared with those of a model that's written from this page. For a character in an argument, it allows the gap to name any rule with parameters. What's listed as `rewritten` is tested by examples.
 - The limit hides no gap, apart from the allowance above. On random grammars, the answers under small limits are compared with the answer under one that's never reached.

@@ -84,6 +84,13 @@ fn Catalog.add_rule(edit self, origin: LabeledName) -> Text {
 fn Catalog.name_after_label(edit self, origin: LabeledName) -> Text {
   claim not (old @taken_keys).has(loose_key(result)) and @taken_keys.has(loose_key(result))
 
+  // There's no number unless one is needed.
+  spec wanted = label_prefix(origin.label) + origin.name.replace(" ", "-")
+  claim result == wanted
+    or label_prefix(origin.label).is_empty()
+    or wanted.char_count() > max_name_length
+    or (old @taken_keys).has(loose_key(wanted))
+
   prefix = label_prefix(origin.label)
   name = prefix + origin.name.replace(" ", "-")
   if not prefix.is_empty() and name.char_count() <= max_name_length and @try_take(name) {
@@ -119,6 +126,8 @@ internal fn Catalog.fresh_name(edit self, stem: Str, names: Names) -> Text {
 }
 
 fn Catalog.try_take(edit self, name: Str) -> Bool {
+  claim result == not (old @taken_keys).has(loose_key(name))
+
   key = loose_key(name)
   if @taken_keys.has(key) { return false }
   @taken_keys.add(key)
