@@ -118,17 +118,20 @@ What a style lacks is put in another way that accepts the same strings, often wi
 - Additions to a rule that isn't defined. `:abnf` and `:lark` can print those. In ABNF, a core rule counts as defined.
 
 ## What's proved, and what's tested
+The proofs cover the parts below. That a text is read with the right meaning, and that lowering, printing and joining keep the strings that each rule accepts, are only tested.
+
 Proved, for calls that don't panic:
-- **Detecting.** If `detect` gives a grammar, it names just the styles that can read the text, and they all read those rules from it. If it fails as ambiguous, there are at least two different meanings, each with just the styles that give it. It fails with `NoStyleFits` only if no style reads the text, and with `NestedTooDeeply` just when some style does. This is all in terms of what `parse` does, which is only tested.
-- **Reading ends.** `parse` never loops forever, and no index, range or conversion in the lexer or the parser can fail. That leaves out the code that reads a name or joins the rules into a grammar, which is only proved to end, and it doesn't bound time or memory.
-- **Undefined rules.** Of the uses that reading recorded, `undefined_rules` lists all those that have no definition, and no others. Each name is listed once, with its uses in order. Recording them is only tested.
+- **Detecting.** `detect` agrees with what `parse` gives in each style. If it gives a grammar, it names just the styles that can read the text, and they all read those rules from it. If it fails as ambiguous, there are at least two different meanings, each with just the styles that give it. It fails with `NoStyleFits` only if no style reads the text, and with `NestedTooDeeply` just when `parse` fails that way in some style.
+- **Reading ends.** `parse` never loops forever, though its time and memory aren't bounded. No index, range or conversion in the lexer or the parser can fail. The code that they call to read names and build the grammar is only proved to end.
+- **Undefined rules.** Of the uses that a grammar holds, `undefined_rules` lists all those that have no definition, and no others. Each name is listed once, with its uses in order. That reading records every use is only tested.
 - **Sets of characters.** Building one from ranges, taking its complement and subtracting one from another each give exactly the right characters, and so does finding the first that two sets share.
-- **Exceptions.** Working one out gives a set just when both its sides are written as sets, and it has exactly the right characters, given the sets of the rules that it names. A rule that's only added to is never taken for a set. Finding the other rules' sets, and putting the result in place, are only tested.
-- **Counts.** The plans for writing "exactly n" and "at most n" without counts allow just those numbers of items. Turning a plan into rules is only tested.
-- **Names.** Printing chooses a spelling for every name, never one of over 256 characters, never the same for two by the style's way of comparing names, and never one that ABNF would take for a core rule if the name is undefined. That the spellings are valid, and read back, is only tested, and so is the limit on the names that reading and lowering give.
-- **Additions.** Lowering never succeeds if a rule is marked as only added to. Marking it, and which gap is given, are only tested.
-- **Gaps aren't lost.** Once a gap is recorded, no later pass removes it, and the last step fails with all that were recorded. Finding them is only tested.
-- **Joining.** It fails with `NoDocuments` just when there are none, and with `RepeatedLabel` just when a label is repeated. If it succeeds, no two rules have the same name, and the uses are at exactly the documents' places, in order and with the right labels. A name that it makes up is never one of those that it collected from the documents. A renamed rule gets no number unless its label leaves nothing, or the name is taken or too long. Collecting the names, what a label leaves, the limit on a new name's length, which rules are renamed, which rule each name means, the rules' bodies and the other problems are only tested.
+- **Exceptions.** Working out `a - b` gives a set just when both its sides are written as sets, and it has exactly the right characters, given the sets of the rules that it names. A rule that's only added to never counts as a set. Nor does a letter that ignores case, such as ABNF's `"e"`. Finding the named rules' sets, and putting the result in place, are only tested.
+- **Counts.** The plans for writing "exactly n" and "at most n" without counts allow just those numbers of items. Choosing the plans for a count, and turning them into rules, are only tested.
+- **Printed names.** Printing chooses a spelling of at most 256 characters for every name. No two get spellings that the style would take for the same, and in ABNF no undefined name is spelled as a core rule. That the text uses those spellings, and that they're valid, is only tested. So is the limit on the names that reading, lowering and joining give.
+- **Additions.** Lowering never succeeds if a rule is marked as only added to. Marking it, which gap is given, and what printing does with it are only tested.
+- **Gaps aren't lost.** A gap is something that can't be expressed. Once one is found, no later pass removes it, and the last step fails with all that were found. Finding them is only tested.
+- **Joining.** It fails with `NoDocuments` just when there are none, and with `RepeatedLabel` just when a label is repeated. If it succeeds, no two rules have the same name, and the uses are at exactly the documents' places, in order and with the right labels. Which rule each name means, the rules' bodies, and when a join is `Unjoinable` are only tested.
+- **New names in a join.** A join keeps a list of the names that are taken, and never makes up one that's on it. A renamed rule gets no number unless its label leaves nothing, or the new name is on that list or too long. Only tested: that the list holds just the right names, how a label is cleaned, which rules are renamed, and that `renamed` gives each one's real name.
 
 Only tested:
 - Joining gives the rules, uses, renamings and problems that this page says. On random documents, labels and links, they're compared with those of a slow model. On the same documents, the oracle checks strings of up to two symbols: the documents' order changes nothing, nor does joining change a rule that leads to no undefined name, link or addition, and the result lowers, prints and reads back with the same meaning. test/large_joins.stet joins 50,000 documents, and 100,000 links, in under a second each, even if every new name needs a number. A clash lists every matching rule for each document that uses the name, so that list can grow with the square of the number of documents.
