@@ -32,14 +32,14 @@ fn Lexer.caseless(self, text: Str) -> Expr {
 fn Lexer.eat_quoted(edit self) -> Text? {
   claim if succeeds { result is none or @is_past(old self) }
 
-  // This is how Wirth writes a quotation mark. It isn't two empty texts.
-  if @style is :wirth and @input.eat(`""""`) { return `"` }
-
   quote = try @input.peek()
   if not @style.notation().quotes.contains("{quote}") { return none }
-  _ = @input.next()
   @has_quotes = true
+  if @style.notation().has_quoted_quotes and quote != '`' and @eat_quoted_quote(quote) {
+    return "{quote}"
+  }
 
+  _ = @input.next()
   var text = ""
   loop {
     char = @eat_char_before("{quote}")
@@ -47,6 +47,23 @@ fn Lexer.eat_quoted(edit self) -> Text? {
     is_escape = char == '\\' and quote == '"' and @style.notation().has_escapes
     text.push_char(if is_escape { @eat_escape() } else { char })
   }
+}
+
+// Consumes Oberon's `"""` or Wirth's `""""`, if a terminal starts so. Any other quotes that touch
+// are refused, since `"a""b"` is one text in some documents and two in others.
+fn Lexer.eat_quoted_quote(edit self, quote: Char) -> Bool {
+  claim if succeeds and result { @is_past(old self) }
+
+  if @previous == quote {
+    fail @error(
+      "this quote touches a closing one, so put a space between them or use the other kind"
+    )
+  }
+
+  var ahead = @input
+  if ahead.eat_chars_while(char => char == quote).size is not 3 | 4 { return false }
+  @input = ahead
+  true
 }
 
 fn Lexer.eat_escape(edit self) -> Char {

@@ -76,6 +76,8 @@ internal type EmptyAlternative =
 internal data Notation {
   names: Names,
   quotes: Text,
+  // Three or four single or double quotes in a row stand for that one mark.
+  has_quoted_quotes: Bool = false,
   // A backslash between double quotes begins an escape.
   has_escapes: Bool = false,
   line_comments: List<Text> = [],
@@ -91,6 +93,7 @@ internal data Notation {
 const bnf = Notation {
   names: :angled,
   quotes: "\"'",
+  has_quoted_quotes: true,
   empty_alternative: :empty_text,
   must_indent: true,
 }
@@ -116,6 +119,7 @@ const iso = Notation {
 const wirth = Notation {
   names: :plain,
   quotes: "\"`'",
+  has_quoted_quotes: true,
   has_escapes: true,
   line_comments: ["//"],
   block_comment: ("/*", "*/"),
