@@ -75,3 +75,11 @@ test "no sign before a Lark rule's name, or priority after it, changes any rule"
     expect (reading(:lark, lines.join("\n")), lines) == (reading(:lark, text), lines)
   }
 }
+
+test "Oberon's comments don't hide Wirth's style" {
+  expect meanings("(* note *)\na = b c .\nb = \"x\" .\nc = \"y\" .") == Map.of_pairs([
+    (Style.iso, "a = b c; b = 'x'; c = 'y'"),
+    (Style.wirth, "a = (b c); b = 'x'; c = 'y'"),
+  ])
+  expect detect("(* a (* b *) c *)\na = \"x\" .").styles == [:iso, :wirth]
+}

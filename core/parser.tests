@@ -74,6 +74,9 @@ test wirth {
   `a = "\t\\\x41\u00e9" '\' """" .`         => "a = ('\t\\Aé' '\\' '\"')"
   "a = `\\` ."                              => `a = '\'`
   "newline = /* the code point U+000A */ ." => "newline = <the code point U+000A>"
+  "a = (* note *) ."                        => "a = ''"
+  "a = (* note *) /* words */ (* note *) ." => "a = <words>"
+  `a = "(*" | "*)" .`                       => "a = ('(*' | '*)')"
   `a = "\a\b\v\101" .`                      => "a = '\u{7}\u{8}\u{B}A'"
   `a = "\400" .`                            => "1:5: this escape needs 3 octal digits, up to 377"
   `a = "\10" .`                             => "1:5: this escape needs 3 octal digits, up to 377"
