@@ -14,7 +14,8 @@ fn comments_of(style: Style, words: Str) -> List<Text> {
     :bnf | :ebnf => []
     :abnf => [";{words}"]
     :iso => ["(* {words} *)"]
-    :wirth => ["//{words}", "/* {words} */"]
+    // Go's two kinds, and Oberon's.
+    :wirth => ["//{words}", "/* {words} */", "(* {words} *)"]
     :w3c => ["/* {words} */"]
     :python => ["#{words}"]
     :lark => ["//{words}", "#{words}"]
@@ -82,4 +83,26 @@ test "Oberon's comments don't hide Wirth's style" {
     (Style.wirth, "a = (b c); b = 'x'; c = 'y'"),
   ])
   expect detect("(* a (* b *) c *)\na = \"x\" .").styles == [:iso, :wirth]
+}
+
+// Every text of up to five characters that could decide where a comment ends.
+fn comment_bodies() -> List<Text> {
+  var all: List<Text> = [""], longest = all
+  for _ in 0..5 {
+    longest = longest.flat_map(body => "(*)\"'`/".char_list().map(char => "{body}{char}"))
+    all.extend(longest)
+  }
+
+  all
+}
+
+test "what ISO's style skips as a comment, Wirth's does too, and never takes for prose" {
+  for body in comment_bodies() {
+    for text in ["(*{body}*) a = .", "(*{body}*)*) a = ."] {
+      expect (text, reading(:wirth, text) == "a = ''") == (text, reading(:iso, text) == "a = ''")
+      if reading(:iso, text) == "a = ''" {
+        expect (text, reading(:wirth, "a = {text.trim_suffix("a = .")}.")) == (text, "a = ''")
+      }
+    }
+  }
 }
