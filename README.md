@@ -104,7 +104,7 @@ Each problem of `Unjoinable` has a label, a name and a `fault`:
 | `:ebnf` | Textbooks | `<a> ::= { <b> } "x"+` | Optional | Quotes are optional |
 | `:abnf` | RFC 5234 and 7405 | `a = 1*3b / %x30-39` | Optional | `=/`, `%s"x"`, `<prose>`, the core rules |
 | `:iso` | ISO 14977 | `a = 3 * b, { c } ;` | Optional | `a - b`, `? prose ?`, repeated definitions |
-| `:wirth` | Go, Oberon | `a = b { "0" … "9" } .` | Optional | Go's escapes, and the `.` may be left out |
+| `:wirth` | Go, Oberon | `a = b { "0" … "9" } .` | Optional | Go's escapes, Oberon's `(* *)` comments, and the `.` may be left out |
 | `:w3c` | XML | `a ::= b+ [^a-z#x20]` | A set | `a - b`, production numbers, `[WFC: …]` |
 | `:python` | Python's reference | `a ::= b* "0"..."9"` | Optional | `a: b`, `<prose>` |
 | `:lark` | Lark | `list{x}: x ("," x)~0..3` | Optional | Parameters, `%extend`, `"x"i`, `"a".."z"`. No regular expressions or `%ignore` |

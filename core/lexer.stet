@@ -29,7 +29,7 @@ internal data Token {
   starts_line: Bool,
   // If it runs over lines, the least indentation of those after its first.
   later_indent: Int?,
-  // The first block comment between the previous token and this one.
+  // The first `/* */` comment between the previous token and this one.
   comment: Text?,
   // In the W3C's style, whether a production number was skipped just before it, and whether it's
   // a set that's written as one would be.
@@ -149,7 +149,7 @@ fn is_space(char: Char) -> Bool { char.is_space() }
 
 fn is_space_in_line(char: Char) -> Bool { is_space(char) and char != '\n' }
 
-// Skips whatever has no meaning, and returns the first block comment in it.
+// Skips whatever has no meaning, and returns the first `/* */` comment in it.
 fn Lexer.skip_to_token(edit self) -> Text? {
   notation = @style.notation()
   var first_comment: Text? = none
@@ -161,28 +161,25 @@ fn Lexer.skip_to_token(edit self) -> Text? {
     if notation.line_comments.any(open => @input.eat(open)) {
       _ = @input.eat_until('\n')
     } else if notation.block_comment is some((open, close)) and @input.eat(open) {
-      comment = @eat_comment(open, close)
+      comment = @eat_words_until(close)
       if first_comment is none { first_comment = comment }
+    } else if notation.has_nested_comments and @input.eat("(*") {
+      @skip_nested_comment()
     } else if not (@style is :w3c and @skip_w3c_label() or @style is :lark and @skip_lark_hint()) {
       return first_comment
     }
   }
 }
 
-// Consumes the rest of a comment, and returns its words. In ISO's style, comments nest.
-fn Lexer.eat_comment(edit self, open: Str, close: Str) -> Text {
-  proved require close.size > 0
-
-  words = @eat_words_until(close)
-  var unclosed = if @style is :iso { words.count(open) } else { 0 }
+// Consumes the rest of a `(* *)` comment.
+fn Lexer.skip_nested_comment(edit self) {
+  var unclosed = 1
   while unclosed > 0 {
     decreases @input.remaining()
 
-    opened = @eat_words_until(close).count(open)
+    opened = @eat_words_until("*)").count("(*")
     unclosed = (unclosed - 1).checked_add(opened) else panic("each one is somewhere in the text")
   }
-
-  words
 }
 
 // Consumes up to the end of a comment or of prose, and returns its words on one line.

@@ -82,6 +82,8 @@ internal data Notation {
   has_escapes: Bool = false,
   line_comments: List<Text> = [],
   block_comment: (Text, Text)? = none,
+  // `(* *)`, which may hold others of its kind, and is never prose.
+  has_nested_comments: Bool = false,
   prose: Prose? = none,
   empty_alternative: EmptyAlternative,
   // A rule goes on only over lines that are indented further than its name.
@@ -110,7 +112,7 @@ const abnf = Notation {
 const iso = Notation {
   names: :spaced,
   quotes: "\"'",
-  block_comment: ("(*", "*)"),
+  has_nested_comments: true,
   prose: :between("?", "?"),
   empty_alternative: :empty_text,
   may_redefine: true,
@@ -123,6 +125,7 @@ const wirth = Notation {
   has_escapes: true,
   line_comments: ["//"],
   block_comment: ("/*", "*/"),
+  has_nested_comments: true,
   prose: :comment,
   empty_alternative: :empty_text,
 }

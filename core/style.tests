@@ -51,7 +51,7 @@ test styles_that_read {
   "A = B$ // x", "a = b"            => "wirth lark"
   "A = B$ # x", "a = b"             => "python lark"
   "A = B$ ; x", "a = b"             => "abnf"
-  "A = B$ (* x *)", "a = b"         => "iso"
+  "A = B$ (* x *)", "a = b"         => "iso wirth"
   "A = B$ /* x /* y */", "a = b"    => "wirth w3c"
   "A = /* x */ /* y */$", "a = <x>" => "wirth w3c"
   "A = <x>$", "a = <x>"             => "abnf python"
