@@ -106,3 +106,16 @@ test "what ISO's style skips as a comment, Wirth's does too, and never takes for
     }
   }
 }
+
+test "a comment that quotes a comment's bracket swallows no rule" {
+  quote = each(`"`, "'")
+  open = "(* starts with \"(*\" *)\nopen = \"(\", \"*\" ;".replace(`"`, quote)
+  close = "(* ends with \"*)\" *)\nclose = \"*\", \")\" ;".replace(`"`, quote)
+  expect reading(:iso, "{open}\n{close}") == "open = ('(' '*'); close = ('*' ')')"
+  expect reading(:iso, open) == "open = ('(' '*')"
+  expect reading(:iso, close) == "close = ('*' ')')"
+}
+
+test "a stray apostrophe in a comment means nothing" {
+  expect reading(:iso, `a = "x" ; (* it's *) b = "y" ; (* that's *)`) == "a = 'x'; b = 'y'"
+}
