@@ -3,6 +3,7 @@
 import random { Rng }
 import ./detection { Ambiguous, detect }
 import ./gaps { Inexpressible }
+import ./lexer { Kind, tokenize }
 import ./outline { outline_rules, reading }
 import ./printing
 import ./samples { sample }
@@ -23,7 +24,17 @@ fn comments_of(style: Style, words: Str) -> List<Text> {
 }
 
 // Each of these would mean something in some style, if it weren't in a comment.
-const remarks: List<Text> = ["", " note", " it's \"", "x20 | [b]", " c: d", "%ignore //", " \\"]
+const remarks: List<Text> = [
+  "",
+  " note",
+  " it's \"",
+  "x20 | [b]",
+  " c: d",
+  "%ignore //",
+  " \\",
+  `"(*"`,
+  "'*)'",
+]
 
 fn printed_sample(seed: Int, style: Style) -> Text? {
   printing.print(sample(seed, 0).rules, style, 10_000_000).text catch Inexpressible(_) { none }
@@ -118,4 +129,42 @@ test "a comment that quotes a comment's bracket swallows no rule" {
 
 test "a stray apostrophe in a comment means nothing" {
   expect reading(:iso, `a = "x" ; (* it's *) b = "y" ; (* that's *)`) == "a = 'x'; b = 'y'"
+}
+
+// The size of the `(* *)` comment that a text starts with, if it's closed. This is written from
+// README.md and NOTES.md.
+fn comment_size(text: Str) -> Int? {
+  var depth = 1, at = 2
+  while at + 2 <= text.size {
+    is_quoted = text[at - 1] is '"' | '\'' and text.get(at + 2) == text[at - 1]
+    if not is_quoted and text[at..].starts_with("*)") {
+      depth -= 1
+      at += 2
+      if depth == 0 { return at }
+    } else if not is_quoted and text[at..].starts_with("(*") and text.get(at + 2) != ')' {
+      depth += 1
+      at += 2
+    } else {
+      at += 1
+    }
+  }
+
+  none
+}
+
+test "a comment ends just where it should, whatever brackets and quotes it has" (seed: Int) {
+  pieces: List<Text> = ["(*", "*)", "*)", `"`, `"`, "'", "'", "`", "(", "*", ")", " ", "*/", "//"]
+  var rng = random.new(seed)
+  for _ in 0..200 {
+    text = "(*" + List.filled_by(rng.below(12), _ => pieces[rng.below(pieces.size)]).join("")
+    size = comment_size(text)
+
+    // A name is put where the comment should end, so a comment that runs on would swallow it.
+    probe = if size is some(end) { "{text[..end]}a {text[end..]}" } else { text }
+    for style in [Style.iso, Style.wirth] {
+      first = tokenize(probe, style).tokens[0]
+      expected = if size is some(end) { (Kind.name("a"), end + 1) } else { (Kind.end, 1) }
+      expect (probe, (first.kind, first.position.column)) == (probe, expected)
+    }
+  }
 }
