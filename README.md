@@ -111,6 +111,8 @@ Each problem of `Unjoinable` has a label, a name and a `fault`:
 
 Documents disagree on how to quote a quotation mark, so Wirth's style and both BNF styles have one rule. Where a terminal starts, exactly three or four like quotes in a row, single or double, are a whole terminal: that one mark, as in Oberon's `"""`. Otherwise, a like quote directly after a closing one is a syntax error there, as in `"say ""hi"""`. Backquotes are just read in pairs. The rule has a limit: a doubled quote never stands for a mark inside a longer terminal, so `"""hi"""` is a mark, `hi` and a mark, with no warning, and in Wirth's style that `hi` is a name. Put such a text in the other kind of quotes, as in `'"hi"'`.
 
+In ISO's style and Wirth's, `(* *)` comments nest. Inside one, a `(*` or `*)` with like quotes directly on both sides, single or double, neither opens nor closes a comment, as in `(* starts with "(*" *)`. Other quotes there mean nothing, so `(* it's fine *)` is a comment. The rule has a limit: a bracket in a longer quotation, as in `"(* x"`, still counts, and one that only happens to touch two quotes, as in `(* "a"*)"b"`, doesn't. Either can make a comment run on over rules, with no warning if a later `*)` closes it.
+
 In the W3C's style, a production number goes at the start of its rule's line, and anywhere else it looks just like a set. So if a text's first rule has a number, a bracket of digits with at most one final letter, such as `[2]` or `[4a]`, is a syntax error where it would be read as a set and the next rule's name follows it with no number between. Put the number at the start of the rule's line, or the set in parentheses, as in `([01])`. The rule has a limit: if the first rule has no number, or the bracket has anything else in it, as `[ 2 ]` has, it's read as a set with no warning.
 
 What a style lacks is put in another way that accepts the same strings, often with a helper rule such as `a_1`. These can't be, and are reported as `Inexpressible`:
@@ -145,6 +147,7 @@ Only tested:
 - Outside terminals, the kind of space or line end changes nothing, and nor does wrapping a rule onto an indented line. That's tried at each space of an example in each style, apart from wrapping a line comment, a W3C label or a Lark hint. Leaving out one quote or closing bracket from those examples never loses a rule without an error.
 - Adding a comment of a kind that a style has, above a rule or after a line of it, never stops `detect` naming that style, or changes what it reads. Nor do Lark's `!rule` and priorities change a rule. That's tried on random grammars.
 - Every line of up to seven quotes, spaces and letters gives the terminals or the error that a model of the rule on quotes does.
+- Random `(* *)` comments of brackets and quotes end where a model of the rule says, in both styles that have them.
 - In a W3C text whose first rule has a number, a later one is skipped or refused, with every mix of some spaces, line ends, comments and constraints around it.
 - No text causes a panic in the rest of the library, or takes very long, by random and damaged texts. test/large.stet runs grammars of 50,000 rules, and one of 1.7 MB is detected in about a second. Each use and each helper holds a copy of its rule's name, so the longest names take up to about nine times the memory of short ones. The worst case that we've measured is a 77 KB rule of 19-digit counts with the longest name, which takes 1.8 GB to lower and print.
 

@@ -171,14 +171,26 @@ fn Lexer.skip_to_token(edit self) -> Text? {
   }
 }
 
-// Consumes the rest of a `(* *)` comment.
+const quoted_brackets: List<Text> = [`"(*"`, `"*)"`, "'(*'", "'*)'"]
+
+// Consumes the rest of a `(* *)` comment. Comments have stray apostrophes, so quotes can't be
+// paired up, and only count if they're directly around a bracket.
 fn Lexer.skip_nested_comment(edit self) {
   var unclosed = 1
   while unclosed > 0 {
     decreases @input.remaining()
 
-    opened = @eat_words_until("*)").count("(*")
-    unclosed = (unclosed - 1).checked_add(opened) else panic("each one is somewhere in the text")
+    _ = @input.eat_until_one_of(ascii_set(`(*"'`))
+    if quoted_brackets.first_where(each => @input.rest.starts_with(each)) is some(quoted) {
+      // The second quote is left, since it may be the first around another bracket.
+      _ = @input.eat(quoted.first_bytes(3))
+    } else if @input.eat("*)") or @input.eat("(*)") {
+      unclosed -= 1
+    } else if @input.eat("(*") {
+      unclosed = unclosed.checked_add(1) else panic("each one is somewhere in the text")
+    } else if @input.next() is none {
+      fail @error("this has no closing `*)`")
+    }
   }
 }
 
