@@ -33,6 +33,7 @@ Reading:
 - The ABNF core rules that a text uses and doesn't define are added to the end of its grammar.
 - In the BNF, ABNF, Python and Lark styles, a line that continues a rule has to be indented, unless it starts with a bar or other punctuation of the notation. A line that continues prose, or a name in angle brackets, always has to be.
 - In both BNF styles, a quote always starts a quoted terminal, `ε` is the empty text, and a bare `...` is an error. If any terminal is quoted, all those made of signs have to be.
+- In both BNF styles, a format character (Unicode's category Cf) outside quoted terminals is an error that gives its code point, even within a name. In every style, one U+FEFF that starts the text is skipped.
 - In BNF with brackets, `*`, `+` and `?` repeat only what they touch, and braces just before one only group. One that follows a bare sign is part of it, so `-?` is one terminal.
 - A backslash is an escape only between the double quotes of Wirth's and Lark's styles. Both have `\n`, `\r`, `\t`, `\f`, `\"`, `\\`, `\x`, `\u` and `\U`. Wirth's also has `\a`, `\b`, `\v`, and exactly three octal digits up to `\377`, which give a code point. Any other is an error, so that style doesn't fit the text.
 - A text that ignores case has to be ASCII.

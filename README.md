@@ -147,6 +147,7 @@ Only tested:
 - Outside terminals, the kind of space or line end changes nothing, and nor does wrapping a rule onto an indented line. That's tried at each space of an example in each style, apart from wrapping a line comment, a W3C label or a Lark hint. Leaving out one quote or closing bracket from those examples never loses a rule without an error.
 - Adding a comment of a kind that a style has, above a rule or after a line of it, never stops `detect` naming that style, or changes what it reads. Nor do Lark's `!rule` and priorities change a rule. That's tried on random grammars.
 - Every line of up to seven quotes, spaces and letters gives the terminals or the error that a model of the rule on quotes does.
+- In both BNF styles, each format character, such as a zero-width space, is refused by its code point at every place in two examples, and kept between quotes.
 - Random `(* *)` comments of brackets and quotes end where a model of the rule says, in both styles that have them.
 - In a W3C text whose first rule has a number, a later one is skipped or refused, with every mix of some spaces, line ends, comments and constraints around it.
 - No text causes a panic in the rest of the library, or takes very long, by random and damaged texts. test/large.stet runs grammars of 50,000 rules, and one of 1.7 MB is detected in about a second. Each use and each helper holds a copy of its rule's name, so the longest names take up to about nine times the memory of short ones. The worst case that we've measured is a 77 KB rule of 19-digit counts with the longest name, which takes 1.8 GB to lower and print.

@@ -84,10 +84,13 @@ internal fn tokenize(text: Str, style: Style) -> Tokenized {
 }
 
 fn Lexer.read_all(edit self, edit tokens: List<Token>) {
+  // Few texts have such a character, and looking once is much cheaper than reading each name twice.
+  checks_format = @style is :bnf | :ebnf and @input.rest.chars.any(is_format_char)
   loop {
     decreases @input.remaining()
 
     comment = @skip_to_token()
+    if checks_format { @refuse_format_char(edit tokens) }
     kind = @eat_token()
     tokens.push(@token(kind, comment))
     if kind is :end { return @check_bare_signs() }
@@ -261,9 +264,11 @@ fn Lexer.eat_token(edit self) -> Kind {
   if @style.has(:times) and @eat_number() is some(number) { return :number(number) }
   if @style is :abnf and @eat_abnf_count() is some(count) { return :count(count) }
 
-  shown = if next.is_unsafe_to_print() { "U+{Int(next).hex(4).upper_ascii()}" } else { "`{next}`" }
+  shown = if next.is_unsafe_to_print() { code_point(next) } else { "`{next}`" }
   fail @error("{shown} means nothing here")
 }
+
+fn code_point(char: Char) -> Text { "U+{Int(char).hex(4).upper_ascii()}" }
 
 fn Lexer.eat_mark(edit self) -> Mark? {
   claim if succeeds { result is none or @is_past(old self) }
