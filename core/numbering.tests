@@ -71,3 +71,12 @@ test "a rule's number doesn't stand in for a later one's" {
 test "a first number that's alone on its line gets the same advice" {
   expect reading(:w3c, "[1]\na ::= b\n[2]\nc ::= d").starts_with("1:1: put this number")
 }
+
+test "a comment before a rule's `::=` doesn't turn its number into a terminal" {
+  text = each("a ::= b\n[2] b /* note */\n    ::= \"x\"", "[1] a ::= b\n[2] b /* note */ ::= \"x\"")
+  expect reading(:w3c, text) == "a = b; b = 'x'"
+}
+
+test "a set before a name and a comment is kept if they don't begin a rule" {
+  expect reading(:w3c, "a ::=\n[2] b /* note */\nb ::= \"x\"") == "a = ('2' b); b = 'x'"
+}
