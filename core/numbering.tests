@@ -80,3 +80,15 @@ test "a comment before a rule's `::=` doesn't turn its number into a terminal" {
 test "a set before a name and a comment is kept if they don't begin a rule" {
   expect reading(:w3c, "a ::=\n[2] b /* note */\nb ::= \"x\"") == "a = ('2' b); b = 'x'"
 }
+
+test "nothing that's skipped between a rule's name and its `::=` changes what's read" {
+  (first, bracket) = (each("", "[1] "), each("\n[2] ", "\n  [4a]", " [2] ", "\n[2]\n", "\n[2] e "))
+  start = "{first}a ::= b{bracket}c"
+  odd: List<Text> = ["/**/", "/*/ ::= \n[3] e ::= */", "[ wfc: /* ]"]
+  for one in gaps + odd {
+    for other in gaps + odd {
+      text = "{start}{one}{other}::= d"
+      expect (reading(:w3c, text), text) == (reading(:w3c, "{start} ::= d"), text)
+    }
+  }
+}
