@@ -40,7 +40,7 @@ Reading:
 - An empty alternative is an error in the ABNF, W3C and Python styles, though Python's allows a bar before the first.
 - In Wirth's and the W3C's styles, a rule whose whole body is a `/* */` comment is prose. Any other comment is skipped, and a `(* *)` one always is, so in Wirth's an alternative that's only a comment is the empty text.
 - Inside a `(* *)` comment, `(*)` closes one and opens none.
-- A W3C production number is skipped only if it starts a line, begins with a digit, and has just spaces between it and the rule's name on that line. README.md says when one that's anywhere else is refused. A comment or a constraint between it and the name doesn't prevent that.
+- A W3C production number is skipped only if it starts a line, begins with a digit, and has just spaces between it and the rule's name on that line. README.md says when one that's anywhere else is refused. A comment or a constraint between it and the name doesn't prevent that. One between the name and its `::=` changes nothing.
 - A W3C constraint needs a space after its colon. `[WFC:x]` is a set.
 - A set in the W3C's style can't have `::=` in it, since that's the sign of a missing bracket.
 - A minus binds more tightly than a sequence. ISO's `{ x }-` is one or more of x, even if x can be empty.

@@ -149,7 +149,7 @@ Only tested:
 - Every line of up to seven quotes, spaces and letters gives the terminals or the error that a model of the rule on quotes does.
 - In both BNF styles, each format character, such as a zero-width space, is refused by its code point at every place in two examples, and kept between quotes.
 - Random `(* *)` comments of brackets and quotes end where a model of the rule says, in both styles that have them.
-- In a W3C text whose first rule has a number, a later one is skipped or refused, with every mix of some spaces, line ends, comments and constraints around it.
+- In a W3C text whose first rule has a number, a later one is skipped or refused, with every mix of some spaces, line ends, comments and constraints around it. No such mix between a rule's name and its `::=` changes what's read.
 - No text causes a panic in the rest of the library, or takes very long, by random and damaged texts. test/large.stet runs grammars of 50,000 rules, and one of 1.7 MB is detected in about a second. Each use and each helper holds a copy of its rule's name, so the longest names take up to about nine times the memory of short ones. The worst case that we've measured is a 77 KB rule of 19-digit counts with the longest name, which takes 1.8 GB to lower and print.
 
 Checked at run time, with a panic that only a bug of ours should reach: the depth of the stack, counters that could overflow, the indexes and ranges outside the lexer and the parser, and that each pass leaves only what the next can handle.

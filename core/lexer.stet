@@ -212,25 +212,48 @@ fn Lexer.skip_w3c_label(edit self) -> Bool {
   claim if result { @is_past(old self) }
 
   var ahead = @input
-  if not ahead.eat("[") { return false }
-  label = unicode.words(ahead.eat_until_one_of(ascii_set("]\n"))).join(" ").lower_ascii()
-  if not ahead.eat("]") { return false }
-
-  is_constraint = ["wfc: ", "vc: ", "nsc: "].any(kind => label.starts_with(kind))
+  label = eat_label(edit ahead) else return false
   is_number = @starts_line
     and label.get(0) is some('0'..='9')
     and label.bytes.all(byte => byte.is_digit() or byte.is_letter())
     and @has_rule_head(ahead)
+  if not is_number and not is_constraint(label) { return false }
   if is_number { @follows_number = true }
-  if is_constraint or is_number { @input = ahead }
-  is_constraint or is_number
+  @input = ahead
+  true
 }
 
+// Consumes square brackets that are on one line, and returns their words in lower case.
+fn eat_label(edit input: Scanner) -> Text? {
+  claim result is none or input.remaining() < old input.remaining()
+
+  if not input.eat("[") { return none }
+  label = unicode.words(input.eat_until_one_of(ascii_set("]\n"))).join(" ").lower_ascii()
+  if input.eat("]") { label } else { none }
+}
+
+fn is_constraint(label: Str) -> Bool {
+  ["wfc: ", "vc: ", "nsc: "].any(kind => label.starts_with(kind))
+}
+
+// The parser never sees a comment or a constraint, so this has to look past them too.
 fn Lexer.has_rule_head(self, take ahead: Scanner) -> Bool {
+  notation = @style.notation()
   _ = ahead.eat_chars_while(is_space_in_line)
-  if @style.notation().names.eat(edit ahead) is none { return false }
-  _ = ahead.eat_chars_while(is_space)
-  ahead.eat("::=")
+  if notation.names.eat(edit ahead) is none { return false }
+  loop {
+    decreases ahead.remaining()
+
+    _ = ahead.eat_chars_while(is_space)
+    if ahead.eat("::=") { return true }
+    if notation.block_comment is some((open, close)) and ahead.eat(open) {
+      _ = ahead.eat_until_text(close)
+      if not ahead.eat(close) { return false }
+    } else {
+      label = eat_label(edit ahead) else return false
+      if not is_constraint(label) { return false }
+    }
+  }
 }
 
 // Skips what only shapes Lark's parse trees, or says that a name is defined elsewhere.
