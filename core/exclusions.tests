@@ -1,12 +1,14 @@
 // ISO's style has exceptions but no escapes, so a rule may exclude a character that it can't write.
 
-import ./gaps { Gap, Inexpressible }
+import random { Rng }
+import ./gaps { Gap, Inexpressible, TooLarge }
+import ./grammar { Rule }
 import ./oracle { Window, accepted }
 import ./parser { parse }
 import ./printing
 
-fn in_iso(w3c: Str, max_growth: Size = 1000) -> Text {
-  printed = printing.print(parse(w3c, :w3c).rules, :iso, max_growth) catch Inexpressible { gaps } {
+fn in_iso(w3c: Str) -> Text {
+  printed = printing.print(parse(w3c, :w3c).rules, :iso, 1000) catch Inexpressible { gaps } {
     return gaps.map(gap => "{gap}").join("; ")
   }
 
@@ -30,4 +32,66 @@ test in_iso {
   "a ::= b - #x9 b ::= [#x9x]"   => "`b` has the character U+0009"
   "a ::= [xy]+ - #x9"            => "`a` has the character U+0009"
   "a ::= undefined - #x9"        => "`a` has the character U+0009"
+}
+
+// Sets in the W3C's style, on both sides of the first character that can be written, U+0020.
+fn any_set(edit rng: Rng, names: [Text], depth: Int) -> Text {
+  first = rng.between(0x1D, 0x23)
+  if depth == 0 {
+    if rng.chance(0.2) and rng.choice(names) is some(name) { return name }
+    return "[#x{first.hex(2)}-#x{(first + rng.below(4)).hex(2)}]"
+  }
+
+  (left, right) = (any_set(edit rng, names, depth - 1), any_set(edit rng, names, rng.below(depth)))
+  "({left} {if rng.chance(0.6) { "-" } else { "|" }} {right})"
+}
+
+// What the rule accepts, of the characters that those sets may have.
+fn members(rules: [Rule], name: Str) -> List<Text> {
+  alphabet = List.filled_by(16, offset => Char(u8(0x1A + offset)))
+  accepted(rules, name, Window { alphabet, max_length: 1 }).keys().sorted()
+}
+
+test "exceptions between sets are refused only for characters that are left, whatever the limit" (
+  seed: Int,
+) {
+  var rng = random.new(seed)
+  for _ in 0..20 {
+    (a, b) = (any_set(edit rng, ["b"], rng.between(1, 3)), any_set(edit rng, [], rng.below(3)))
+    text = "a ::= {a} b ::= {b}"
+    rules = parse(text, :w3c).rules
+    is_writable = ["a", "b"].all(name => members(rules, name).all(member => member >= " "))
+    printed = printing.print(rules, :iso, 1000) catch Inexpressible { gaps } {
+      expect (text, is_writable) == (text, false)
+      for gap in gaps {
+        :character(code) = gap.construct else panic("{text}: {gap}")
+        expect (text, members(rules, gap.rule).has("{Char(u8(code))}")) == (text, true)
+      }
+
+      for limit in [0, 3] {
+        expect printing.print(rules, :iso, limit) fails Inexpressible { gaps }
+      }
+
+      continue
+    }
+
+    again = parse(printed.text, :iso).rules
+    for name in ["a", "b"] {
+      expect (text, members(again, name)) == (text, members(rules, name))
+    }
+
+    _ = printing.print(rules, :iso, 0) catch TooLarge(_) {}
+  }
+}
+
+test "exceptions that can be written are kept, and cost only the characters that they list" {
+  sparse = List.filled_by(20, at => "#x{(0x41 + 2 * at).hex(2)}").join("")
+  rules = parse("a ::= (b | b) - 'A' b ::= [{sparse}]", :w3c).rules
+  expect printing.print(rules, :iso, 20).text.starts_with(`a = (b | b) - "A" ;`)
+}
+
+test "an exception that's worked out is listed as rewritten, and costs only what's left" {
+  rules = parse("a ::= [^a] - [^a-k]", :w3c).rules
+  expect printing.print(rules, :iso, 10).rewritten.has(Gap { rule: "a", construct: :exception })
+  expect printing.print(rules, :iso, 9) fails TooLarge { rule: "a", .. }
 }

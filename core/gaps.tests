@@ -36,6 +36,12 @@ fn Model.scan(edit self, item: Expr, rule: Str, place: Place) {
     if place is :in_argument { @in_arguments.add(gap) } else { @gaps.add(gap) }
   }
 
+  // ISO's style keeps an exception between sets only if it can write both sides.
+  if item is :except(_, _) and @target is some(:iso) and members(item, @rules, []) is some(set) {
+    if has_unwritable(item, :iso) { @scan(:chars(set), rule, place) }
+    return
+  }
+
   var inside = place
   if item is :except(_, _) and place is :plain and @target is not some(:iso | :w3c) {
     if members(item, @rules, []) is some(set) { return @scan(:chars(set), rule, place) }
@@ -85,6 +91,10 @@ fn unwritable(item: Expr, target: Style?) -> List<Construct> {
     :chars(set) if first_unwritable(set, style) is some(code) => [:character(code)]
     else => []
   }
+}
+
+fn has_unwritable(item: Expr, style: Style) -> Bool {
+  not unwritable(item, style).is_empty() or parts(item).any(part => has_unwritable(part, style))
 }
 
 fn can_describe(words: Str, style: Style) -> Bool {
