@@ -55,6 +55,7 @@ Lowering and printing:
 - A set of characters gives at most one gap, for the first character that would have to be written and can't be.
 - A gap names every rule that has the construct. But a character in an argument is judged where the argument is used, so its gap may name the rule with parameters, and not the one that passed it. For `a: f{"\t"}` in BNF it names `f`, and likewise in `rewritten`.
 - A side of an exception counts as a set only by how it's written: sets, single characters, choices and exceptions of those, and defined rules that are such sets and don't lead back to themselves.
+- ISO's style prints an exception as it's written, unless it's between sets and is written with a character that the style lacks. Then it's worked out and listed as rewritten, and README.md's allowance applies to it.
 - Besides what's added, `max_growth` counts each use of a set of more than 12 ranges in working out an exception, and the parameters that a very deep rule passes to its helpers, if it has more than 12.
 - A copy of a rule with parameters counts toward `max_growth` as if its arguments and counts were written out, even in a style that has counts.
 - `TooLarge` names the first rule for which the limit left no room.

@@ -118,7 +118,7 @@ In the W3C's style, a production number goes at the start of its rule's line, an
 What a style lacks is put in another way that accepts the same strings, often with a helper rule such as `a_1`. These can't be, and are reported as `Inexpressible`:
 - An exception, unless both its sides are sets of single characters. `:iso` and `:w3c` can print any.
 - Arguments that grow without end, arguments to an undefined rule, or a grammar whose rules all have parameters. `:lark` can print those.
-- When printing, a character or prose that the style has no way to write, such as a line feed in `:iso`.
+- When printing, a character or prose that the style has no way to write, such as a line feed in `:iso`. An exception between sets is refused only for a character that's left in its result, so `[#x0-#x7E] - [#x0-#x1F]` prints there. Each rule that it names still has to be printed too.
 - Additions to a rule that isn't defined. `:abnf` and `:lark` can print those. In ABNF, a core rule counts as defined.
 
 ## What's proved, and what's tested
@@ -141,6 +141,7 @@ Only tested:
 - Joining gives the rules, uses, renamings and problems that this page says. On random documents, labels and links, they're compared with those of a slow model. On the same documents, the oracle checks strings of up to two symbols: the documents' order changes nothing, nor does joining change a rule that leads to no undefined name, link or addition, and the result lowers, prints and reads back with the same meaning. test/large_joins.stet joins 50,000 documents, and 100,000 links, in under a second each, even if every new name needs a number. A clash lists every matching rule for each document that uses the name, so that list can grow with the square of the number of documents.
 - Lowering and printing keep the strings that each rule accepts. On random grammars, an independent oracle compares all strings of up to three symbols, before and after. The symbols are three characters, each undefined name and each piece of prose. JSON's grammar is also compared with a JSON parser.
 - A grammar is refused for just what can't be expressed, in each rule that has it. On random grammars, the gaps are compared with those of a model that's written from this page. For a character in an argument, it allows the gap to name any rule with parameters. What's listed as `rewritten` is tested by examples.
+- In ISO's style, random exceptions between sets are refused only for a character that the oracle finds in the rule, and otherwise read back with the same characters.
 - The limit hides no gap, apart from the allowance above. On random grammars, the answers under small limits are compared with the answer under one that's never reached.
 - The limit bounds what copying rules with parameters adds. On random rules, lowering gives at most four times `max_growth` in symbols.
 - Each style is read as its definition says, by examples, and ABNF's core rules are compared with the text of RFC 5234. Where rules end, and the places of uses and errors, are also tested on random grammars. What we print is read back by our own reader, and hasn't been tried on other tools.

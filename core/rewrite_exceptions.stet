@@ -1,31 +1,74 @@
-// Works out `a - b` where both sides are sets of characters. Any other is refused: in general, what
-// it leaves isn't a context-free language.
+// Works out `a - b` where both sides are sets of characters. Any other can't be removed: in
+// general, what it leaves isn't a context-free language.
 
 part of rewriter
 
-internal fn Rewriter.remove_exceptions(edit self) {
-  sets = @sets_of_rules()
-  @rewrite_bodies((edit rewriter, body) => rewriter.without_exceptions(body, sets))
+// The exceptions that a pass works out.
+type Exceptions =
+  | all
+  // Those that are written with a character that can't be quoted.
+  | unquotable
+
+fn Exceptions.includes(self, item: Expr) -> Bool {
+  item is :except(_, _) and (self is :all or has_unquotable(item))
 }
 
-fn Rewriter.without_exceptions(edit self, item: Expr, sets: Map<Text, CharSet>) -> Expr {
-  if item is not :except(_, _) {
-    return item.map_parts(part => @without_exceptions(part, sets))
+fn has_unquotable(item: Expr) -> Bool {
+  var has_one = false
+  item.walk(part => match part {
+    :text(text) if text.chars.any(char => char.is_unsafe_to_print()) => has_one = true
+    :chars(set) if set.first_shared(spelling.unquotable) is not none => has_one = true
+    else => {}
+  })
+
+  has_one
+}
+
+// A style that can't quote every character has no ranges either, so a set that it prints is paid
+// for when it's listed. Charging here too would let a small limit hide more gaps.
+fn Exceptions.cost_of_result(self, set: CharSet) -> Int {
+  if self is :all { set.ranges.size } else { 0 }
+}
+
+internal fn Rewriter.remove_exceptions(edit self) { @work_out(:all) }
+
+// This is for a style that has exceptions but no escapes. An exception may name a character only to
+// leave it out, and then its result can still be written.
+internal fn Rewriter.remove_unquotable_exceptions(edit self) {
+  // Few grammars have such a character, and looking is much cheaper than rebuilding every rule.
+  if @rules.any(rule => has_unquotable(rule.body)) { @work_out(:unquotable) }
+}
+
+fn Rewriter.work_out(edit self, which: Exceptions) {
+  sets = @sets_of_rules(which)
+  @rewrite_bodies((edit rewriter, body) => rewriter.without_exceptions(body, which, sets))
+}
+
+fn Rewriter.without_exceptions(
+  edit self,
+  item: Expr,
+  which: Exceptions,
+  sets: Map<Text, CharSet>,
+) -> Expr {
+  if which.includes(item) {
+    @grow_or_stop(cost_of_named_sets(item, sets))
+    if set_of(item, sets) is some(set) {
+      @note(:exception)
+      @grow_or_stop(which.cost_of_result(set))
+      return expr.chars(set)
+    }
+
+    if which is :all {
+      @refuse(:exception)
+      return item
+    }
   }
 
-  @grow_or_stop(cost_of_named_sets(item, sets))
-  set = set_of(item, sets) else {
-    @refuse(:exception)
-    return item
-  }
-
-  @note(:exception)
-  @grow_or_stop(set.ranges.size)
-  expr.chars(set)
+  item.map_parts(part => @without_exceptions(part, which, sets))
 }
 
 // Finds the rules that match just a set of characters, among those that an exception leads to.
-fn Rewriter.sets_of_rules(edit self) -> Map<Text, CharSet> {
+fn Rewriter.sets_of_rules(edit self, which: Exceptions) -> Map<Text, CharSet> {
   // A rule that's only added to has other alternatives elsewhere, so its characters aren't known.
   claim if succeeds {
     every name, _ in result {
@@ -37,7 +80,7 @@ fn Rewriter.sets_of_rules(edit self) -> Map<Text, CharSet> {
   for number, rule in @rules { numbers[rule.name] = number }
   var starts = Set<Int>()
   for rule in @rules {
-    rule.body.walk(part => if part is :except(_, _) { starts.extend(rules_used(part, numbers)) })
+    rule.body.walk(part => if which.includes(part) { starts.extend(rules_used(part, numbers)) })
   }
 
   // A rule comes after those that it uses, so one on a cycle finds a name missing, and isn't a set.
@@ -51,7 +94,7 @@ fn Rewriter.sets_of_rules(edit self) -> Map<Text, CharSet> {
     @origin = rule.name
     @grow_or_stop(cost_of_named_sets(rule.body, sets))
     set = set_of(rule.body, sets) else continue
-    @grow_or_stop(set.ranges.size)
+    @grow_or_stop(which.cost_of_result(set))
     sets[rule.name] = set
   }
 
