@@ -87,6 +87,12 @@ test refusal {
   `a: f{b} f{x}: x f{x x}~0`, :lark, :abnf => "none"
 }
 
+test "prose that isn't printable ASCII is read in ABNF, but isn't printed in it" {
+  expect refusal("a = ? see § 2 ? ;", :iso, :abnf) == "`a` has a description in words"
+  expect convert("a = ? see § 2 ? ;", :iso, :w3c).text == "a ::= /* see § 2 */\n"
+  expect parse("a = <é>", :abnf).rules[0].body == :prose("é")
+}
+
 test "rules that come to share a helper rule each get its gaps" {
   both = "`a` has the character U+0009; `z` has the character U+0009"
   expect refusal("a = 10%x09 z = 10%x09", :abnf, :bnf) == both
