@@ -100,7 +100,9 @@ fn has_unwritable(item: Expr, style: Style) -> Bool {
 fn can_describe(words: Str, style: Style) -> Bool {
   match style {
     :bnf | :ebnf | :lark => false
-    :abnf | :python => not words.contains(">")
+    // RFC 5234's prose-val.
+    :abnf => words.bytes.all(byte => byte is 0x20..=0x3D | 0x3F..=0x7E)
+    :python => not words.contains(">")
     :iso => not words.contains("?")
     :wirth | :w3c => not words.contains("*/")
   }

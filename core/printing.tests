@@ -1,3 +1,4 @@
+import ./expr { Expr }
 import ./gaps { Construct, Inexpressible }
 import ./oracle { Window, accepted }
 import ./parser { parse }
@@ -150,6 +151,25 @@ table may_refuse(style: Style, construct: Construct) -> Bool {
   _                                | _                                 => false
 }
 
+// RFC 5234 has no place for any other character, though our own reader may take one.
+fn is_abnf_alphabet(text: Str) -> Bool { text.bytes.all(byte => byte is '\n' | 0x20..=0x7E) }
+
+test "no character gets into printed ABNF that it doesn't allow, wherever a grammar has it" {
+  for code in List.filled_by(0x180, code => code) + [0x200B, 0xFEFF, 0x1F600, 0x10FFFF] {
+    char = Char.of(u32(code)) else panic("none of these is a surrogate")
+    text = "x{char}y"
+    for body in [Expr.prose(text), :text(text), :rule(text, []), expr.code(code)] {
+      printed = print([Rule { name: "a", body }], :abnf, 1000) catch Inexpressible { gaps } {
+        expect body is :prose(_) and (char == '>' or not (0x20 <= code <= 0x7E))
+        expect gaps == [Gap { rule: "a", construct: :prose }]
+        continue
+      }
+
+      expect (printed.text, is_abnf_alphabet(printed.text)) == (printed.text, true)
+    }
+  }
+}
+
 fn new_name(printed: Printed, name: Str) -> Text { printed.renamed.get(name) else name }
 
 // Returns how many styles can express the grammar.
@@ -163,6 +183,7 @@ pub fn compare_printed(grammar: Sample) -> Int {
       continue
     }
 
+    if style is :abnf { expect is_abnf_alphabet(printed.text) }
     again = parse(printed.text, style)
     expect not has_too_long_name(again.rules)
     undefined = grammar.window.undefined.map(name => new_name(printed, name))

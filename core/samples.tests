@@ -18,7 +18,7 @@ const plain_chars = "abfAF0"
 const odd_chars = "aA\"'`\\[]^-#x<>*?;/ \n\u{0}\u{7F}é😀\u{10FFFF}"
 
 const prose: List<Text> = [
-  "some words", "Some Words", "some", "a > b", "why?", "a */ b", "(* <é> /* *", "",
+  "some words", "Some Words", "some", "a > b", "why?", "a */ b", "(* <é> /* *", "§ 2", "",
 ]
 
 type Maker {
