@@ -118,7 +118,7 @@ In the W3C's style, a production number goes at the start of its rule's line, an
 What a style lacks is put in another way that accepts the same strings, often with a helper rule such as `a_1`. These can't be, and are reported as `Inexpressible`:
 - An exception, unless both its sides are sets of single characters. `:iso` and `:w3c` can print any.
 - Arguments that grow without end, arguments to an undefined rule, or a grammar whose rules all have parameters. `:lark` can print those.
-- When printing, a character or prose that the style has no way to write, such as a line feed in `:iso`. An exception between sets is refused only for a character that's left in its result, so `[#x0-#x7E] - [#x0-#x1F]` prints there. Each rule that it names still has to be printed too.
+- When printing, a character or prose that the style has no way to write, such as a line feed in `:iso`, or prose in `:abnf` that has `>` or anything outside U+0020 to U+007E. An exception between sets is refused only for a character that's left in its result, so `[#x0-#x7E] - [#x0-#x1F]` prints there. Each rule that it names still has to be printed too.
 - Additions to a rule that isn't defined. `:abnf` and `:lark` can print those. In ABNF, a core rule counts as defined.
 
 ## What's proved, and what's tested
@@ -144,7 +144,7 @@ Only tested:
 - In ISO's style, random exceptions between sets are refused only for a character that the oracle finds in the rule, and otherwise read back with the same characters.
 - The limit hides no gap, apart from the allowance above. On random grammars, the answers under small limits are compared with the answer under one that's never reached.
 - The limit bounds what copying rules with parameters adds. On random rules, lowering gives at most four times `max_growth` in symbols.
-- Each style is read as its definition says, by examples, and ABNF's core rules are compared with the text of RFC 5234. Where rules end, and the places of uses and errors, are also tested on random grammars. What we print is read back by our own reader, and hasn't been tried on other tools.
+- Each style is read as its definition says, by examples, and ABNF's core rules are compared with the text of RFC 5234. Where rules end, and the places of uses and errors, are also tested on random grammars. What we print is read back by our own reader, and hasn't been tried on other tools. Printed ABNF is also checked to have only printable ASCII and line feeds.
 - Outside terminals, the kind of space or line end changes nothing, and nor does wrapping a rule onto an indented line. That's tried at each space of an example in each style, apart from wrapping a line comment, a W3C label or a Lark hint. Leaving out one quote or closing bracket from those examples never loses a rule without an error.
 - Adding a comment of a kind that a style has, above a rule or after a line of it, never stops `detect` naming that style, or changes what it reads. Nor do Lark's `!rule` and priorities change a rule. That's tried on random grammars.
 - Every line of up to seven quotes, spaces and letters gives the terminals or the error that a model of the rule on quotes does.

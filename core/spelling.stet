@@ -61,8 +61,11 @@ fn escaped(text: Str) -> Text {
 
 fn hex(code: Code, width: Size = 2) -> Text { code.hex(width).upper_ascii() }
 
+// RFC 5234 allows nothing else between quotes or in prose.
+fn is_printable_ascii(text: Str) -> Bool { text.bytes.all(byte => ' ' <= byte <= '~') }
+
 fn abnf_quoted(text: Str) -> Text? {
-  if text.bytes.all(byte => ' ' <= byte <= '~' and byte != '"') { "\"{text}\"" } else { none }
+  if is_printable_ascii(text) and not text.has('"') { "\"{text}\"" } else { none }
 }
 
 // Plain quotes would make a letter match in either case.
@@ -116,6 +119,6 @@ fn spell_prose(words: Str, style: Style) -> Text? {
     :comment => try notation.block_comment
   }
 
-  if words.contains(close) { return none }
+  if words.contains(close) or (style is :abnf and not is_printable_ascii(words)) { return none }
   if open == "<" { "{open}{words}{close}" } else { "{open} {words} {close}" }
 }
