@@ -1,7 +1,7 @@
 # Notes
 
 ## Open questions
-- **What is a renamed rule called if its label and name make one that's taken, or too long?** The ticket doesn't say. Taking a name that a document has would change what its rules accept, so we add a number, as in `uri-port-2`. That number can still shift when a document is added. We could refuse the join instead.
+None.
 
 ## Rules that must always hold
 1. Lowering my grammar never changes which strings a rule accepts.
