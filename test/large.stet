@@ -67,6 +67,9 @@ fn main() {
   uses = joined(" | ", _ => "b")
   stop("many uses of a large set", "a ::= ({uses}) - 'x' b ::= [{scattered}]", :w3c, :abnf)
 
+  excluding = "a ::= ({uses}) - #x9 b ::= [{scattered}]"
+  stop("many uses of a large set, less a tab", excluding, :w3c, :iso)
+
   deep = "{"[".repeat(197)}{joined(" ", n => "p{n}")}{"]".repeat(197)}"
   stop("many parameters, deep down", "f\{{joined(", ", n => "p{n}")}}: {deep}", :lark, :lark)
 
@@ -109,6 +112,12 @@ fn main() {
 
   chain = joined("\n", n => "r{n} ::= r{n + 1} | [a-c]")
   run("a chain of sets", "top ::= r0 - 'b'\n{chain}\nr{size} ::= 'z'", :w3c, 0)
+
+  run("many excluded characters", joined("\n", n => "r{n} ::= [#x0-#x22] - [#x0-#x1F]"), :w3c, 0)
+
+  notes = joined("", _ => " /* note */ [VC: x]")
+  run("a long head", "a ::= b\n[2] b{notes} ::= 'x'", :w3c, 0)
+  run("deep comments", "{joined(" ", _ => `(* "*)"`)} {joined(" ", _ => "*)")} a = b .", :wirth, 1)
 
   templates = joined("\n", n => "f{n}\{x}: x | f{n + 1}\{x \"a\"}")
   run("a chain of parameters", "top: f0\{b}\n{templates}\nf{size}\{x}: x", :lark, 1)
