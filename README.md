@@ -147,7 +147,7 @@ Only tested:
 - Each style is read as its definition says, by examples, and ABNF's core rules are compared with the text of RFC 5234. Where rules end, and the places of uses and errors, are also tested on random grammars. What we print is read back by our own reader, and hasn't been tried on other tools. Printed ABNF is also checked to have only printable ASCII and line feeds.
 - Outside terminals, the kind of space or line end changes nothing, and nor does wrapping a rule onto an indented line. That's tried at each space of an example in each style, apart from wrapping a line comment, a W3C label or a Lark hint. Leaving out one quote or closing bracket from those examples never loses a rule without an error.
 - Adding a comment of a kind that a style has, above a rule or after a line of it, never stops `detect` naming that style, or changes what it reads. Nor do Lark's `!rule` and priorities change a rule. That's tried on random grammars.
-- Every line of up to seven quotes, spaces and letters gives the terminals or the error that a model of the rule on quotes does.
+- Every line of up to seven quotes, spaces and quoted letters gives the terminals or the error that a model of the rule on quotes does.
 - In both BNF styles, each format character, such as a zero-width space, is refused by its code point at every place in two examples, and kept between quotes.
 - Random `(* *)` comments of brackets and quotes end where a model of the rule says, in both styles that have them.
 - In a W3C text whose first rule has a number, a later one is skipped or refused, with every mix of some spaces, line ends, comments and constraints around it. No such mix between a rule's name and its `::=` changes what's read.
