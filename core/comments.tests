@@ -127,6 +127,11 @@ test "a comment that quotes a comment's bracket swallows no rule" {
   expect reading(:iso, close) == "close = ('*' ')')"
 }
 
+test "a comment that's left open is reported where it starts" {
+  style = each(Style.iso, Style.wirth)
+  expect reading(style, "a = \"x\" ; (* open\nb = \"y\" ;") == "1:11: this has no closing `*)`"
+}
+
 test "a stray apostrophe in a comment means nothing" {
   expect reading(:iso, `a = "x" ; (* it's *) b = "y" ; (* that's *)`) == "a = 'x'; b = 'y'"
 }

@@ -24,6 +24,7 @@ test strings {
   :abnf, "s =/ <words> other"                  => "① ⓐ②"
   :python, "s ::= <Words> <words> | other"     => "② ⓑⓐ"
   :iso, `s = ({"a"}-) - t; t = 2 * "a";`       => "a aaa aaaa"
+  :iso, `s = {["a"]}- ;`                       => " a aa aaa aaaa"
   :wirth, `s = "A" … "a" .`                    => "A a"
   :w3c, "s ::= [^a] | [ab] - 'b' 'b'"          => "A ab b"
   :python, `s ::= ["a"] "b"`                   => "ab b"

@@ -18,6 +18,7 @@ test w3c {
   "a ::= b)"                           => "1:8: expected the end of the rule `a`"
   "a ::= b\na ::= c"                   => "2:1: `a` is already defined at 1:1"
   "a ::= b [VC: One] [ NSC: Two ]"     => "a = b"
+  "a ::= b [WFC:x]"                    => "a = (b [58-58 67-67 70-70 87-87 120-120])"
   "a ::= b [12] c ::= d"               => "a = (b [49-50]); c = d"
 }
 
@@ -134,6 +135,8 @@ test ebnf {
   `<a> ::= {<b>}+ {<c>}* ({<d>})+`      => "a = (b#1.. c#0.. d#0..#1..)"
   `<a> ::= [ <b> ] { + <c> } (x|*)+ y?` => "a = (b#0..1 ('+' c)#0.. ('x' | '*')#1.. 'y'#0..1)"
   `<a> ::= "/"* '='+`                   => "a = ('/'#0.. '='#1..)"
+  "<n> ::= -? <d>"                      => "n = ('-?' d)"
+  "<n> ::= (-)? <d>"                    => "n = ('-'#0..1 d)"
   `<a> ::= "b" [a-z]`                   => "1:15: this sign has no quotes, though other terminals do"
 }
 

@@ -3,6 +3,7 @@
 import ./detection { detect }
 import ./lexer { Kind, tokenize }
 import ./outline { outline_rules, reading }
+import ./parser { parse }
 import ./style { Style }
 
 test "Oberon's three quotation marks are one terminal" {
@@ -22,6 +23,15 @@ test "three or four quotes are that one mark in both BNF styles" {
   }
 
   expect reading(style, "<s> ::= '''") == "s = '''"
+}
+
+test "what's between two rows of three quotes is outside quotes" {
+  expect reading(:wirth, `s = """hi""" .`) == `s = ('"' hi '"')`
+  expect reading(:wirth, `s = '"hi"' .`) == `s = '"hi"'`
+  expect reading(:bnf, `<s> ::= """hi"""`) == `s = ('"' 'hi' '"')`
+
+  undefined = parse(`s = """hi""" .`, :wirth).undefined_rules()
+  expect undefined.map(rule => "{rule.name} {rule.uses.map(use => use.position)}") == ["hi [1:8]"]
 }
 
 const doubled =

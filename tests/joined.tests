@@ -1,6 +1,6 @@
-// README.md's join, through the calls that a user has.
+// Joins, starting with README.md's, through the calls that a user has.
 
-import grammars { Document, LabeledName, Link, Unjoinable }
+import grammars { Document, Gap, Inexpressible, LabeledName, Link, Style, Unjoinable }
 
 fn documents() -> List<Document> {
   http = grammars.parse("Host = uri-host [\":\" port]\nport = <port, see [URI]>", :abnf)
@@ -52,4 +52,32 @@ test "a detected grammar compares names as the first of its styles does" {
   expect reading.styles == [grammars.Style.abnf, grammars.Style.wirth]
   joined = grammars.join([Document { label: "detected", grammar: reading.grammar }, documents()[1]])
   expect joined.grammar.undefined_rules().is_empty()
+}
+
+fn document(label: Str, style: Style, text: Str) -> Document {
+  Document { label, grammar: grammars.parse(text, style) }
+}
+
+test "an exception can lead to a rule with parameters, except in Lark's style" {
+  grammar = grammars.join([
+    document("a", :w3c, "s ::= [a-c] - x"),
+    document("b", :lark, "x: f\{\"a\"}\nf\{p}: p | \"c\""),
+  ]).grammar
+
+  expect grammars.lower(grammar).filter(production => production.name == "s")
+    == [grammars.Production { name: "s", symbols: [:text("b")] }]
+  expect grammars.print(grammar, :abnf).text.lines()[0] == `s = %s"b"`
+  expect grammars.print(grammar, :lark) fails Inexpressible {
+    gaps: [Gap { rule: "s", construct: :exception }],
+  }
+}
+
+test "grammars that are equal may still join differently" {
+  (abnf, wirth) = (document("a", :abnf, "s = n"), document("a", :wirth, "s = n"))
+  other = document("b", :w3c, `N ::= "1"`)
+  expect abnf.grammar == wirth.grammar
+  expect grammars.join([abnf, other]).grammar.undefined_rules().is_empty()
+
+  uses = grammars.join([wirth, other]).grammar.undefined_rules().flat_map(rule => rule.uses)
+  expect uses.map(use => "{use.name} at {use.position} in {use.label else ""}") == ["n at 1:5 in a"]
 }

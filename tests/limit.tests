@@ -71,6 +71,17 @@ test "each use of a large set in an exception counts toward the limit" {
   expect grammars.lower(grammar, max_growth: 2400) succeeds
 }
 
+test "in ISO's style, a limit hides a gap only if an exception names a set of over 12 ranges" {
+  gaps: List<Gap> = [Gap { rule: "c", construct: :character(0xA) }]
+  text = "a ::= b - #x9\nb ::= [ACEGIKMOQSUWY]\nc ::= #xA"
+  thirteen = grammars.parse(text, :w3c)
+  expect grammars.print(thirteen, :iso, max_growth: 12) fails TooLarge { rule: "a", .. }
+  expect grammars.print(thirteen, :iso, max_growth: 13) fails Inexpressible { gaps }
+
+  twelve = grammars.parse(text.replace("Y", ""), :w3c)
+  expect grammars.print(twelve, :iso, max_growth: 0) fails Inexpressible { gaps }
+}
+
 test "the parameters that a deep rule passes to its helpers count toward the limit" {
   names = List.filled_by(20, n => "p{n}")
   body = "{"[".repeat(197)}{names.join(" ")}{"]".repeat(197)}"
