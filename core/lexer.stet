@@ -1,6 +1,11 @@
-// Splits a text into tokens, in the way that one style does.
+// Splits a text into tokens, in the way that one style does. This file has the steps that all the
+// styles share, and each part has one subject or one style's own notation.
 
-part lexer_terminals, lexer_bare
+part lexer_comments
+part lexer_terminals
+part lexer_bare
+part lexer_abnf
+part lexer_lark
 
 // No text may crash a caller, so each index and conversion here has to be proved.
 must only panic explicitly
@@ -152,59 +157,37 @@ fn is_space(char: Char) -> Bool { char.is_space() }
 
 fn is_space_in_line(char: Char) -> Bool { is_space(char) and char != '\n' }
 
-// Skips whatever has no meaning, and returns the first `/* */` comment in it.
+// Skips whatever has no meaning, and returns the words of the first `/* */` comment in it.
 fn Lexer.skip_to_token(edit self) -> Text? {
-  notation = @style.notation()
   var first_comment: Text? = none
   loop {
     decreases @input.remaining()
 
     _ = @input.eat_chars_while(is_space)
     @mark_start()
-    if notation.line_comments.any(open => @input.eat(open)) {
-      _ = @input.eat_until('\n')
-    } else if notation.block_comment is some((open, close)) and @input.eat(open) {
-      comment = @eat_words_until(close)
-      if first_comment is none { first_comment = comment }
-    } else if notation.has_nested_comments and @input.eat("(*") {
-      @skip_nested_comment()
-    } else if not (@style is :w3c and @skip_w3c_label() or @style is :lark and @skip_lark_hint()) {
-      return first_comment
+    if @eat_block_comment() is some(comment) {
+      if first_comment is none { first_comment = on_one_line(comment) }
+      continue
     }
+
+    has_skipped = @skip_line_comment()
+      or @skip_nested_comment()
+      or (@style is :w3c and @skip_w3c_label())
+      or (@style is :lark and @skip_lark_hint())
+    if not has_skipped { return first_comment }
   }
 }
 
-const quoted_brackets: List<Text> = [`"(*"`, `"*)"`, "'(*'", "'*)'"]
-
-// Consumes the rest of a `(* *)` comment. Comments have stray apostrophes, so quotes can't be
-// paired up, and only count if they're directly around a bracket.
-fn Lexer.skip_nested_comment(edit self) {
-  var unclosed = 1
-  while unclosed > 0 {
-    decreases @input.remaining()
-
-    _ = @input.eat_until_one_of(ascii_set(`(*"'`))
-    if quoted_brackets.first_where(each => @input.rest.starts_with(each)) is some(quoted) {
-      // The second quote is left, since it may be the first around another bracket.
-      _ = @input.eat(quoted.first_bytes(3))
-    } else if @input.eat("*)") or @input.eat("(*)") {
-      unclosed -= 1
-    } else if @input.eat("(*") {
-      unclosed = unclosed.checked_add(1) else panic("each one is somewhere in the text")
-    } else if @input.next() is none {
-      fail @error("this has no closing `*)`")
-    }
-  }
-}
-
-// Consumes up to the end of a comment or of prose, and returns its words on one line.
-fn Lexer.eat_words_until(edit self, close: Str) -> Text {
+// Consumes the rest of a comment or of prose, and returns what came before its closing sign.
+fn Lexer.eat_through(edit self, close: Str) -> Str {
   claim if succeeds and close.size > 0 { @is_past(old self) }
 
-  words = unicode.words(@input.eat_until_text(close)).join(" ")
+  inside = @input.eat_until_text(close)
   if not @input.eat(close) { fail @error("this has no closing `{close}`") }
-  words
+  inside
 }
+
+fn on_one_line(text: Str) -> Text { unicode.words(text).join(" ") }
 
 // Skips square brackets that are neither a set nor an option: a constraint such as
 // `[ WFC: Legal Character ]`, or the number in a line that begins `[4a] NameChar ::=`.
@@ -256,26 +239,6 @@ fn Lexer.has_rule_head(self, take ahead: Scanner) -> Bool {
   }
 }
 
-// Skips what only shapes Lark's parse trees, or says that a name is defined elsewhere.
-fn Lexer.skip_lark_hint(edit self) -> Bool {
-  claim if succeeds and result { @is_past(old self) }
-
-  if @input.eat("->") {
-    _ = @input.eat_chars_while(is_space_in_line)
-    if @input.eat_chars_while(is_word_char).is_empty() { fail @error("expected a name after `->`") }
-    return true
-  }
-
-  if not @starts_line { return false }
-  var ahead = @input
-  is_declaration = (ahead.eat("%import") or ahead.eat("%declare"))
-    and not ahead.eat_chars_while(is_space_in_line).is_empty()
-  if not is_declaration { return false }
-  _ = ahead.eat_until('\n')
-  @input = ahead
-  true
-}
-
 fn Lexer.eat_token(edit self) -> Kind {
   claim if succeeds { result is :end or @is_past(old self) }
 
@@ -300,13 +263,6 @@ fn Lexer.eat_mark(edit self) -> Mark? {
   _ = @input.eat(spelling)
   if mark is :priority { @skip_priority() }
   mark
-}
-
-// The number after the dot of Lark's `a.-1:` is part of that mark, since nothing needs its value.
-fn Lexer.skip_priority(edit self) {
-  _ = @input.eat_chars_while(is_space)
-  _ = @input.eat("-") or @input.eat("+")
-  if @input.eat_while(digits).is_empty() { fail @error("expected a priority after `.`") }
 }
 
 // Finds the longest mark that a text starts with.
@@ -335,23 +291,4 @@ fn Lexer.eat_number(edit self) -> Natural? {
   number: Text = @input.eat_while(digits)
   if number.is_empty() { return none }
   number.parse_digits(10) else fail @error("this count doesn't fit in 63 bits")
-}
-
-// Reads the `2`, `*`, `1*` or `2*4` before an item.
-fn Lexer.eat_abnf_count(edit self) -> Count? {
-  claim if succeeds { result is none or @is_past(old self) }
-
-  least = @eat_number()
-  if not @input.eat("*") { return least.map(times => Count { min: times, max: times }) }
-  most = @eat_number()
-
-  // Otherwise another style's `a* b` would pass for `a *b`.
-  touches_next = @input.peek() is some(next) and not is_space(next)
-  if least is none and most is none and (@touches_previous_item() or not touches_next) {
-    fail @error("a star has to be just before the item that it repeats")
-  }
-
-  min = least else 0
-  if most is some(max) and max < min { fail @error("this count runs backward") }
-  Count { min, max: most }
 }

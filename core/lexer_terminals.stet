@@ -1,4 +1,4 @@
-// The ways in which the styles write terminals.
+// Terminals in quotes, their escapes, and the numbers and ranges that stand for characters.
 
 part of lexer
 
@@ -10,7 +10,7 @@ fn Lexer.eat_terminal(edit self) -> Expr? {
   claim if succeeds { result is none or @is_past(old self) }
 
   if @style.notation().prose is some(:between(open, close)) and @input.eat(open) {
-    return :prose(@eat_words_until(close))
+    return :prose(on_one_line(@eat_through(close)))
   }
 
   match @style {
@@ -118,52 +118,6 @@ fn Lexer.code_of(self, number: Str, radix: Radix) -> Code {
 fn Lexer.range_of(self, first: Code, last: Code) -> CharRange {
   if first > last { fail @error("this range runs backward") }
   CharRange { first, last }
-}
-
-fn Lexer.eat_lark_terminal(edit self) -> Expr? {
-  claim if succeeds { result is none or @is_past(old self) }
-
-  // Both decide which strings are accepted, so skipping them would change the grammar.
-  if @input.eat("/") { fail @error("regular expressions aren't read") }
-  if @input.eat("%ignore") { fail @error("`%ignore` isn't read") }
-
-  text = try @eat_quoted()
-  if @input.eat("i") { @caseless(text) } else { :text(text) }
-}
-
-// Reads `"if"`, which ignores case, or `%s"if"`, `%i"if"`, `%x69.66` or `%d48-57`.
-fn Lexer.eat_abnf_terminal(edit self) -> Expr? {
-  claim if succeeds { result is none or @is_past(old self) }
-
-  if @eat_quoted() is some(text) { return @caseless(text) }
-  if not @input.eat("%") { return none }
-
-  match @input.next().map(letter => letter.lower_ascii()) {
-    some('s') => @eat_text() else fail @error("expected a quoted text after `%s`")
-    some('i') => {
-      text = @eat_quoted() else fail @error("expected a quoted text after `%i`")
-      @caseless(text)
-    }
-    some('b') => @eat_abnf_numbers(2)
-    some('d') => @eat_abnf_numbers(10)
-    some('x') => @eat_abnf_numbers(16)
-    else => fail @error("expected one of b, d, x, s and i after `%`")
-  }
-}
-
-fn Lexer.eat_abnf_numbers(edit self, radix: Radix) -> Expr {
-  first = @eat_code(radix)
-  if @input.eat("-") {
-    last = @eat_code(radix)
-    return expr.chars(CharSet.of([@range_of(first, last)]))
-  }
-
-  var codes: List<Code> = [first]
-  while @input.eat(".") { codes.push(@eat_code(radix)) }
-  chars = codes.filter_map(code => Char.of(u32(code)))
-  has_surrogate = chars.size < codes.size
-  if has_surrogate { return expr.sequence(codes.map(expr.code)) }
-  :text(chars.map(char => "{char}").join(""))
 }
 
 fn Lexer.eat_code(edit self, radix: Radix) -> Code {
