@@ -5,6 +5,7 @@ part lexer_comments
 part lexer_terminals
 part lexer_bare
 part lexer_abnf
+part lexer_w3c
 part lexer_lark
 
 // No text may crash a caller, so each index and conversion here has to be proved.
@@ -36,10 +37,8 @@ internal data Token {
   later_indent: Int?,
   // The first `/* */` comment between the previous token and this one.
   comment: Text?,
-  // In the W3C's style, whether a production number was skipped just before it, and whether it's
-  // a set that's written as one would be.
-  follows_number: Bool,
-  looks_like_number: Bool,
+  // It's one of the W3C's sets, but may be meant as the next rule's number. See lexer_w3c.stet.
+  is_stray_number: Bool,
 }
 
 type Lexer {
@@ -49,9 +48,12 @@ type Lexer {
   start: Size = 0,
   position: Position = Position { line: 1, column: 1 },
   starts_line: Bool = true,
-  follows_number: Bool = false,
+  is_first_token: Bool = true,
   // The character just before that place.
   previous: Char = '\n',
+  // In the W3C's style, the first rule has a production number.
+  is_numbered: Bool = false,
+  // In the BNF styles, terminals with quotes rule out signs without them.
   has_quotes: Bool = false,
   first_bare_sign: Position? = none,
 }
@@ -100,7 +102,7 @@ fn Lexer.read_all(edit self, edit tokens: List<Token>) {
     tokens.push(@token(kind, comment))
     if kind is :end { return @check_bare_signs() }
     @starts_line = false
-    @follows_number = false
+    @is_first_token = false
   }
 }
 
@@ -112,17 +114,8 @@ fn Lexer.token(self, take kind: Kind, take comment: Text?) -> Token {
     starts_line: @starts_line,
     later_indent: later_indent_of(written),
     comment,
-    follows_number: @follows_number,
-    looks_like_number: @style is :w3c and is_bracket_of_digits(written),
+    is_stray_number: @style is :w3c and @is_stray_number(written),
   }
-}
-
-// Such as `[12]` or `[4a]`.
-fn is_bracket_of_digits(token: Str) -> Bool {
-  var input = scan.new(token)
-  if not input.eat("[") or input.eat_while(digits).is_empty() { return false }
-  if input.peek_byte() is some(byte) and byte.is_letter() { _ = input.next() }
-  input.eat("]")
 }
 
 fn later_indent_of(token: Str) -> Int? {
@@ -172,7 +165,7 @@ fn Lexer.skip_to_token(edit self) -> Text? {
 
     has_skipped = @skip_line_comment()
       or @skip_nested_comment()
-      or (@style is :w3c and @skip_w3c_label())
+      or (@style is :w3c and (@skip_constraint() or @skip_production_number()))
       or (@style is :lark and @skip_lark_hint())
     if not has_skipped { return first_comment }
   }
@@ -188,56 +181,6 @@ fn Lexer.eat_through(edit self, close: Str) -> Str {
 }
 
 fn on_one_line(text: Str) -> Text { unicode.words(text).join(" ") }
-
-// Skips square brackets that are neither a set nor an option: a constraint such as
-// `[ WFC: Legal Character ]`, or the number in a line that begins `[4a] NameChar ::=`.
-fn Lexer.skip_w3c_label(edit self) -> Bool {
-  claim if result { @is_past(old self) }
-
-  var ahead = @input
-  label = eat_label(edit ahead) else return false
-  is_number = @starts_line
-    and label.get(0) is some('0'..='9')
-    and label.bytes.all(byte => byte.is_digit() or byte.is_letter())
-    and @has_rule_head(ahead)
-  if not is_number and not is_constraint(label) { return false }
-  if is_number { @follows_number = true }
-  @input = ahead
-  true
-}
-
-// Consumes square brackets that are on one line, and returns their words in lower case.
-fn eat_label(edit input: Scanner) -> Text? {
-  claim result is none or input.remaining() < old input.remaining()
-
-  if not input.eat("[") { return none }
-  label = unicode.words(input.eat_until_one_of(ascii_set("]\n"))).join(" ").lower_ascii()
-  if input.eat("]") { label } else { none }
-}
-
-fn is_constraint(label: Str) -> Bool {
-  ["wfc: ", "vc: ", "nsc: "].any(kind => label.starts_with(kind))
-}
-
-// The parser never sees a comment or a constraint, so this has to look past them too.
-fn Lexer.has_rule_head(self, take ahead: Scanner) -> Bool {
-  notation = @style.notation()
-  _ = ahead.eat_chars_while(is_space_in_line)
-  if notation.names.eat(edit ahead) is none { return false }
-  loop {
-    decreases ahead.remaining()
-
-    _ = ahead.eat_chars_while(is_space)
-    if ahead.eat("::=") { return true }
-    if notation.block_comment is some((open, close)) and ahead.eat(open) {
-      _ = ahead.eat_until_text(close)
-      if not ahead.eat(close) { return false }
-    } else {
-      label = eat_label(edit ahead) else return false
-      if not is_constraint(label) { return false }
-    }
-  }
-}
 
 fn Lexer.eat_token(edit self) -> Kind {
   claim if succeeds { result is :end or @is_past(old self) }

@@ -124,32 +124,3 @@ fn Lexer.eat_code(edit self, radix: Radix) -> Code {
   number = @input.eat_while(hex_digits)
   @code_of(number, radix)
 }
-
-// Reads `#x20`, or a set such as `[^a-z#x20]`.
-fn Lexer.eat_w3c_terminal(edit self) -> Expr? {
-  claim if succeeds { result is none or @is_past(old self) }
-
-  if @eat_w3c_code() is some(code) { return expr.code(code) }
-  if not @input.eat("[") { return none }
-
-  is_negated = @input.eat("^")
-  var ranges = List<CharRange>()
-  while not @input.eat("]") {
-    // No set needs two colons, and reading on would swallow a rule.
-    if @input.rest.starts_with("::=") { fail @error("this has no closing `]` before `::=`") }
-    first = @eat_w3c_member()
-    is_range = not @input.rest.starts_with("-]") and @input.eat("-")
-    last = if is_range { @eat_w3c_member() } else { first }
-    ranges.push(@range_of(first, last))
-  }
-
-  if ranges.is_empty() { fail @error("this set lists no characters") }
-  set = CharSet.of(ranges)
-  expr.chars(if is_negated { set.complement() } else { set })
-}
-
-fn Lexer.eat_w3c_member(edit self) -> Code { @eat_w3c_code() else Int(@eat_char_before("]")) }
-
-fn Lexer.eat_w3c_code(edit self) -> Code? {
-  if @input.eat("#x") { @eat_code(16) } else { none }
-}

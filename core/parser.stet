@@ -205,9 +205,8 @@ fn Parser.check_indentation(self, first: Size) {
   }
 }
 
-// In `[1] a ::= b [2] c ::= d`, nothing shows whether `[2]` ends one rule or numbers the next.
 fn Parser.check_stray_number(self) {
-  if @token().looks_like_number and @is_head_at(@at + 1) and not @tokens[@at + 1].follows_number {
+  if @token().is_stray_number {
     fail @error("put this number at the start of the rule's line, or this set in parentheses")
   }
 }
@@ -334,7 +333,7 @@ fn Parser.primary(edit self) -> Expr {
 
   match copy @token().kind {
     :terminal(terminal) => {
-      if @tokens[0].follows_number { @check_stray_number() }
+      @check_stray_number()
       @at += 1
       terminal
     }
