@@ -5,6 +5,9 @@ pub const max_code = 0x10FFFF
 // A Unicode code point. Unlike a Char it may be a surrogate, since grammars do name those.
 pub type Code = Int where 0 <= it <= max_code
 
+// How a message shows a code point, as in U+00AD.
+internal fn code_label(code: Code) -> Text { "U+{code.hex(4).upper_ascii()}" }
+
 // Both ends are included.
 pub data CharRange { first: Code, last: Code } where first <= last
 

@@ -48,7 +48,7 @@ Construct is Shown {
       :caseless_text => "a text that ignores case"
       :char_set => "a set of characters"
       :mixed_text => "a text that doesn't fit in one pair of quotes"
-      :character(code) => "the character U+{code.hex(4).upper_ascii()}"
+      :character(code) => "the character {char_set.code_label(code)}"
       :prose => "a description in words"
       :addition => "additions but no definition"
       :deep_nesting => "very deep nesting"

@@ -4,6 +4,7 @@
 part lexer_comments
 part lexer_terminals
 part lexer_bare
+part lexer_invisible
 part lexer_abnf
 part lexer_w3c
 part lexer_lark
@@ -83,6 +84,7 @@ internal fn tokenize(text: Str, style: Style) -> Tokenized {
   var lexer = Lexer { style, input: scan.new(lines) }
   var tokens = List<Token>()
   lexer.read_all(edit tokens) catch error {
+    tokens.truncate(lexer.count_before_error(tokens))
     tokens.push(lexer.token(:end, none))
     return Tokenized { tokens, error }
   }
@@ -91,13 +93,10 @@ internal fn tokenize(text: Str, style: Style) -> Tokenized {
 }
 
 fn Lexer.read_all(edit self, edit tokens: List<Token>) {
-  // Few texts have such a character, and looking once is much cheaper than reading each name twice.
-  checks_format = @style is :bnf | :ebnf and @input.rest.chars.any(is_format_char)
   loop {
     decreases @input.remaining()
 
     comment = @skip_to_token()
-    if checks_format { @refuse_format_char(edit tokens) }
     kind = @eat_token()
     tokens.push(@token(kind, comment))
     if kind is :end { return @check_bare_signs() }
@@ -187,17 +186,23 @@ fn Lexer.eat_token(edit self) -> Kind {
 
   next = @input.peek() else return :end
   if @eat_terminal() is some(terminal) { return :terminal(terminal) }
-  if @style.notation().names.eat(edit @input) is some(name) { return :name(name) }
-  if @style is :bnf | :ebnf and @eat_bare() is some(terminal) { return :terminal(terminal) }
+  if @eat_name() is some(name) { return :name(name) }
+  if @eat_bare() is some(terminal) { return :terminal(terminal) }
   if @eat_mark() is some(mark) { return :mark(mark) }
   if @style.has(:times) and @eat_number() is some(number) { return :number(number) }
   if @style is :abnf and @eat_abnf_count() is some(count) { return :count(count) }
-
-  shown = if next.is_unsafe_to_print() { code_point(next) } else { "`{next}`" }
-  fail @error("{shown} means nothing here")
+  fail @stray_char_error(next)
 }
 
-fn code_point(char: Char) -> Text { "U+{Int(char).hex(4).upper_ascii()}" }
+fn Lexer.eat_name(edit self) -> Text? {
+  claim if succeeds { result is none or @is_past(old self) }
+
+  var after = @input
+  name = try @style.notation().names.eat(edit after)
+  @check_visible(name)
+  @input = after
+  name
+}
 
 fn Lexer.eat_mark(edit self) -> Mark? {
   claim if succeeds { result is none or @is_past(old self) }

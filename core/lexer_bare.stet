@@ -6,6 +6,7 @@ part of lexer
 fn Lexer.eat_bare(edit self) -> Expr? {
   claim if succeeds { result is none or @is_past(old self) }
 
+  if not @style.notation().has_bare_terminals { return none }
   word: Text = @input.eat_chars_while(is_word_char)
   if word == "ε" or word == "ϵ" { return expr.empty() }
   if not word.is_empty() { return :text(word) }
@@ -29,8 +30,8 @@ fn Lexer.is_at_suffix(self) -> Bool {
 
 fn Lexer.is_at_bare_sign(self) -> Bool {
   next = @input.peek() else return false
-  if is_space(next) or is_word_char(next) or next.is_unsafe_to_print() { return false }
-  if next is '"' | '\'' or is_format_char(next) { return false }
+  if is_space(next) or is_word_char(next) or next is '"' | '\'' { return false }
+  if @is_invisible(next) { return false }
   var ahead = @input
   if @style.notation().names.eat(edit ahead) is not none { return false }
   mark_at_start(@style, @input.rest) is none or @is_at_suffix()
@@ -42,23 +43,4 @@ fn Lexer.check_bare_signs(self) {
     message = "this sign has no quotes, though other terminals do"
     fail SyntaxError { style: @style, position, message }
   }
-}
-
-// Such as a zero-width space or a soft hyphen.
-fn is_format_char(char: Char) -> Bool { unicode.category(char) is :format }
-
-// Nearly any character can be a bare terminal or part of a name, so one that can't be seen would
-// change a rule unnoticed. This fails if one comes next, or is in the name that does.
-fn Lexer.refuse_format_char(edit self, edit tokens: List<Token>) {
-  var ahead = copy @input
-  if @style.notation().names.eat(edit ahead) is none { _ = ahead.next() }
-  char = ahead.text_since(@start).chars.first_where(is_format_char) else return
-  _ = @input.eat_chars_while(each => each != char)
-  @mark_start()
-
-  // It may have split a rule's head, as in `<a> :` and `:=`. The parser mustn't see the first half,
-  // or it would report that instead.
-  if tokens.last()?.kind is some(:terminal(_)) { _ = tokens.pop() }
-  if tokens.last()?.kind is some(:name(_)) { _ = tokens.pop() }
-  fail @error("{code_point(char)} means nothing here")
 }

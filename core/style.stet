@@ -76,6 +76,8 @@ internal type EmptyAlternative =
 internal data Notation {
   names: Names,
   quotes: Text,
+  // A word or a sign is a terminal even without quotes.
+  has_bare_terminals: Bool = false,
   // Three or four single or double quotes in a row stand for that one mark.
   has_quoted_quotes: Bool = false,
   // A backslash between double quotes begins an escape.
@@ -95,6 +97,7 @@ internal data Notation {
 const bnf = Notation {
   names: :angled,
   quotes: "\"'",
+  has_bare_terminals: true,
   has_quoted_quotes: true,
   empty_alternative: :empty_text,
   must_indent: true,
