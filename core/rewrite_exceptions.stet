@@ -15,12 +15,7 @@ fn Exceptions.includes(self, item: Expr) -> Bool {
 
 fn has_unquotable(item: Expr) -> Bool {
   var has_one = false
-  item.walk(part => match part {
-    :text(text) if text.chars.any(char => char.is_unsafe_to_print()) => has_one = true
-    :chars(set) if set.first_shared(spelling.unquotable) is not none => has_one = true
-    else => {}
-  })
-
+  item.walk(part => if first_unquotable(part) is not none { has_one = true })
   has_one
 }
 

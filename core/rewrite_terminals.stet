@@ -61,13 +61,13 @@ fn Rewriter.fit_text(edit self, text: Str, style: Style) -> Expr {
   for char in text.chars {
     is_quote = char is '"' | '\''
     is_other_quote = is_quote and quote_in_piece is some(quote) and quote != char
-    if is_other_quote or char.is_unsafe_to_print() {
+    if is_other_quote or not can_quote(char) {
       pieces.push(:text(replace(edit piece, "")))
       quote_in_piece = none
     }
 
     if is_quote { quote_in_piece = char }
-    if not char.is_unsafe_to_print() {
+    if can_quote(char) {
       piece.push_char(char)
     } else if @check_spelling(Int(char), style) {
       pieces.push(:text("{char}"))
@@ -98,7 +98,7 @@ fn Rewriter.fit_set(edit self, set: CharSet, style: Style) -> Expr {
 // This is for the styles that have no ranges, none of which has escapes either. A set can have a
 // million characters, so it's checked and counted by its ranges before any is listed.
 fn Rewriter.list_characters(edit self, set: CharSet) -> Expr {
-  if set.first_shared(spelling.unquotable) is some(code) {
+  if first_unquotable(:chars(set)) is some(code) {
     @refuse(:character(code))
     return :chars(set)
   }

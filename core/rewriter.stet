@@ -15,7 +15,7 @@ import ./expr { Count, Expr }
 import ./gaps { Construct, Gap, Inexpressible, TooLarge }
 import ./grammar { Rule }
 import ./names { Names }
-import ./spelling { spell }
+import ./spelling { can_quote, first_unquotable, spell }
 import ./style { Style }
 
 internal type Rewriter {

@@ -22,23 +22,36 @@ fn spell_text(text: Str, style: Style) -> Text? {
     // Neither allows empty quotes.
     :iso | :lark if text.is_empty() => "()"
     :wirth | :lark => escaped(text)
-    :w3c if text.char_list() is [char] and char.is_unsafe_to_print() => "#x{hex(Int(char))}"
+    :w3c if text.char_list() is [char] and not can_quote(char) => "#x{hex(Int(char))}"
     :bnf | :ebnf | :iso | :w3c | :python => quoted(text)
   }
 }
 
 fn quoted(text: Str) -> Text? {
-  if text.char_list().any(char => char.is_unsafe_to_print()) { return none }
+  if not text.chars.all(can_quote) { return none }
   if not text.has('"') { "\"{text}\"" } else if not text.has('\'') { "'{text}'" } else { none }
 }
 
-// The code points that can't go between quotes that have no escapes.
-internal const unquotable = find_unquotable()
+// Whether a character can go between quotes as it is, with no escape.
+internal fn can_quote(char: Char) -> Bool { not char.is_unsafe_to_print() }
+
+// Finds the first character of a text, or the lowest of a set, that can't be quoted.
+internal fn first_unquotable(terminal: Expr) -> Code? {
+  match terminal {
+    :text(text) => text.chars.first_where(char => not can_quote(char)).map(char => Int(char))
+    :chars(set) => set.first_shared(unquotable)
+    else => none
+  }
+}
+
+// A set can have a million characters, so it's compared with these ranges, which are worked out
+// from `can_quote` when the library is built. They include the surrogates, which aren't characters.
+const unquotable = find_unquotable()
 
 fn find_unquotable() -> CharSet {
   var ranges = List<CharRange>()
   for code in 0..=char_set.max_code {
-    if Char.of(u32(code)) is some(char) and not char.is_unsafe_to_print() { continue }
+    if Char.of(u32(code)) is some(char) and can_quote(char) { continue }
     ranges.push(CharRange { first: code, last: code })
   }
 
@@ -51,7 +64,7 @@ fn escaped(text: Str) -> Text {
     '\n' => "\\n"
     '\r' => "\\r"
     '\t' => "\\t"
-    _ if not char.is_unsafe_to_print() => "{char}"
+    _ if can_quote(char) => "{char}"
     _ if Int(char) <= 0xFFFF => "\\u{hex(Int(char), 4)}"
     else => "\\U{hex(Int(char), 8)}"
   })
