@@ -21,8 +21,12 @@ pub fn print(rules: [Rule], style: Style, max_growth: Size) -> Printed {
   rewriter.drop_zero_repeats()
   if not style.has(:adds) and not style.has(:extend) { rewriter.refuse_additions() }
   if not style.has(:open_arguments) { rewriter.remove_parameters() }
-  if not style.has(:minus) { rewriter.remove_exceptions() }
-  if style is :iso { rewriter.remove_unquotable_exceptions() }
+  if not style.has(:minus) {
+    rewriter.remove_exceptions()
+  } else if not style.can_write_unquotable() {
+    rewriter.remove_unquotable_exceptions()
+  }
+
   rewriter.limit_counts(counts_of(style))
   rewriter.fit_terminals(style)
   if not style.has(:open_group) { rewriter.remove_brackets() }

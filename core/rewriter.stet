@@ -1,12 +1,14 @@
-// Rewrites rules to do without the constructs that a style lacks. Each part of this module is one
-// pass, and no pass changes which strings a rule accepts.
+// Rewrites rules to do without the constructs that a style lacks. Each rewrite_ part of this module
+// is one pass, and no pass changes which strings a rule accepts.
 
 part rewrite_parameters
 part rewrite_exceptions
+part rewrite_unquotable
 part rewrite_counts
 part rewrite_terminals
 part rewrite_brackets
 part rewrite_nesting
+part exception_sets
 
 import graph { Graph }
 import ./char_set { CharRange, CharSet, Code }

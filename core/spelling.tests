@@ -49,6 +49,11 @@ test "the unquotable characters are those that a style with no ranges can't spel
   }
 }
 
+test "a style can spell a line feed just if the table says that it can write the unquotable" {
+  style = each(Style.all)
+  expect (spell(:text("\n"), style) is not none) == style.can_write_unquotable()
+}
+
 // Each is special in some style, or is beside a place where the way to write it changes.
 const awkward =
   "\u{0}\t\n\u{B}\u{C}\r\u{1F} !\"#'*-/0:;<>?AF[\\]^`afinx~\u{7F}\u{9F}\u{A0}éε\u{2028}"

@@ -82,6 +82,8 @@ internal data Notation {
   has_quoted_quotes: Bool = false,
   // A backslash between double quotes begins an escape.
   has_escapes: Bool = false,
+  // A character can be written by its number outside quotes, as in `%x0A` or `#xA`.
+  has_char_numbers: Bool = false,
   line_comments: List<Text> = [],
   block_comment: (Text, Text)? = none,
   // `(* *)`, which may hold others of its kind, and is never prose.
@@ -106,6 +108,7 @@ const bnf = Notation {
 const abnf = Notation {
   names: :caseless,
   quotes: "\"",
+  has_char_numbers: true,
   line_comments: [";"],
   prose: :between("<", ">"),
   empty_alternative: :refused,
@@ -136,6 +139,7 @@ const wirth = Notation {
 const w3c = Notation {
   names: :hyphenated,
   quotes: "\"'",
+  has_char_numbers: true,
   block_comment: ("/*", "*/"),
   prose: :comment,
   empty_alternative: :refused,
@@ -169,4 +173,9 @@ internal fn Style.notation(self) -> read Notation {
     :python => python
     :lark => lark
   }
+}
+
+// Whether the style has some way to write a character that can't go between quotes as it is.
+internal fn Style.can_write_unquotable(self) -> Bool {
+  @notation().has_escapes or @notation().has_char_numbers
 }
