@@ -68,11 +68,16 @@ internal fn Expr.weight(self) -> Int {
   total
 }
 
-// Renames every rule and parameter that this expression names. `names` has to have them all.
-internal fn Expr.renamed(self, names: Map<Text, Text>) -> Expr {
-  match take @map_parts(part => part.renamed(names)) {
-    :rule(name, arguments) => :rule(new_name(names, name), arguments)
-    :parameter(name) => :parameter(new_name(names, name))
+// A rule and a parameter may be spelled alike, and still be renamed apart.
+internal type NameKind = rules | parameters
+
+// Renames the rules and parameters that this expression names, or only those of one kind. `names`
+// has to have all that are renamed.
+internal fn Expr.renamed(self, names: Map<Text, Text>, only: NameKind? = none) -> Expr {
+  match take @map_parts(part => part.renamed(names, only)) {
+    :rule(name, arguments) if only is not some(:parameters) =>
+      :rule(new_name(names, name), arguments)
+    :parameter(name) if only is not some(:rules) => :parameter(new_name(names, name))
     other => other
   }
 }

@@ -17,3 +17,11 @@ test "a terminal with one spelling is plain text" {
   expect code(0x41) == word("A")
   expect code(0xD800) == :chars(CharSet.between(0xD800, 0xD800))
 }
+
+test "a rule and a parameter that are spelled alike are renamed together or apart" {
+  names = Map<Text, Text>.of_pairs([("x", "y")])
+  call = Expr.rule("x", [:parameter("x")])
+  expect call.renamed(names) == :rule("y", [:parameter("y")])
+  expect call.renamed(names, only: :rules) == :rule("y", [:parameter("x")])
+  expect call.renamed(names, only: :parameters) == :rule("x", [:parameter("y")])
+}

@@ -158,7 +158,7 @@ fn misfits(document: Document, meanings: Meanings, drafts: Map<Text, Draft>) -> 
 fn add_bodies(edit drafts: Map<Text, Draft>, document: Document, meanings: Meanings) {
   for rule in document.grammar.rules {
     edit draft = drafts.get(new_name(meanings, rule.name)) else panic("every rule has a draft")
-    body = with_joined_names(rule.body, meanings)
+    body = rule.body.renamed(meanings, only: :rules)
 
     // Only a shared core rule is defined again, and its body is always the same.
     if rule.is_only_added_to { draft.additions.push(body) } else { draft.definition = body }
@@ -201,14 +201,6 @@ fn Draft.to_rule(self, name: Str) -> Rule {
   }
 }
 
-// Unlike `Expr.renamed`, this leaves alone a parameter that's spelled like a rule.
-fn with_joined_names(item: Expr, meanings: Meanings) -> Expr {
-  match take item.map_parts(part => with_joined_names(part, meanings)) {
-    :rule(name, arguments) => :rule(new_name(meanings, name), arguments)
-    other => other
-  }
-}
-
 // A link or a shared core rule can make a rule use another that's spelled like its own parameter.
 // Once that was printed, it would be read back as the parameter.
 fn with_distinct_parameters(take rule: Rule, edit catalog: Catalog) -> Rule {
@@ -222,12 +214,8 @@ fn with_distinct_parameters(take rule: Rule, edit catalog: Catalog) -> Rule {
     (name, if used.has(name) { catalog.fresh_name(name, :lower_case) } else { name })
   })
 
-  Rule { ..rule, parameters: new_names.values(), body: with_parameters(rule.body, new_names) }
-}
-
-fn with_parameters(item: Expr, new_names: Map<Text, Text>) -> Expr {
-  if item is :parameter(name) { return :parameter(new_name(new_names, name)) }
-  item.map_parts(part => with_parameters(part, new_names))
+  body = rule.body.renamed(new_names, only: :parameters)
+  Rule { ..rule, parameters: new_names.values(), body }
 }
 
 fn joined_uses(documents: [Document], meanings: [Meanings]) -> List<Use> {
