@@ -7,6 +7,7 @@ import ./documents {
 import ./expr { Expr, new_name }
 import ./grammar { Grammar, Position, Rule, Source, Use }
 import ./join_links { Links }
+import ./style { Style }
 
 pub data Joined { grammar: Grammar, renamed: List<Renaming> }
 
@@ -14,6 +15,7 @@ pub data Joined { grammar: Grammar, renamed: List<Renaming> }
 // out, so that it leads to no others.
 type Meanings = Map<Text, Text>
 
+// A rule of the joined grammar, while its definition and additions are gathered from the documents.
 type Draft {
   origin: LabeledName,
   parameters: List<Text>,
@@ -210,8 +212,11 @@ fn with_distinct_parameters(take rule: Rule, edit catalog: Catalog) -> Rule {
 
   var used = Set<Text>()
   rule.body.walk(part => if part is :rule(name, _) { used.add(name) })
+
+  // Only Lark's style has parameters, so a new one is numbered in its way, as `x_2` and not `x-2`.
+  names = Style.lark.notation().names
   new_names = Map.of(rule.parameters, name => {
-    (name, if used.has(name) { catalog.fresh_name(name, :lower_case) } else { name })
+    (name, if used.has(name) { catalog.fresh_name(name, names) } else { name })
   })
 
   body = rule.body.renamed(new_names, only: :parameters)

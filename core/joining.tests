@@ -4,7 +4,6 @@ import ./oracle { Window, accepted }
 import ./outline { outline_rules }
 import ./parser { parse }
 import ./printing { print }
-import ./style { Style }
 
 fn document(label: Str, style: Style, text: Str) -> Document {
   Document { label, grammar: parse(text, style) }

@@ -7,7 +7,7 @@ import ./char_set { CharSet, Code }
 import ./expr { Count, Expr }
 import ./grammar { Grammar, Position, Role, Use }
 import ./lexer { Kind, Natural, SyntaxError, Token, Tokenized }
-import ./linking { Call, Definition }
+import ./assembly { Call, Definition }
 import ./names { max_name_length }
 import ./style { Mark, Style }
 
@@ -49,7 +49,7 @@ pub fn parse(text: Str, style: Style) -> Grammar {
   }
 
   if token_error is some(error) { fail error }
-  linking.link(style, definitions, parser.calls)
+  assembly.assemble(style, definitions, parser.calls)
 }
 
 fn Parser.definitions(edit self) -> List<Definition> {

@@ -37,7 +37,7 @@ pub fn print(rules: [Rule], style: Style, max_growth: Size) -> Printed {
   var new_names = renaming.choose_names(fitted.rules, originals, style)
   lines = fitted.rules.map(rule => layout.write_rule(renaming.rename_rule(rule, new_names), style))
   new_names.retain((name, new_name) => name != new_name and originals.has(name))
-  Printed { text: lines.join(""), rewritten: fitted.gaps, renamed: new_names }
+  Printed { text: lines.join(""), rewritten: fitted.rewritten, renamed: new_names }
 }
 
 fn counts_of(style: Style) -> Counts {

@@ -55,7 +55,8 @@ spec fn Rewriter.remembers(self, earlier: Rewriter) -> Bool {
     and (earlier.too_large_at is none or @too_large_at == earlier.too_large_at)
 }
 
-internal data Rewritten { rules: List<Rule>, gaps: List<Gap> }
+// The rules after every pass, and the constructs in them that were put in another way.
+internal data Finished { rules: List<Rule>, rewritten: List<Gap> }
 
 pub const default_max_growth = 1_000_000
 
@@ -68,14 +69,14 @@ internal fn Rewriter.new(rules: [Rule], max_growth: Size = default_max_growth) -
 
 // A pass carries on after a refusal, so that they're all reported at once. This is the only way to
 // get the rules out.
-internal fn Rewriter.finish(take self) -> Rewritten {
+internal fn Rewriter.finish(take self) -> Finished {
   claim succeeds == ((old @refused).is_empty() and (old @too_large_at) is none)
   claim if not (old @refused).is_empty() {
     fails Inexpressible { gaps } and gaps == (old @refused).keys()
   }
 
   @report_problems()
-  Rewritten { rules: @rules, gaps: @rewritten.keys() }
+  Finished { rules: @rules, rewritten: @rewritten.keys() }
 }
 
 // Gaps come first, since no higher limit would get past them.

@@ -1,4 +1,4 @@
-// Joins the definitions that a text has into one grammar.
+// The last step of reading: gathers the definitions that one text has into the rules of a grammar.
 
 import ./core_rules
 import ./expr { Expr, new_name }
@@ -17,9 +17,13 @@ internal data Definition {
 internal data Call { use: Use, role: Role }
 
 // The definitions of one rule, and where the first is that isn't an addition.
-type Draft { parameters: List<Text> = [], defined_at: Position? = none, bodies: List<Expr> = [] }
+type DefinitionGroup {
+  parameters: List<Text> = [],
+  defined_at: Position? = none,
+  bodies: List<Expr> = [],
+}
 
-internal fn link(style: Style, definitions: [Definition], calls: [Call]) -> Grammar {
+internal fn assemble(style: Style, definitions: [Definition], calls: [Call]) -> Grammar {
   spellings = first_spellings(style, definitions, calls)
   uses = calls.map(call => Use {
     name: new_name(spellings, call.use.name),
@@ -27,39 +31,39 @@ internal fn link(style: Style, definitions: [Definition], calls: [Call]) -> Gram
     position: call.use.position,
   })
 
-  var drafts = Map<Text, Draft>()
+  var groups = Map<Text, DefinitionGroup>()
   for definition in definitions {
     name = new_name(spellings, definition.name)
-    edit draft = drafts.get_or_insert(name, Draft { parameters: definition.parameters })
-    if draft.conflict_with(definition, style) is some(message) {
+    edit group = groups.get_or_insert(name, DefinitionGroup { parameters: definition.parameters })
+    if group.conflict_with(definition, style) is some(message) {
       fail SyntaxError { style, position: definition.position, message: "`{name}` {message}" }
     }
 
-    draft.bodies.push(definition.body.renamed(spellings))
-    if not definition.is_addition { draft.defined_at = draft.defined_at else definition.position }
+    group.bodies.push(definition.body.renamed(spellings))
+    if not definition.is_addition { group.defined_at = group.defined_at else definition.position }
   }
 
   var source = Source { names: style.notation().names, roles: calls.map(call => call.role) }
-  if style is :abnf { source.core_rules = add_core_rules(edit drafts, uses) }
+  if style is :abnf { source.core_rules = add_core_rules(edit groups, uses) }
   for at, use in uses {
-    draft = drafts.get(use.name) else continue
-    if calls[at].role is :call(argument_count) and argument_count != draft.parameters.size {
-      message = "`{use.name}` takes {draft.parameters.size.with_noun("argument", "arguments")}"
+    group = groups.get(use.name) else continue
+    if calls[at].role is :call(argument_count) and argument_count != group.parameters.size {
+      message = "`{use.name}` takes {group.parameters.size.with_noun("argument", "arguments")}"
       fail SyntaxError { style, position: use.position, message }
     }
   }
 
-  rules = drafts.map((name, draft) => Rule {
+  rules = groups.map((name, group) => Rule {
     name,
-    parameters: draft.parameters,
-    body: expr.choice(draft.bodies),
-    is_only_added_to: draft.defined_at is none,
+    parameters: group.parameters,
+    body: expr.choice(group.bodies),
+    is_only_added_to: group.defined_at is none,
   })
 
   Grammar.new(rules, uses, source)
 }
 
-fn Draft.conflict_with(self, definition: Definition, style: Style) -> Text? {
+fn DefinitionGroup.conflict_with(self, definition: Definition, style: Style) -> Text? {
   // Where the style doesn't say, the second might be meant to replace the first or to add to it.
   is_second = not definition.is_addition and not style.notation().may_redefine
   if is_second and @defined_at is some(first) { return "is already defined at {first}" }
@@ -69,15 +73,15 @@ fn Draft.conflict_with(self, definition: Definition, style: Style) -> Text? {
 
 // ABNF's core rules need no definition. Those that are used become ordinary rules, so that they
 // mean the same in any style. Returns the names of those that the text doesn't add to.
-fn add_core_rules(edit drafts: Map<Text, Draft>, uses: [Use]) -> Set<Text> {
+fn add_core_rules(edit groups: Map<Text, DefinitionGroup>, uses: [Use]) -> Set<Text> {
   var unchanged = Set<Text>()
   for use in uses {
-    if drafts.get(use.name)?.defined_at is not none { continue }
+    if groups.get(use.name)?.defined_at is not none { continue }
     body = core_rules.body_of(use.name) else continue
-    if not drafts.has(use.name) { unchanged.add(use.name) }
-    edit draft = drafts.get_or_insert(use.name, Draft {})
-    draft.bodies.insert(0, body)
-    draft.defined_at = use.position
+    if not groups.has(use.name) { unchanged.add(use.name) }
+    edit group = groups.get_or_insert(use.name, DefinitionGroup {})
+    group.bodies.insert(0, body)
+    group.defined_at = use.position
   }
 
   unchanged
