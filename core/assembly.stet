@@ -2,7 +2,7 @@
 
 import ./core_rules
 import ./expr { Expr, new_name }
-import ./grammar { Grammar, Position, Role, Rule, Source, Use }
+import ./grammar { Grammar, Mention, Position, Rule, Source, Use }
 import ./lexer { SyntaxError }
 import ./style { Style }
 
@@ -14,8 +14,6 @@ internal data Definition {
   body: Expr,
 }
 
-internal data Call { use: Use, role: Role }
-
 // The definitions of one rule, and where the first is that isn't an addition.
 type DefinitionGroup {
   parameters: List<Text> = [],
@@ -23,12 +21,15 @@ type DefinitionGroup {
   bodies: List<Expr> = [],
 }
 
-internal fn assemble(style: Style, definitions: [Definition], calls: [Call]) -> Grammar {
-  spellings = first_spellings(style, definitions, calls)
-  uses = calls.map(call => Use {
-    name: new_name(spellings, call.use.name),
-    in_rule: new_name(spellings, call.use.in_rule),
-    position: call.use.position,
+internal fn assemble(style: Style, definitions: [Definition], written: [Mention]) -> Grammar {
+  spellings = first_spellings(style, definitions, written)
+  mentions = written.map(each => Mention {
+    use: Use {
+      name: new_name(spellings, each.use.name),
+      in_rule: new_name(spellings, each.use.in_rule),
+      position: each.use.position,
+    },
+    role: each.role,
   })
 
   var groups = Map<Text, DefinitionGroup>()
@@ -43,11 +44,11 @@ internal fn assemble(style: Style, definitions: [Definition], calls: [Call]) -> 
     if not definition.is_addition { group.defined_at = group.defined_at else definition.position }
   }
 
-  var source = Source { names: style.notation().names, roles: calls.map(call => call.role) }
-  if style is :abnf { source.core_rules = add_core_rules(edit groups, uses) }
-  for at, use in uses {
+  var source = Source { names: style.notation().names }
+  if style is :abnf { source.core_rules = add_core_rules(edit groups, mentions) }
+  for Mention { use, role } in mentions {
     group = groups.get(use.name) else continue
-    if calls[at].role is :call(argument_count) and argument_count != group.parameters.size {
+    if role is :call(argument_count) and argument_count != group.parameters.size {
       message = "`{use.name}` takes {group.parameters.size.with_noun("argument", "arguments")}"
       fail SyntaxError { style, position: use.position, message }
     }
@@ -60,7 +61,7 @@ internal fn assemble(style: Style, definitions: [Definition], calls: [Call]) -> 
     is_only_added_to: group.defined_at is none,
   })
 
-  Grammar.new(rules, uses, source)
+  Grammar.new(rules, mentions, source)
 }
 
 fn DefinitionGroup.conflict_with(self, definition: Definition, style: Style) -> Text? {
@@ -73,9 +74,9 @@ fn DefinitionGroup.conflict_with(self, definition: Definition, style: Style) -> 
 
 // ABNF's core rules need no definition. Those that are used become ordinary rules, so that they
 // mean the same in any style. Returns the names of those that the text doesn't add to.
-fn add_core_rules(edit groups: Map<Text, DefinitionGroup>, uses: [Use]) -> Set<Text> {
+fn add_core_rules(edit groups: Map<Text, DefinitionGroup>, mentions: [Mention]) -> Set<Text> {
   var unchanged = Set<Text>()
-  for use in uses {
+  for Mention { use, .. } in mentions {
     if groups.get(use.name)?.defined_at is not none { continue }
     body = core_rules.body_of(use.name) else continue
     if not groups.has(use.name) { unchanged.add(use.name) }
@@ -89,10 +90,14 @@ fn add_core_rules(edit groups: Map<Text, DefinitionGroup>, uses: [Use]) -> Set<T
 
 // A style may let one name be spelled in several ways. This maps each spelling to the one in the
 // rule's definition, or else to the one in its first use.
-fn first_spellings(style: Style, definitions: [Definition], calls: [Call]) -> Map<Text, Text> {
+fn first_spellings(
+  style: Style,
+  definitions: [Definition],
+  mentions: [Mention],
+) -> Map<Text, Text> {
   names = definitions.map(each => each.name)
     + definitions.flat_map(each => each.parameters)
-    + calls.map(call => call.use.name)
+    + mentions.map(each => each.use.name)
   var by_key = Map<Text, Text>(), spellings = Map<Text, Text>()
   for name in names {
     spellings[name] = by_key.get_or_insert(style.notation().names.key(name), name)

@@ -40,14 +40,15 @@ pub data UndefinedRule { name: Text, uses: List<Use> }
 // What a use does with its rule: adds to it, or calls it with so many arguments.
 internal type Role = addition | call(Size)
 
+// A use with its role. That of an undefined name can't be checked until a join finds its rule.
+internal data Mention { use: Use, role: Role }
+
 // What a join has to know about a grammar's text, beyond its rules and uses.
 internal data Source {
   // How its names are compared with those of other documents.
   names: Names = :plain,
   // The ABNF core rules that it uses, and neither defines nor adds to.
   core_rules: Set<Text> = Set(),
-  // One for each use. Those of an undefined name can't be checked until a join finds its rule.
-  roles: List<Role> = [],
 }
 
 // Only reading and joining make one. So the rules have different names, each use of one has the
@@ -55,8 +56,12 @@ internal data Source {
 pub type Grammar {
   pub readonly rules: List<Rule>,
   pub readonly uses: List<Use>,
+  // Callers are given the uses as a plain list, so the roles are kept beside it. Other modules only
+  // see the two together, as mentions.
+  roles: List<Role>,
   internal source: Source,
 }
+  claim @roles.size == @uses.size
 
 // Two styles that read the same rules and uses from a text give equal grammars.
 Grammar is Equal {
@@ -65,10 +70,22 @@ Grammar is Equal {
 
 internal fn Grammar.new(
   take rules: List<Rule>,
-  take uses: List<Use>,
+  take mentions: List<Mention>,
   take source: Source = Source {},
 ) -> Grammar {
-  Grammar { rules, uses, source }
+  claim result.rules == old rules
+  claim result.uses == (old mentions).map(mention => mention.use)
+
+  roles = mentions.map(mention => mention.role)
+  var uses = List<Use>()
+  uses.reserve(mentions.size)
+  for mention in take mentions { uses.push(take mention.use) }
+  Grammar { rules, uses, roles, source }
+}
+
+// Visits each use with its role, in order, without copying it.
+internal inline fn Grammar.each_mention(self, visit: fn(Use, Role)) {
+  for at, use in @uses { visit(use, @roles[at]) }
 }
 
 pub fn Grammar.rule(self, name: Str) -> read Rule? { @rules.first_where(rule => rule.name == name) }

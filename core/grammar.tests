@@ -14,7 +14,8 @@ test "undefined rules are listed in order, each with all its uses" {
     Rule { name: "added", body: :text(""), is_only_added_to: true },
   ]
   uses: List<Use> = [use_at("b", 1), use_at("top", 2), use_at("added", 3), use_at("b", 4)]
-  expect Grammar.new(rules, uses).undefined_rules() == [
+  mentions = uses.map(use => Mention { use, role: :call(0) })
+  expect Grammar.new(rules, mentions).undefined_rules() == [
     UndefinedRule { name: "b", uses: [use_at("b", 1), use_at("b", 4)] },
     UndefinedRule { name: "added", uses: [use_at("added", 3)] },
   ]

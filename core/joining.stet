@@ -5,7 +5,7 @@ import ./documents {
   Document, Fault, LabeledName, Link, NoDocuments, Problem, RepeatedLabel, Unjoinable,
 }
 import ./expr { Expr, new_name }
-import ./grammar { Grammar, Position, Rule, Source, Use }
+import ./grammar { Grammar, Mention, Position, Rule, Use }
 import ./join_links { Links }
 import ./style { Style }
 
@@ -63,8 +63,7 @@ pub fn join(documents: [Document], given_links: [Link] = []) -> Joined {
   for at, document in documents { add_bodies(edit drafts, document, meanings[at]) }
   replace_linked_prose(edit drafts, catalog, links)
   rules = finished_rules(drafts, edit catalog)
-  source = Source { roles: documents.flat_map(document => document.grammar.source.roles) }
-  grammar = Grammar.new(rules, joined_uses(documents, meanings), source)
+  grammar = Grammar.new(rules, joined_mentions(documents, meanings))
   Joined { grammar, renamed: catalog.renamings() }
 }
 
@@ -140,10 +139,10 @@ fn drafts_of(documents: [Document], meanings: [Meanings], catalog: Catalog) -> M
 fn misfits(document: Document, meanings: Meanings, drafts: Map<Text, Draft>) -> List<Problem> {
   written = Map.of(document.grammar.rules, rule => (rule.name, rule.parameters))
   var problems = List<Problem>()
-  for at, use in document.grammar.uses {
-    name = meanings.get(use.name) else continue
-    draft = drafts.get(name) else continue
-    fits = match document.grammar.source.roles[at] {
+  document.grammar.each_mention((use, role) => {
+    name = meanings.get(use.name) else return
+    draft = drafts.get(name) else return
+    fits = match role {
       :addition => written.get(use.name) == draft.parameters
       :call(argument_count) => argument_count == draft.parameters.size
     }
@@ -152,7 +151,7 @@ fn misfits(document: Document, meanings: Meanings, drafts: Map<Text, Draft>) -> 
       fault = Fault.misfit(document.labeled(use), draft.origin)
       problems.push(Problem { label: document.label, name: use.name, fault })
     }
-  }
+  })
 
   problems
 }
@@ -223,16 +222,16 @@ fn with_distinct_parameters(take rule: Rule, edit catalog: Catalog) -> Rule {
   Rule { ..rule, parameters: new_names.values(), body }
 }
 
-fn joined_uses(documents: [Document], meanings: [Meanings]) -> List<Use> {
-  claim result.map(use => (use.label, use.position)) == places_of(documents)
+fn joined_mentions(documents: [Document], meanings: [Meanings]) -> List<Mention> {
+  claim result.map(each => (each.use.label, each.use.position)) == places_of(documents)
 
-  var uses = List<Use>()
+  var mentions = List<Mention>()
   for at, document in documents {
-    for use in document.grammar.uses {
-      name = new_name(meanings[at], use.name)
-      uses.push(Use { ..document.labeled(use), name, in_rule: new_name(meanings[at], use.in_rule) })
-    }
+    document.grammar.each_mention((use, role) => {
+      (name, in_rule) = (new_name(meanings[at], use.name), new_name(meanings[at], use.in_rule))
+      mentions.push(Mention { use: Use { ..document.labeled(use), name, in_rule }, role })
+    })
   }
 
-  uses
+  mentions
 }

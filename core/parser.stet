@@ -5,9 +5,9 @@ must only panic explicitly
 
 import ./char_set { CharSet, Code }
 import ./expr { Count, Expr }
-import ./grammar { Grammar, Position, Role, Use }
+import ./grammar { Grammar, Mention, Position, Role, Use }
 import ./lexer { Kind, Natural, SyntaxError, Token, Tokenized }
-import ./assembly { Call, Definition }
+import ./assembly { Definition }
 import ./names { max_name_length }
 import ./style { Mark, Style }
 
@@ -27,11 +27,11 @@ type Parser {
   at: Size = 0,
   rule_name: Text = "",
   parameters: Set<Text> = Set(),
-  calls: List<Call> = [],
+  mentions: List<Mention> = [],
 }
   // Nothing consumes the :end token, so there's always a current one.
   claim lexer.has_end(@tokens) and @at < @tokens.size
-  claim every method { @at >= old @at and @calls.size >= (old @calls).size }
+  claim every method { @at >= old @at and @mentions.size >= (old @mentions).size }
 
 pub fn parse(text: Str, style: Style) -> Grammar {
   claim terminates
@@ -49,7 +49,7 @@ pub fn parse(text: Str, style: Style) -> Grammar {
   }
 
   if token_error is some(error) { fail error }
-  assembly.assemble(style, definitions, parser.calls)
+  assembly.assemble(style, definitions, parser.mentions)
 }
 
 fn Parser.definitions(edit self) -> List<Definition> {
@@ -156,7 +156,7 @@ fn Parser.definition(edit self) -> Definition {
   _ = @eat(:priority)
   is_addition = @eat(:adds) or is_extension
   if is_extension or not is_addition { @consume(:defines) }
-  if is_addition { @note_call(@rule_name, position, :addition) }
+  if is_addition { @note_mention(@rule_name, position, :addition) }
   body = @body()
   if not @is_at_rule_end() { fail @error("expected the end of the rule `{@rule_name}`") }
 
@@ -182,8 +182,8 @@ fn Parser.read_parameters(edit self) {
   @consume(:close_arguments)
 }
 
-fn Parser.note_call(edit self, name: Str, position: Position, role: Role) {
-  @calls.push(Call { use: Use { name, in_rule: @rule_name, position }, role })
+fn Parser.note_mention(edit self, name: Str, position: Position, role: Role) {
+  @mentions.push(Mention { use: Use { name, in_rule: @rule_name, position }, role })
 }
 
 // Without this check, a page heading or a sentence below a rule would be read as part of it.
@@ -375,8 +375,8 @@ fn Parser.reference(edit self) -> Expr {
   }
 
   // The call is noted before those in its arguments, to keep them in the order of the text.
-  call = @calls.size
-  @note_call(name, position, :call(0))
+  noted_at = @mentions.size
+  @note_mention(name, position, :call(0))
   var arguments = List<Expr>()
   if @eat(:open_arguments) {
     arguments.push(@choice())
@@ -384,6 +384,6 @@ fn Parser.reference(edit self) -> Expr {
     @consume(:close_arguments)
   }
 
-  @calls[call].role = :call(arguments.size)
+  @mentions[noted_at].role = :call(arguments.size)
   :rule(name, arguments)
 }
