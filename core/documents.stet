@@ -34,7 +34,9 @@ pub data Problem { label: Text, name: Text, fault: Fault }
 pub data Unjoinable { problems: List<Problem> }
 
 // A use from an earlier join keeps its label, since its position is in that document's text.
-internal fn Document.labeled(self, use: Use) -> Use { Use { ..use, label: use.label else @label } }
+internal fn Document.label_for(self, use: Use) -> Text { use.label else @label }
+
+internal fn Document.labeled(self, use: Use) -> Use { Use { ..use, label: @label_for(use) } }
 
 LabeledName is Shown {
   fn text(self) -> Text { "{@label}'s `{@name}`" }

@@ -180,10 +180,10 @@ fn finished_rules(drafts: Map<Text, Draft>, edit catalog: Catalog) -> List<Rule>
     every i in 0..j { result[i].name != result[j].name }
   }
 
-  entries = drafts.entry_list()
+  spec names = drafts.keys()
   var rules = List<Rule>()
-  for at, entry in entries {
-    invariant rules.size == at and every i in 0..at { rules[i].name == entries[i].key }
+  for at, entry in take drafts.entry_list() {
+    invariant rules.size == at and every i in 0..at { rules[i].name == names[i] }
 
     rules.push(with_distinct_parameters(entry.value.to_rule(entry.key), edit catalog))
   }
@@ -191,15 +191,12 @@ fn finished_rules(drafts: Map<Text, Draft>, edit catalog: Catalog) -> List<Rule>
   rules
 }
 
-fn Draft.to_rule(self, name: Str) -> Rule {
-  var bodies = copy @additions
-  if @definition is some(body) { bodies.insert(0, body) }
-  Rule {
-    name,
-    parameters: @parameters,
-    body: expr.choice(bodies),
-    is_only_added_to: @definition is none,
-  }
+fn Draft.to_rule(take self, name: Str) -> Rule {
+  Draft { parameters, definition, additions, .. } = take self
+  is_only_added_to = definition is none
+  var bodies = additions
+  if take definition is some(body) { bodies.insert(0, body) }
+  Rule { name, parameters, body: expr.choice(bodies), is_only_added_to }
 }
 
 // A link or a shared core rule can make a rule use another that's spelled like its own parameter.
@@ -228,8 +225,14 @@ fn joined_mentions(documents: [Document], meanings: [Meanings]) -> List<Mention>
   var mentions = List<Mention>()
   for at, document in documents {
     document.grammar.each_mention((use, role) => {
-      (name, in_rule) = (new_name(meanings[at], use.name), new_name(meanings[at], use.in_rule))
-      mentions.push(Mention { use: Use { ..document.labeled(use), name, in_rule }, role })
+      joined = Use {
+        name: new_name(meanings[at], use.name),
+        in_rule: new_name(meanings[at], use.in_rule),
+        position: use.position,
+        label: document.label_for(use),
+      }
+
+      mentions.push(Mention { use: joined, role })
     })
   }
 

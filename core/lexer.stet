@@ -217,8 +217,11 @@ fn Lexer.eat_mark(edit self) -> Mark? {
 fn mark_at_start(style: Style, text: Str) -> (Mark, Text)? {
   claim if result is some((_, found)) { found.size > 0 and text.starts_with(found) }
 
+  first = try text.get(0)
   var found: (Mark, Text)? = none
   for mark in Mark.all {
+    // This is much cheaper than splitting the spellings.
+    if not style.spellings(mark).bytes.has(first) { continue }
     for spelling in style.spellings(mark).words() {
       is_longer = spelling.size > (found.map(best => best.1.size) else 0)
       if is_longer and text.starts_with(spelling) { found = (mark, spelling) }

@@ -22,6 +22,8 @@ fn Lexer.stray_char_error(self, char: Char) -> SyntaxError {
 
 // Fails at the first format character in the name that comes next.
 fn Lexer.check_visible(edit self, name: Str) {
+  // Nearly every name is ASCII, which has no format characters.
+  if name.bytes.is_ascii() { return }
   char = name.chars.first_where(each => @is_format_char(each)) else return
   _ = @input.eat_chars_while(each => each != char)
   @mark_start()

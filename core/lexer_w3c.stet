@@ -37,9 +37,10 @@ fn bracket_around(inside: Str) -> Bracket {
 }
 
 fn is_constraint(label: Str) -> Bool {
-  (kind, rest) = label.cut(':')
-  first = rest.map(words => words.first_chars(1)) else return false
-  first.chars.any(is_space) and ["wfc", "vc", "nsc"].any(each => kind.equals_no_case_ascii(each))
+  (kind, after_colon) = label.cut(':')
+  after_colon?.chars.first() is some(next)
+    and is_space(next)
+    and ["wfc", "vc", "nsc"].any(each => kind.equals_no_case_ascii(each))
 }
 
 fn Lexer.skip_constraint(edit self) -> Bool {
