@@ -2,11 +2,9 @@
 
 import random { Rng }
 import ./detection { Ambiguous, detect }
-import ./gaps { Inexpressible }
 import ./lexer { Kind, tokenize }
 import ./outline { outline_rules, reading }
-import ./printing
-import ./samples { sample }
+import ./samples { printed_samples }
 import ./style { Style }
 
 // Written from the styles' own documents, and not from the table that the code uses.
@@ -36,10 +34,6 @@ const remarks: List<Text> = [
   "'*)'",
 ]
 
-fn printed_sample(seed: Int, style: Style) -> Text? {
-  printing.print(sample(seed, 0).rules, style, 10_000_000).text catch Inexpressible(_) { none }
-}
-
 // Puts the comment above the text, and at the end of some lines or below them.
 fn commented(text: Str, comment: Str, edit rng: Rng) -> Text {
   endings: List<Text> = ["", comment, " {comment}", "\n{comment}"]
@@ -59,7 +53,7 @@ test "a comment hides no style that has its kind, and changes no meaning" (seed:
 
   // Python's style and Lark's both read the first two, and differ on what they mean.
   texts: List<Text> = ["a: \"\\t#\" b\n  | c\nb: \"//\"", "a:\n  | b"]
-  for text in texts + Style.all.filter_map(style => printed_sample(seed, style)) {
+  for text in texts + printed_samples(seed).map(((_, printed)) => printed) {
     for style, meaning in meanings(text) {
       for comment in comments_of(style, remarks[rng.below(remarks.size)]) {
         with_comments = commented(text, comment, edit rng)
@@ -75,7 +69,7 @@ const priorities: List<Text> = ["", ".2", ".-1", ".+0", " . 10 ", ".999999999999
 test "no sign before a Lark rule's name, or priority after it, changes any rule" (seed: Int) {
   var rng = random.new(seed)
   example = "a: f\{b}?\nf\{x}: x~2\n%extend a: \"0\"..\"9\"\n%extend f\{x}:\nb: a"
-  for text in [example, printed_sample(seed, :lark) else example] {
+  for text in [example, printed_samples(seed, [:lark]).first()?.1 else example] {
     lines = text.lines().map(line => {
       if line.starts_with(" ") { return "{line}" }
       (head, body) = line.trim_prefix("%extend ").cut(':')

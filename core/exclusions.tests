@@ -4,12 +4,13 @@ import random { Rng }
 import ./gaps { Gap, Inexpressible, TooLarge }
 import ./grammar { Rule }
 import ./oracle { Window, accepted }
+import ./outline { outline_gaps }
 import ./parser { parse }
 import ./printing
 
 fn in_iso(w3c: Str) -> Text {
   printed = printing.print(parse(w3c, :w3c).rules, :iso, 1000) catch Inexpressible { gaps } {
-    return gaps.map(gap => "{gap}").join("; ")
+    return outline_gaps(gaps)
   }
 
   printed.text.trim()

@@ -1,8 +1,5 @@
-import ./gaps { Inexpressible }
 import ./parser { parse }
-import ./printing
-import ./samples { sample }
-import ./style { Style }
+import ./samples { printed_samples }
 
 fn use_at(name: Str, column: Int) -> Use {
   Use { name, in_rule: "top", position: Position { line: 1, column } }
@@ -22,9 +19,7 @@ test "undefined rules are listed in order, each with all its uses" {
 }
 
 test "each use in a rule is recorded, at the place where its name is written" (seed: Int) {
-  rules = sample(seed, 0).rules
-  for style in Style.all {
-    text = printing.print(rules, style, 10_000_000).text catch Inexpressible(_) { continue }
+  for (style, text) in printed_samples(seed) {
     grammar = parse(text, style)
 
     var in_rules = List<(Text, Text)>()

@@ -1,7 +1,7 @@
 // Text that's pasted from a web page may have characters that nobody can see.
 
 import unicode
-import ./outline { reading }
+import ./outline { place_after, reading }
 import ./style { Style }
 
 test "an invisible character doesn't become a terminal, or part of a name" {
@@ -37,8 +37,7 @@ test "any format character is refused at its place and by its code, unless it's 
   expect formats.size >= 170
 
   for (at, _) in unicode.char_indices(example + " ") {
-    lines = example[..at].split('\n').list()
-    place = "{lines.size}:{lines[lines.size - 1].char_count() + 1}"
+    place = place_after(example[..at])
     is_quoted = example[..at].count(`"`) % 2 == 1
     for char in formats {
       text = "{example[..at]}{char}{example[at..]}"

@@ -1,6 +1,6 @@
 // In the W3C's style, `[2]` may be a production's number or a set of characters.
 
-import ./outline { reading }
+import ./outline { place_after, reading }
 
 const gaps: List<Text> = [
   "",
@@ -21,18 +21,13 @@ fn layouts(bracket: Str) -> List<Text> {
   })))
 }
 
-fn place_of(bracket: Str, text: Str) -> Text {
-  lines = text.cut_text(bracket).0.split('\n').list()
-  "{lines.size}:{lines[lines.size - 1].char_count() + 1}"
-}
-
 test "in a numbered text, a number is skipped or refused at its place, wherever it's put" {
   number = each("[2]", "[4a]", "[107B]")
   first = each("[1] ", "/* x */\n  [1a]")
   for layout in layouts(number) {
     text = first + layout
     answer = reading(:w3c, text)
-    is_refused = answer.starts_with("{place_of(number, text)}: put this number")
+    is_refused = answer.starts_with("{place_after(text.cut_text(number).0)}: put this number")
     if not is_refused { expect (answer, text) == ("a = b; c = d", text) }
   }
 }

@@ -1,7 +1,8 @@
-// Writes rules with every bracket shown, so that a test can say briefly what was read. It shares
-// no code with the printer.
+// Writes rules with every bracket shown, and errors, places and gaps, so that a test can say
+// briefly what it expects. It shares no code with the printer.
 
 import ./expr { Expr }
+import ./gaps { Gap }
 import ./grammar { Rule }
 import ./lexer { SyntaxError }
 import ./parser
@@ -40,3 +41,11 @@ pub fn reading(style: Style, text: Str) -> Text {
 
   outline_rules(grammar.rules)
 }
+
+// The line and column of whatever follows this start of a text.
+pub fn place_after(start: Str) -> Text {
+  lines = start.split('\n').list()
+  "{lines.size}:{lines[lines.size - 1].char_count() + 1}"
+}
+
+pub fn outline_gaps(gaps: [Gap]) -> Text { gaps.map(gap => "{gap}").join("; ") }

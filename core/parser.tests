@@ -1,7 +1,5 @@
-import ./gaps { Inexpressible }
 import ./outline { reading }
-import ./printing
-import ./samples { sample }
+import ./samples { printed_samples }
 
 fn w3c(text: Str) -> Text { reading(:w3c, text) }
 
@@ -207,15 +205,6 @@ test "nesting has a limit" {
   expect parse(nested(200), :w3c) fails NestedTooDeeply {
     position: Position { line: 1, column: 207 },
   }
-}
-
-// A sample as it's printed in each style that can express it.
-fn printed_samples(seed: Int) -> List<(Style, Text)> {
-  rules = sample(seed, 0).rules
-  Style.all.filter_map(style => {
-    printed = printing.print(rules, style, 10_000_000) catch Inexpressible(_) { return none }
-    (style, printed.text)
-  })
 }
 
 test "rules end in the same places however their lines are broken" (seed: Int) {

@@ -1,6 +1,7 @@
 import ./expr { Expr }
 import ./gaps { Construct, Inexpressible }
 import ./oracle { Window, accepted }
+import ./outline { outline_gaps }
 import ./parser { parse }
 import ./samples { Sample, has_too_long_name, sample, with_long_names }
 
@@ -47,7 +48,7 @@ test "what was rewritten or renamed is reported" {
 }
 
 fn rewrites(text: Str, from: Style, to: Style) -> Text {
-  convert(text, from, to).rewritten.map(gap => "{gap}").join("; ")
+  outline_gaps(convert(text, from, to).rewritten)
 }
 
 test rewrites {
@@ -68,10 +69,7 @@ test rewrites {
 }
 
 fn refusal(text: Str, from: Style, to: Style) -> Text {
-  _ = convert(text, from, to) catch Inexpressible(error) {
-    return error.gaps.map(gap => "{gap}").join("; ")
-  }
-
+  _ = convert(text, from, to) catch Inexpressible { gaps } { return outline_gaps(gaps) }
   "none"
 }
 

@@ -3,9 +3,12 @@
 import random { Rng }
 import ./char_set { CharRange, CharSet }
 import ./expr { Count, Expr }
+import ./gaps { Inexpressible }
 import ./grammar { Rule }
 import ./oracle { Window }
+import ./printing
 import ./renaming
+import ./style { Style }
 
 pub data Sample { rules: List<Rule>, window: Window }
 
@@ -64,6 +67,15 @@ pub fn sample(seed: Int, index: Int) -> Sample {
   // letter.
   undefined = chosen.filter(name => grammar.all_names(rules).has(name))
   Sample { rules, window: Window { alphabet, max_length: 3, undefined, prose } }
+}
+
+// A sample as it's printed in each of these styles that can express it.
+pub fn printed_samples(seed: Int, styles: [Style] = Style.all) -> List<(Style, Text)> {
+  rules = sample(seed, 0).rules
+  styles.filter_map(style => {
+    printed = printing.print(rules, style, 10_000_000) catch Inexpressible(_) { return none }
+    (style, printed.text)
+  })
 }
 
 // Pads each name to about the longest that's allowed, so that they differ only near their ends.

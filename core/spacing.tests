@@ -2,13 +2,11 @@
 
 import unicode
 import ./detection { Ambiguous, detect }
-import ./gaps { Inexpressible }
 import ./grammar { Use }
 import ./lexer { SyntaxError }
 import ./outline { outline_rules, reading }
 import ./parser { parse }
-import ./printing
-import ./samples { sample }
+import ./samples { printed_samples }
 import ./style { Style }
 
 test "a no-break space separates things as a plain one does" {
@@ -107,14 +105,9 @@ test "prose that isn't closed doesn't swallow the rules below it" {
 }
 
 test "no rule vanishes for lack of one closing sign" (seed: Int) {
-  rules = sample(seed, 0).rules
-
   // In the other styles, a comment or prose may run over any lines, so one that a missing quote
   // opens can't be told from one that's meant.
-  printed = [Style.bnf, Style.ebnf, Style.abnf, Style.python, Style.lark].filter_map(style => {
-    (style, printing.print(rules, style, 10_000_000).text catch Inexpressible(_) { return none })
-  })
-
+  printed = printed_samples(seed, [:bnf, :ebnf, :abnf, :python, :lark])
   for (style, example) in examples + printed.filter(((_, text)) => text.size < 2000) {
     rule_count = parse(plain(example), style).rules.size
     for text in variants(example, char => char is '>' | '"' | '\'' | ')' | ']' | '}' | '?', "") {

@@ -2,6 +2,7 @@
 
 import grammars { Gap, Inexpressible, Style, TooLarge }
 import random
+import ../core/outline { outline_gaps }
 
 const xml_char = "Char ::= #x9 | #xA | #xD | [#x20-#xD7FF] | [#xE000-#xFFFD] | [#x10000-#x10FFFF]"
 
@@ -23,7 +24,7 @@ fn printed(text: Str, from: Style, to: Style, max_growth: Size) -> Text {
   grammar = grammars.parse(text, from)
   answer = grammars.print(grammar, to, max_growth) catch error {
     return match error {
-      Inexpressible { gaps } => gaps.map(gap => "{gap}").join("; ")
+      Inexpressible { gaps } => outline_gaps(gaps)
       TooLarge { rule, .. } => "too large at {rule}"
     }
   }
