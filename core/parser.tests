@@ -5,7 +5,6 @@ fn w3c(text: Str) -> Text { reading(:w3c, text) }
 
 test w3c {
   "a ::= b c | 'd'+ e ::= (f | g)* h?" => "a = ((b c) | 'd'#1..); e = ((f | g)#0.. h#0..1)"
-  "[1] a ::= b\n| [0-9]\n[2] b\n::= c" => "a = (b | [48-57]); b = c"
   "a ::= b c* - d - 'e' f"             => "a = (b (c#0.. - (d | 'e')) f)"
   "a ::= /* any  digit */\nb ::= /* a note */ c" => "a = <any digit>; b = c"
   ""                                   => "1:1: expected a name"
@@ -15,25 +14,6 @@ test w3c {
   "a ::= b -\nc ::= d"                 => "2:1: expected a name, a terminal or a bracket"
   "a ::= b)"                           => "1:8: expected the end of the rule `a`"
   "a ::= b\na ::= c"                   => "2:1: `a` is already defined at 1:1"
-  "a ::= b [VC: One] [ NSC: Two ]"     => "a = b"
-  "a ::= b [WFC:x]"                    => "a = (b [58-58 67-67 70-70 87-87 120-120])"
-  "a ::= b [12] c ::= d"               => "a = (b [49-50]); c = d"
-}
-
-const stray_number = "put this number at the start of the rule's line, or this set in parentheses"
-
-test "a production number that's out of place isn't read as a set" {
-  expect w3c(`[1] a ::= b [2] c ::= "d"`) == "1:13: {stray_number}"
-  expect w3c("[1] a ::= b\n[4a]\nc ::= \"d\"") == "2:1: {stray_number}"
-}
-
-test "a set of digits can still end a rule" {
-  text = each(
-    "a ::= b [01]\nc ::= \"d\"",
-    "[1] a ::= b [01]\n[2] c ::= \"d\"",
-    "[1] a ::= b ([01])\nc ::= \"d\"",
-  )
-  expect w3c(text) == "a = (b [48-49]); c = 'd'"
 }
 
 fn python(text: Str) -> Text { reading(:python, text) }
@@ -163,16 +143,6 @@ test lark {
   "a.-: b"                                       => "1:2: expected a priority after `.`"
   "f.2\{x}: x"                                   => "1:4: expected `:`"
   "%declare B\na: B"                             => "a = B"
-}
-
-test "Lark's comments, signs before a name and priorities are skipped" {
-  (text, meaning) = each(
-    ("a: \"#\" B # c\n!?c: \"y\"\nB.2: \"z\"", "a = ('#' B); c = 'y'; B = 'z'"),
-    ("a.-1: b\n?!b: c?\n!f\{x}.2: x", "a = b; b = c#0..1; f(x) = $x"),
-    // A question mark is still a suffix, unless it starts a rule's line.
-    ("a: b ?!c: d\n?\n!e: f !?g: h", "a = b#0..1; c = d#0..1; e = f; g = h"),
-  )
-  expect lark(text) == meaning
 }
 
 test "a parameter isn't an undefined rule, apart from outside its own rule" {

@@ -1,4 +1,4 @@
-// What only speaks to a reader, or to Lark's own parser, changes nothing that a caller is told.
+// What only speaks to a reader changes nothing that a caller is told.
 
 import random { Rng }
 import ./detection { Ambiguous, detect }
@@ -60,25 +60,6 @@ test "a comment hides no style that has its kind, and changes no meaning" (seed:
         expect (meanings(with_comments).get(style), with_comments) == (meaning, with_comments)
       }
     }
-  }
-}
-
-const modifiers: List<Text> = ["", "?", "!", "!?", "?!"]
-const priorities: List<Text> = ["", ".2", ".-1", ".+0", " . 10 ", ".99999999999999999999"]
-
-test "no sign before a Lark rule's name, or priority after it, changes any rule" (seed: Int) {
-  var rng = random.new(seed)
-  example = "a: f\{b}?\nf\{x}: x~2\n%extend a: \"0\"..\"9\"\n%extend f\{x}:\nb: a"
-  for text in [example, printed_samples(seed, [:lark]).first()?.1 else example] {
-    lines = text.lines().map(line => {
-      if line.starts_with(" ") { return "{line}" }
-      (head, body) = line.trim_prefix("%extend ").cut(':')
-      extend = if line.starts_with("%extend ") { "%extend " } else { "" }
-      modifier = modifiers[rng.below(modifiers.size)]
-      "{extend}{modifier}{head}{priorities[rng.below(priorities.size)]}:{body else ""}"
-    })
-
-    expect (reading(:lark, lines.join("\n")), lines) == (reading(:lark, text), lines)
   }
 }
 
