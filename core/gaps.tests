@@ -1,11 +1,15 @@
 // Works out which gaps a grammar has from what README.md says, and expects just those. It calls
 // neither the rewriter nor the speller, and doesn't read the table of styles.
 
+import random { Rng }
 import ./char_set { CharSet }
+import ./documents { Document }
 import ./expr { Expr }
 import ./grammar { Rule }
+import ./joining { join }
 import ./lowering
 import ./outline { outline_rules }
+import ./parser { parse }
 import ./printing
 import ./samples { sample }
 import ./style { Style }
@@ -37,14 +41,14 @@ fn Model.scan(edit self, item: Expr, rule: Str, place: Place) {
   }
 
   // ISO's style keeps an exception between sets only if it can write both sides.
-  if item is :except(_, _) and @target is some(:iso) and members(item, @rules, []) is some(set) {
+  if item is :except(_, _) and @target is some(:iso) and @members(item, Map(), []) is some(set) {
     if has_unwritable(item, :iso) { @scan(:chars(set), rule, place) }
     return
   }
 
   var inside = place
   if item is :except(_, _) and place is :plain and @target is not some(:iso | :w3c) {
-    if members(item, @rules, []) is some(set) { return @scan(:chars(set), rule, place) }
+    if @members(item, Map(), []) is some(set) { return @scan(:chars(set), rule, place) }
     @gaps.add(Gap { rule, construct: :exception })
     inside = :in_refused_exception
   }
@@ -126,20 +130,31 @@ fn first_unwritable(set: CharSet, style: Style) -> Code? {
   }
 }
 
-// The characters of an expression that's written as a set of them. `path` has the rules that led
-// here.
-fn members(item: Expr, rules: [Rule], path: List<Text>) -> CharSet? {
+// The characters of an expression that's written as a set of them. `given` has the parameters whose
+// arguments are such sets, and `path` has the rules that led here.
+fn Model.members(self, item: Expr, given: Map<Text, CharSet>, path: List<Text>) -> CharSet? {
   match item {
     :chars(set) => set
     :text(text) if text.char_list() is [char] => CharSet.between(Int(char), Int(char))
-    :rule(name, _) if not path.has(name) =>
-      members((try definition(rules, name)).body, rules, path + [name])
+    :parameter(name) => given.get(name)
+    :rule(name, arguments) if not path.has(name) and not @endless.has(name) => {
+      rule = try definition(@rules, name)
+      var passed = Map<Text, CharSet>()
+      for at, argument in arguments {
+        // Lark's style makes no copies, so there a parameter never counts as a set.
+        if @target is not some(:lark) and @members(argument, given, path) is some(set) {
+          passed[rule.parameters[at]] = set
+        }
+      }
+
+      @members(rule.body, passed, path + [name])
+    }
     :choice(all) => {
-      sets = all.filter_map(each => members(each, rules, path))
+      sets = all.filter_map(each => @members(each, given, path))
       if sets.size == all.size { CharSet.of(sets.flat_map(set => set.ranges)) } else { none }
     }
     :except(left, right) =>
-      (try members(left, rules, path)).without(try members(right, rules, path))
+      (try @members(left, given, path)).without(try @members(right, given, path))
     else => none
   }
 }
@@ -219,22 +234,68 @@ fn checked_gaps(written: [Rule], target: Style?) -> List<Gap> {
   reported
 }
 
+fn checked_everywhere(rules: [Rule]) -> List<Gap> {
+  Style.all.flat_map(style => checked_gaps(rules, style)) + checked_gaps(rules, none)
+}
+
+fn has_part(item: Expr, is_wanted: fn(Expr) -> Bool) -> Bool {
+  is_wanted(item) or parts(item).any(part => has_part(part, is_wanted))
+}
+
+fn is_exception(item: Expr) -> Bool { item is :except(_, _) }
+
+fn has_arguments(item: Expr) -> Bool { item is :rule(_, [_, ..]) }
+
+// No style has both exceptions and parameters. A join can put both in one grammar, and even in one
+// rule, but never one inside the other.
+fn could_be_joined(rule: Rule) -> Bool {
+  if not rule.parameters.is_empty() { return not has_part(rule.body, is_exception) }
+  not has_part(rule.body, part => {
+    (is_exception(part) or has_arguments(part))
+      and has_part(part, is_exception)
+      and has_part(part, has_arguments)
+  })
+}
+
 fn checked_sample(seed: Int, index: Int) -> List<Gap> {
   rules = sample(seed, index).rules
 
-  // No style has both, so no grammar that's read does. printing.tests still prints these.
-  var has_exceptions = false
-  for rule in rules {
-    rule.body.walk(part => if part is :except(_, _) { has_exceptions = true })
-  }
-
-  if has_exceptions and rules.any(rule => not rule.parameters.is_empty()) { return [] }
-
-  Style.all.flat_map(style => checked_gaps(rules, style)) + checked_gaps(rules, none)
+  // No caller can make the others. printing.tests still prints them.
+  if rules.all(could_be_joined) { checked_everywhere(rules) } else { [] }
 }
 
 test "a grammar is refused for just what can't be expressed, in each rule that has it" (seed: Int) {
   for index in 0..5 { _ = checked_sample(seed, index) }
+}
+
+// An expression in Lark's style that's often a set of characters.
+fn any_lark(edit rng: Rng, leaves: [Text], depth: Int) -> Text {
+  if depth == 0 { return leaves[rng.below(leaves.size)] }
+  (left, right) =
+    (any_lark(edit rng, leaves, depth - 1), any_lark(edit rng, leaves, rng.below(depth)))
+  match rng.below(6) {
+    0 | 1 => "f\{{left}}"
+    2 => "g\{{left}, {right}}"
+    3 => "({left} | {right})"
+    else => left
+  }
+}
+
+test "that's also so if a join leads an exception to rules with parameters" (seed: Int) {
+  var rng = random.new(seed)
+  terminals: List<Text> = [`"a"`, `"c"`, `"\t"`, `"ab"`]
+  for _ in 0..10 {
+    x = any_lark(edit rng, terminals, rng.between(1, 2))
+    f = any_lark(edit rng, terminals + ["p", "p", "p"], rng.below(2))
+    g = any_lark(edit rng, terminals + ["p", "q", "q"], rng.below(2))
+    exception = ["[a-c] - x", "x - 'c'", "x - #x9", "(x | #x9) - [ab]"][rng.below(4)]
+    joined = join([
+      Document { label: "w3c", grammar: parse("s ::= {exception}", :w3c) },
+      Document { label: "lark", grammar: parse("x: {x}\nf\{p}: {f}\ng\{p, q}: {g}", :lark) },
+    ])
+
+    _ = checked_everywhere(joined.grammar.rules)
+  }
 }
 
 test "the samples have every kind of gap" {
