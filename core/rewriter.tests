@@ -141,6 +141,7 @@ fn gaps_if_cut_short(rules: [Rule], style: Style?, max_growth: Size) -> List<Gap
   {
     if style is not some(:lark) { rewriter.remove_parameters() }
     if style is not some(:iso | :w3c) { rewriter.remove_exceptions() }
+    if style is some(:iso) { rewriter.remove_unquotable_exceptions() }
   } catch _ {
     return rewriter.refused.keys()
   }
@@ -148,27 +149,34 @@ fn gaps_if_cut_short(rules: [Rule], style: Style?, max_growth: Size) -> List<Gap
   none
 }
 
-test "a limit changes no answer, except to refuse as too large what could be written" (seed: Int) {
+fn compare_limits(rules: [Rule]) {
   targets: List<Style?> = Style.all.map(style => some(style)) + [none]
-  for index in 0..5 {
-    rules = sample(seed, index).rules
-    for style in targets {
-      unlimited = outcome(rules, style, 1_000_000_000)
-      expect unlimited is not :too_large
-      for max_growth in [0, 2, 8, 32] {
-        limited = outcome(rules, style, max_growth)
-        if gaps_if_cut_short(rules, style, max_growth) is some(found) {
-          expect limited == if found.is_empty() { :too_large } else { :refused(found) }
-          all: List<Gap> = if unlimited is :refused(gaps) { gaps } else { [] }
-          expect all.first_items(found.size) == found
-        } else if unlimited is :refused(_) {
-          expect limited == unlimited
-        } else {
-          expect limited is :too_large or limited == unlimited
-        }
+  for style in targets {
+    unlimited = outcome(rules, style, 1_000_000_000)
+    expect unlimited is not :too_large
+    for max_growth in [0, 2, 8, 32] {
+      limited = outcome(rules, style, max_growth)
+      if gaps_if_cut_short(rules, style, max_growth) is some(found) {
+        expect limited == if found.is_empty() { :too_large } else { :refused(found) }
+        all: List<Gap> = if unlimited is :refused(gaps) { gaps } else { [] }
+        expect all.first_items(found.size) == found
+      } else if unlimited is :refused(_) {
+        expect limited == unlimited
+      } else {
+        expect limited is :too_large or limited == unlimited
       }
     }
   }
+}
+
+test "a limit changes no answer, except to refuse as too large what could be written" (seed: Int) {
+  for index in 0..5 { compare_limits(sample(seed, index).rules) }
+}
+
+test "that's also so if it stops ISO's pass, which only a larger set than a sample's can do" {
+  rules = parse("a ::= b - #x9 b ::= [ACEGIKMOQSUWY] {each("", "c ::= #xA")}", :w3c).rules
+  expect gaps_if_cut_short(rules, :iso, 8) == []
+  compare_limits(rules)
 }
 
 // Each is at or near a place where what can be written changes, or is far from any.
