@@ -96,17 +96,14 @@ spec fn Grammar.defines(self, name: Str) -> Bool {
 
 // Lists each rule that's used or added to but never defined, in the order of their first uses.
 pub fn Grammar.undefined_rules(self) -> List<UndefinedRule> {
+  // Just the undefined names that are used have an entry.
   claim every use in @uses {
-    @defines(use.name) or any entry in result { entry.name == use.name and entry.uses.has(use) }
+    @defines(use.name) or any entry in result { entry.name == use.name }
   }
 
-  claim every entry in result {
-    not @defines(entry.name)
-      and not entry.uses.is_empty()
-      and every use in entry.uses { use.name == entry.name and @uses.has(use) }
-  }
+  claim every entry in result { not @defines(entry.name) and not entry.uses.is_empty() }
 
-  // Nothing is listed twice, and a rule's uses keep their order.
+  // An entry has exactly its name's uses, in their order, and no name is listed twice.
   claim every entry in result { entry.uses == @uses.filter(use => use.name == entry.name) }
   claim every j in 0..result.size {
     every i in 0..j { result[i].name != result[j].name }
@@ -115,16 +112,8 @@ pub fn Grammar.undefined_rules(self) -> List<UndefinedRule> {
   defined = @defined_names()
   var missing = Map<Text, List<Use>>()
   for at, use in @uses {
-    invariant every i in 0..at {
-      defined.has(@uses[i].name) or (missing.get(@uses[i].name) is some(all) and all.has(@uses[i]))
-    }
-
-    invariant every name, all in missing {
-      not defined.has(name)
-        and all.size > 0
-        and every one in all { one.name == name and @uses.has(one) }
-    }
-
+    invariant every i in 0..at { defined.has(@uses[i].name) or missing.has(@uses[i].name) }
+    invariant every name, all in missing { not defined.has(name) and all.size > 0 }
     invariant every name: Text {
       defined.has(name)
         or (missing.get(name) else []) == @uses[..at].filter(one => one.name == name)
