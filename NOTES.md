@@ -5,7 +5,7 @@
 2. If a style can't express something in my grammar, I'm told what and where. Nothing is dropped silently, and a size limit doesn't hide it, apart from the one allowance in README.md.
 3. If two styles read my text differently, I'm given both names, and neither is picked for me. A comment never hides a style that has comments of its kind.
 4. Every rule that I use and don't define, or that none of my joined documents defines, is listed with every place where it's used.
-5. No text crashes my program. Bad text gets an error with its line and column.
+5. No text crashes my program. Text that isn't valid gets an error with its line and column.
 6. Joining never changes which strings a rule accepts, except through an undefined name, a link or an addition that the rule leads to. The documents' order never changes them.
 7. Each renaming gives the name that the rule really has in the joined grammar.
 
@@ -39,17 +39,17 @@ Lowering and printing:
 - A rule with parameters is replaced by a numbered copy for each list of arguments, so one that's never used disappears. Printing in Lark's style keeps it as it is.
 - Lowering leaves prose and undefined names as symbols.
 - A set of characters gives at most one gap, for the first character that would have to be written and can't be.
-- A gap names every rule that has the construct. But a character in an argument is judged where the argument is used, so its gap may name the rule with parameters, and not the one that passed it. For `a: f{"\t"}` in BNF it names `f`, and likewise in `rewritten`.
+- A gap names every rule that has the construct. But a character in a short argument is judged where the argument is used, so its gap may name the rule with parameters, and not the one that passed it. For `a: f{"\t"}` in BNF it names `f`, and likewise in `rewritten`.
 - A side of an exception counts as a set only by how it's written: sets, single characters, choices and exceptions of those, and defined rules that are such sets and don't lead back to themselves.
 - ISO's style prints an exception as it's written, unless it's between sets and is written with a character that the style lacks. Then it's worked out and listed as rewritten, and README.md's allowance applies to it.
-- Besides what's added, `max_growth` counts each use of a set of more than 12 ranges in working out an exception, and the parameters that a very deep rule passes to its helpers, if it has more than 12. A copy of a rule with parameters counts as if its arguments and counts were written out, even in a style that has counts.
-- `TooLarge` names the first rule for which the limit left no room.
+- Besides what's added, `max_growth` counts each use of a set of more than 12 ranges in working out an exception, and the parameters that a very deep rule passes to its helpers, if it has more than 12. A copy of a rule with parameters counts as if its arguments and counts were written out, even in a style that has counts. So copying adds no more than about four times `max_growth` in symbols.
+- `TooLarge` names the first rule for which the limit left no room, apart from a known limit in README.md.
 - Whatever is repeated zero times is dropped first, so nothing in it is refused.
 - A respelled name is cut to 256 characters. A name that has no room for a number, such as a helper's or a renamed rule's, is cut to 236 first, so in a join a very long label may leave nothing of the old name.
-- Lark's style is printed with lower-case names. In ABNF, an undefined name that matches a core rule is renamed.
+- Printed ABNF has only printable ASCII and line feeds. Lark's style is printed with lower-case names. In ABNF, an undefined name that matches a core rule is renamed.
 
 Joining:
-- A core rule that an ABNF document takes counts as defined by it. So it keeps its meaning there whatever the others define, other documents can use it, and a link can go to it but not from it.
+- Other documents can use a core rule that an ABNF document takes, and a link can go to it but not from it.
 - A core rule that several documents take answers to each of their spellings, so that their order doesn't matter. A clash names it once, and there and in a renaming it has the label of the first document that takes it.
 - A rule that nobody defines has the place and the parameters of its first addition. Its other additions and its uses have to fit those.
 - A linked prose rule is still a rule of its own. It can be part of a clash, and additions to it don't reach its target. The link isn't a use, and its target can't have parameters.
