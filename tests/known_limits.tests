@@ -1,8 +1,8 @@
 // README.md's known limits, in its order. These answers aren't wanted. If one is mended, take it
 // out both here and there.
 
-import grammars { Document, LabeledName, Link, Style, TooLarge, Unjoinable }
-import ../core/outline { outline_gaps, outline_rules }
+import grammars { Document, Gap, Inexpressible, LabeledName, Link, Style, TooLarge, Unjoinable }
+import ../core/outline { outline_rules }
 
 fn detected(text: Str) -> Text { outline_rules(grammars.detect(text).grammar.rules) }
 
@@ -56,22 +56,16 @@ test "a join ignores Lark's %import" {
   expect outline_rules(joined.grammar.rules) == "s = Y; X = '1'; Y = '2'"
 }
 
-fn refusal(grammar: grammars.Grammar, style: Style) -> Text {
-  _ = grammars.print(grammar, style) catch grammars.Inexpressible { gaps } {
-    return outline_gaps(gaps)
-  }
-
-  "none"
-}
-
 test "a letter that ignores case isn't a set" {
   joined = grammars.join([document("a", :w3c, "s ::= [a-z] - e"), document("b", :abnf, `e = "e"`)])
-  expect refusal(joined.grammar, :abnf) == "`s` has an exception"
+  gaps: List<Gap> = [Gap { rule: "s", construct: :exception }]
+  expect grammars.lower(joined.grammar) fails Inexpressible { gaps }
 }
 
 test "a long argument is refused even if it's never used" {
   grammar = grammars.parse("s: first\{\"a\", \"<div class=x>\\n\"}\nfirst\{x, y}: x", :lark)
-  expect refusal(grammar, :iso) == "`s` has the character U+000A"
+  gaps: List<Gap> = [Gap { rule: "s", construct: :character(0xA) }]
+  expect grammars.print(grammar, :iso) fails Inexpressible { gaps }
 }
 
 test "an addition doesn't fit in a second join if the first renamed its parameter" {
